@@ -1,0 +1,15 @@
+# Notes
+
+## Open questions
+- **Which forgetting curve?** SPEC.md names none. The package uses the power curve `9s / (9s + t)`, where t is the time since the last review and s, the strength, is the time that recall takes to fall to 90%. The constants that change a strength after an answer were chosen by hand, and aren't fitted to real learners.
+- **What does "help most" mean?** Here it's the rise in the chance of recalling a card 30 days from now, for each minute of answering. Cards are taken in that order, so a session isn't always the best possible packing of its time.
+- **Should spare time go to cards that aren't due?** By default it doesn't, and the session ends early. An app can ask for them.
+
+## Rules that must always hold
+1. A session never takes longer, by my usual answering times, than the time I said I have.
+2. A session never shows me a card twice, in the same direction or in both.
+3. My chance of recalling a card never rises while I leave it alone.
+4. The SIMD scores are exactly those of the plain fixed-point version.
+5. A session starts with the reviews that help most per minute, and leaves out no due card that it had time for, unless it has that card's other direction.
+6. Remembering a card never weakens it, and a better answer never leaves it weaker than a worse one would.
+7. An answer changes only the card that I answered, and a refused call changes nothing.
