@@ -7,6 +7,13 @@ pub const day = 24 * 60
 pub const last_minute = (1 << 30) - 1  // This is in the year 4011.
 pub const max_strength = 36_525 * day  // This is 100 years.
 
+// Seeing the answer is worth this much strength, even if the card had been forgotten. Without it, a
+// very weak card would gain nothing from a review, and would never earn a place in a session.
+pub const refreshed_strength = day / 2
+
+// However strong a card was, it's due within this time once it has been forgotten.
+pub const max_strength_after_lapse = 7 * day
+
 // A chance is counted in 65,536ths.
 pub const certain = 1 << 16
 
@@ -18,7 +25,13 @@ pub type Minute = u32 where it <= last_minute
 // The minutes that it takes for the chance of recall to fall to 90%.
 pub type Strength = u32 where 1 <= it <= max_strength
 
-pub data Memory { strength: Strength, last_review: Minute }
+// 1 is the easiest, and 10 is the hardest.
+pub type Difficulty = u8 where 1 <= it <= 10
+
+// How well the learner did, from worst to best.
+pub type Answer = forgot | hard | good | easy
+
+pub data Memory { difficulty: Difficulty, strength: Strength, last_review: Minute }
 
 // The forgetting curve: the chance of recall, some minutes after a review.
 pub fn curve(strength: Strength, elapsed: u32) -> Chance {
@@ -37,6 +50,35 @@ pub fn Memory.recall(self, now: Minute) -> Chance { curve(@strength, @elapsed(no
 // A card is due once its recall has fallen to 90%.
 pub fn Memory.is_due(self, now: Minute) -> Bool { @elapsed(now) >= @strength }
 
+// The strength that the card would have if it were given this answer now.
+pub fn Memory.strength_after(self, answer: Answer, now: Minute) -> Strength {
+  claim result >= refreshed_strength
+  claim if answer is :forgot {
+    result <= max(@strength, refreshed_strength) and result <= max_strength_after_lapse
+  } else {
+    result >= @strength
+  }
+
+  // The more of a memory has faded, the more it gains from being recalled. A good answer on the
+  // day that it's due multiplies the easiest card's strength by 3.4, and the hardest's by 1.6.
+  faded = Int(@strength) * (certain - @recall(now)) / certain
+  gain = faded * (13 - @difficulty)
+  strength: Int = match answer {
+    :forgot => min(@strength / 4, max_strength_after_lapse)
+    :hard => @strength + gain
+    :good => @strength + 2 * gain
+    :easy => @strength + 3 * gain
+  }
+
+  Strength(strength.clamp(refreshed_strength, max_strength))
+}
+
+pub fn Memory.reviewed(self, answer: Answer, now: Minute) -> Memory {
+  claim result.recall(now) == certain and not result.is_due(now)
+
+  Memory { ..self, strength: @strength_after(answer, now), last_review: now }
+}
+
 pub proof fn recall_never_rises(memory: Memory, earlier: Minute, later: Minute) {
   require earlier <= later
 
@@ -47,4 +89,10 @@ pub proof fn strength_never_hurts(weaker: Strength, stronger: Strength, elapsed:
   require weaker <= stronger
 
   claim curve(weaker, elapsed) <= curve(stronger, elapsed)
+}
+
+pub proof fn better_answer_never_hurts(memory: Memory, now: Minute) {
+  claim memory.strength_after(:forgot, now) <= memory.strength_after(:hard, now)
+  claim memory.strength_after(:hard, now) <= memory.strength_after(:good, now)
+  claim memory.strength_after(:good, now) <= memory.strength_after(:easy, now)
 }
