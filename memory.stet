@@ -14,6 +14,16 @@ pub const refreshed_strength = day / 2
 // However strong a card was, it's due within this time once it has been forgotten.
 pub const max_strength_after_lapse = 7 * day
 
+// A review is valued by how much it raises recall this long afterward.
+pub const horizon = 30 * day
+
+pub const ms_per_minute = 60_000
+pub const max_answer_ms = 60 * ms_per_minute
+
+// A quicker answer is scored as if it took this long, so that a stray tap can't put a card ahead of
+// all the others.
+pub const min_scored_ms = 1000
+
 // A chance is counted in 65,536ths.
 pub const certain = 1 << 16
 
@@ -28,10 +38,17 @@ pub type Strength = u32 where 1 <= it <= max_strength
 // 1 is the easiest, and 10 is the hardest.
 pub type Difficulty = u8 where 1 <= it <= 10
 
+pub type AnswerMs = u32 where 1 <= it <= max_answer_ms
+
 // How well the learner did, from worst to best.
 pub type Answer = forgot | hard | good | easy
 
-pub data Memory { difficulty: Difficulty, strength: Strength, last_review: Minute }
+pub data Memory {
+  difficulty: Difficulty,
+  strength: Strength,
+  last_review: Minute,
+  answer_ms: AnswerMs,
+}
 
 // The forgetting curve: the chance of recall, some minutes after a review.
 pub fn curve(strength: Strength, elapsed: u32) -> Chance {
@@ -77,6 +94,24 @@ pub fn Memory.reviewed(self, answer: Answer, now: Minute) -> Memory {
   claim result.recall(now) == certain and not result.is_due(now)
 
   Memory { ..self, strength: @strength_after(answer, now), last_review: now }
+}
+
+// How much a review now is expected to raise the chance of recall at the horizon. The learner
+// either remembers the card, and answers `good`, or has forgotten it.
+pub fn Memory.benefit(self, now: Minute) -> Chance {
+  recall = Int(@recall(now))
+  if_remembered = curve(@strength_after(:good, now), horizon)
+  if_forgotten = curve(@strength_after(:forgot, now), horizon)
+  with_review = (recall * if_remembered + (certain - recall) * if_forgotten) / certain
+  without_review = curve(@strength, @elapsed(now) + horizon)
+
+  // When there's next to nothing to gain, rounding can make this difference negative.
+  Chance(max(with_review - without_review, 0))
+}
+
+// The benefit for each minute of answering. At `certain`, a minute's study saves one card.
+pub fn Memory.score(self, now: Minute) -> u32 {
+  u32(Int(@benefit(now)) * ms_per_minute / max(@answer_ms, min_scored_ms))
 }
 
 pub proof fn recall_never_rises(memory: Memory, earlier: Minute, later: Minute) {
