@@ -59,6 +59,8 @@ pub fn curve(strength: Strength, elapsed: u32) -> Chance {
   Chance(half_life * certain / (half_life + elapsed))
 }
 
+pub fn Memory.answer_time(self) -> Duration { 1ms * @answer_ms }
+
 // A review that's dated after `now`, as by a clock that was fast, counts as just done.
 pub fn Memory.elapsed(self, now: Minute) -> Minute { max(now, @last_review) - @last_review }
 

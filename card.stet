@@ -1,0 +1,87 @@
+// Cards as an app gives them, and their conversion to and from the fixed-point model.
+
+must not panic
+
+import ./memory { AnswerMs, Chance, Difficulty, Memory, Minute, Strength }
+
+pub type Direction = forward | backward
+
+// One direction of one card. The id is the app's own, and both directions share it.
+pub data Prompt { id: Int, direction: Direction = :forward }
+
+// What's known about one direction of a card. Its times are rounded down to a minute, apart from
+// `answer_time`, which is rounded up to a millisecond so that a session can't run over.
+pub data Card {
+  id: Int,
+  direction: Direction = :forward,
+  difficulty: Int,     // From 1, the easiest, to 10.
+  strength: Duration,  // How long recall takes to fall to 90%.
+  last_review: Moment,
+  answer_time: Duration,
+}
+
+pub type Problem =
+  | bad_difficulty(Int)
+  | bad_strength(Duration)
+  | bad_answer_time(Duration)
+  | bad_time(Moment)
+
+Problem is Shown {
+  fn text(self) -> Text {
+    match self {
+      :bad_difficulty(given) => "a difficulty has to be from 1 to 10, but is {given}"
+      :bad_strength(given) => "a strength has to be from a minute to 100 years, but is {given}"
+      :bad_answer_time(given) =>
+        "an answering time has to be above 0 and at most an hour, but is {given}"
+      :bad_time(given) => "a time has to be from 1970 to early 4011, but is {given}"
+    }
+  }
+}
+
+const micros_per_ms = 1000
+const micros_per_minute = 60_000_000
+
+pub fn Card.prompt(self) -> Prompt { Prompt { id: @id, direction: @direction } }
+
+// The chance of recalling the card at a time, if it isn't reviewed before then.
+pub fn Card.recall(self, now: Moment) -> Chance fails Problem {
+  to_memory(self).recall(to_minute(now))
+}
+
+pub fn to_minute(time: Moment) -> Minute {
+  Minute.of(time.micros().floor_div(micros_per_minute)) else fail Problem.bad_time(time)
+}
+
+pub fn to_memory(card: Card) -> Memory {
+  claim if succeeds { result.answer_time() >= card.answer_time }
+
+  difficulty = Difficulty.of(card.difficulty) else fail Problem.bad_difficulty(card.difficulty)
+  strength = Strength.of(card.strength / 1m) else fail Problem.bad_strength(card.strength)
+  answer_ms = AnswerMs.of(card.answer_time.micros().ceil_div(micros_per_ms))
+    else fail Problem.bad_answer_time(card.answer_time)
+  Memory { difficulty, strength, last_review: to_minute(card.last_review), answer_ms }
+}
+
+pub fn to_card(prompt: Prompt, memory: Memory) -> Card {
+  Card {
+    id: prompt.id,
+    direction: prompt.direction,
+    difficulty: memory.difficulty,
+    strength: 1m * memory.strength,
+    last_review: Moment.epoch() + 1m * memory.last_review,
+    answer_time: memory.answer_time(),
+  }
+}
+
+pub proof fn recall_never_rises(card: Card, earlier: Moment, later: Moment) {
+  require earlier <= later
+
+  claim if card.recall(earlier) returns before and card.recall(later) returns after {
+    after <= before
+  }
+}
+
+// An app can save a card that it was given and load it again, and nothing drifts.
+pub proof fn cards_read_back(prompt: Prompt, state: Memory) {
+  claim to_memory(to_card(prompt, state)) == state
+}
