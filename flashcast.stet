@@ -3,7 +3,10 @@
 
 pub module
 
-import ./card
+must only panic explicitly
+
+import ./card { to_card, to_memory, to_minute }
+import ./columns { Columns }
 import ./memory
 
 pub type Answer = memory.Answer
@@ -15,3 +18,67 @@ pub type Prompt = card.Prompt
 // A chance, from 0 to `certain`.
 pub type Chance = memory.Chance
 pub const certain = memory.certain
+
+// A learner's cards. The prompt at each position has its memory at the same position.
+pub type Deck { prompts: Set<Prompt>, memories: Columns } where prompts.size == memories.size
+
+pub fn Deck.new() -> Deck { Deck { prompts: Set(), memories: Columns.new() } }
+
+pub fn Deck.size(self) -> Size { @memories.size }
+
+pub fn Deck.get(self, prompt: Prompt) -> Card? {
+  to_card(prompt, @memories.get(try @prompts.position(prompt)))
+}
+
+// The cards in the order that they were added, except that a removal moves the last into the gap.
+pub fn Deck.cards(self) -> List<Card> {
+  List.filled_by(@size(), at => to_card(@prompts.key_at(at), @memories.get(at)))
+}
+
+// Adds a card, or replaces the one that has the same id and direction.
+pub fn Deck.put(edit self, given: Card) fails Problem {
+  claim if fails { identical(self, old self) }
+  claim if succeeds {
+    @get(given.prompt()) == to_card(given.prompt(), to_memory(given))
+  }
+
+  claim every other: Prompt {
+    other == given.prompt() or @get(other) == (old self).get(other)
+  }
+
+  state = to_memory(given)
+  if @prompts.position(given.prompt()) is some(at) {
+    @memories.set(at, state)
+  } else {
+    @prompts.add(given.prompt())
+    @memories.push(state)
+  }
+}
+
+// Removes one direction of a card, and returns false if the deck didn't have it.
+pub fn Deck.remove(edit self, prompt: Prompt) -> Bool {
+  at = @prompts.position(prompt) else return false
+  @prompts.swap_remove(prompt)
+  @memories.swap_remove(at)
+  true
+}
+
+// Updates a card's strength and last review from an answer, and returns it for the app to save.
+pub fn Deck.record(edit self, prompt: Prompt, answer: Answer, time: Moment) -> Card fails Problem {
+  claim if succeeds { @get(prompt) == result } else { identical(self, old self) }
+  claim every other: Prompt { other == prompt or @get(other) == (old self).get(other) }
+  claim if succeeds and answer is not :forgot {
+    (old self).get(prompt) is some(before) and result.strength >= before.strength
+  }
+
+  now = to_minute(time)
+  at = @prompts.position(prompt) else fail Problem.unknown_card(prompt)
+  before = @memories.get(at)
+
+  // Such an answer would undo a newer one, as when a device that was offline catches up.
+  if now < before.last_review { fail Problem.before_last_review(time) }
+
+  after = before.reviewed(answer, now)
+  @memories.set(at, after)
+  to_card(prompt, after)
+}

@@ -1,0 +1,58 @@
+const monday = Moment.from_seconds(1_799_020_800)
+
+// A ten-day card that falls due on Monday.
+fn sample(id: Int, direction: Direction = :forward) -> Card {
+  Card { id, direction, difficulty: 5, strength: 240h, last_review: monday - 240h, answer_time: 6s }
+}
+
+fn deck_of(cards: [Card]) -> Deck {
+  var deck = Deck.new()
+  for given in cards { deck.put(given) }
+  deck
+}
+
+test "an answer updates one direction of one card" {
+  var deck = deck_of([sample(1), sample(1, :backward), sample(2)])
+  updated = deck.record(Prompt { id: 1 }, :good, monday)
+  expect updated == Card { ..sample(1), strength: 24h * 26, last_review: monday }
+  expect deck.cards() == [updated, sample(1, :backward), sample(2)]
+}
+
+test "a refused call changes nothing" {
+  var deck = deck_of([sample(1)])
+  expect deck.put(Card { ..sample(each(1, 2)), difficulty: 0 }) fails :bad_difficulty(0)
+  expect deck.record(Prompt { id: 1, direction: :backward }, :good, monday) fails :unknown_card(_)
+  expect deck.record(Prompt { id: 1 }, :good, monday - 241h) fails :before_last_review(_)
+  expect deck.record(Prompt { id: 1 }, :good, Moment.epoch() - 1s) fails :bad_time(_)
+  expect deck.cards() == [sample(1)]
+}
+
+test "an answer in the same minute as the last one is accepted" {
+  var deck = deck_of([sample(1)])
+  expect deck.record(Prompt { id: 1 }, :forgot, monday + 10s).strength == 60h
+  expect deck.record(Prompt { id: 1 }, :good, monday + 20s).strength == 60h
+}
+
+type FewIds = Int where 0 <= it < 4
+type Step = put(FewIds, Direction, u8) | remove(FewIds, Direction)
+
+test "a deck behaves like a Map of cards" (steps: List<Step>) {
+  var deck = Deck.new(), model = Map<Prompt, Card>()
+  for step in steps {
+    match step {
+      :put(id, direction, hours) => {
+        given = Card { ..sample(id, direction), strength: 1h + 1h * hours }
+        deck.put(given)
+        model[Prompt { id, direction }] = given
+      }
+      :remove(id, direction) => {
+        prompt = Prompt { id, direction }
+        expect deck.remove(prompt) == (model.swap_remove(prompt) is not none)
+        expect deck.get(prompt) is none
+      }
+    }
+
+    expect deck.size() == model.size and deck.cards() == model.values()
+    expect model.all((prompt, expected) => deck.get(prompt) == expected)
+  }
+}
