@@ -8,10 +8,12 @@ must only panic explicitly
 import ./card { to_card, to_memory, to_minute }
 import ./columns { Columns }
 import ./memory
+import ./vector
 
 pub type Answer = memory.Answer
 pub type Card = card.Card
 pub type Direction = card.Direction
+pub type Estimates = vector.Estimates
 pub type Problem = card.Problem
 pub type Prompt = card.Prompt
 
@@ -81,4 +83,9 @@ pub fn Deck.record(edit self, prompt: Prompt, answer: Answer, time: Moment) -> C
   after = before.reviewed(answer, now)
   @memories.set(at, after)
   to_card(prompt, after)
+}
+
+// The recall and the score of every card, in the same order as `cards`.
+pub fn Deck.estimates(self, now: Moment) -> Estimates fails Problem {
+  vector.estimates(@memories, to_minute(now))
 }

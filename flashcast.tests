@@ -56,3 +56,12 @@ test "a deck behaves like a Map of cards" (steps: List<Step>) {
     expect model.all((prompt, expected) => deck.get(prompt) == expected)
   }
 }
+
+test "the estimates are in the deck's order, and agree with each card's own recall" {
+  var deck = deck_of([sample(1), sample(2), Card { ..sample(3), strength: 24h, answer_time: 12s }])
+  _ = deck.remove(Prompt { id: 1 })
+  found = deck.estimates(monday)
+  expect found.recall == deck.cards().map(given => u32(given.recall(monday)))
+  expect found.recall == [31_043, 58_982] and found.score == [76_925, 97_160]
+  expect deck.estimates(Moment.epoch() - 1s) fails :bad_time(_)
+}
