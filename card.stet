@@ -25,6 +25,7 @@ pub type Problem =
   | bad_strength(Duration)
   | bad_answer_time(Duration)
   | bad_time(Moment)
+  | negative_budget(Duration)
   | unknown_card(Prompt)
   | before_last_review(Moment)
 
@@ -36,6 +37,7 @@ Problem is Shown {
       :bad_answer_time(given) =>
         "an answering time has to be above 0 and at most an hour, but is {given}"
       :bad_time(given) => "a time has to be from 1970 to early 4011, but is {given}"
+      :negative_budget(given) => "a time budget can't be negative, but is {given}"
       :unknown_card(prompt) =>
         "the deck has no card {prompt.id} in the direction {prompt.direction}"
       :before_last_review(given) => "an answer at {given} is older than its card's last review"

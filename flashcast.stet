@@ -8,14 +8,19 @@ must only panic explicitly
 import ./card { to_card, to_memory, to_minute }
 import ./columns { Columns }
 import ./memory
+import ./planner
+import ./session { Budget }
 import ./vector
 
 pub type Answer = memory.Answer
 pub type Card = card.Card
 pub type Direction = card.Direction
 pub type Estimates = vector.Estimates
+pub type Pool = planner.Pool
 pub type Problem = card.Problem
 pub type Prompt = card.Prompt
+pub type Review = session.Review
+pub type Session = session.Session
 
 // A chance, from 0 to `certain`.
 pub type Chance = memory.Chance
@@ -88,4 +93,24 @@ pub fn Deck.record(edit self, prompt: Prompt, answer: Answer, time: Moment) -> C
 // The recall and the score of every card, in the same order as `cards`.
 pub fn Deck.estimates(self, now: Moment) -> Estimates fails Problem {
   vector.estimates(@memories, to_minute(now))
+}
+
+// Fills a session with the reviews that help most per minute. It passes over a card that's too slow
+// for the time that's left, or whose other direction it already has, and carries on with the next.
+pub fn Deck.plan(self, now: Moment, budget: Duration, pool: Pool = :due_cards) -> Session
+    fails Problem {
+  claim succeeds == (budget >= 0s and 0s <= now - Moment.epoch() < 1m * (memory.last_minute + 1))
+  claim if succeeds {
+    result.reviews.sum(review => review.answer_time.micros()) <= budget.micros()
+  }
+
+  claim if succeeds {
+    every review in result.reviews {
+      @get(review.prompt) is some(found) and found.answer_time == review.answer_time
+    }
+  }
+
+  minute = to_minute(now)
+  limit = Budget.of(budget) else fail Problem.negative_budget(budget)
+  planner.plan(@prompts, @memories, vector.estimates(@memories, minute).score, minute, limit, pool)
 }

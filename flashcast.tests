@@ -1,15 +1,4 @@
-const monday = Moment.from_seconds(1_799_020_800)
-
-// A ten-day card that falls due on Monday.
-fn sample(id: Int, direction: Direction = :forward) -> Card {
-  Card { id, direction, difficulty: 5, strength: 240h, last_review: monday - 240h, answer_time: 6s }
-}
-
-fn deck_of(cards: [Card]) -> Deck {
-  var deck = Deck.new()
-  for given in cards { deck.put(given) }
-  deck
-}
+import ./tests/decks { deck_of, monday, sample }
 
 test "an answer updates one direction of one card" {
   var deck = deck_of([sample(1), sample(1, :backward), sample(2)])

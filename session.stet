@@ -1,0 +1,45 @@
+// A study session, and the rules that hold for it however its reviews were chosen.
+
+must not panic
+
+import ./card { Prompt }
+
+pub type Budget = Duration where it >= 0s
+
+pub data Review { prompt: Prompt, answer_time: Duration } where answer_time > 0s
+
+pub type Session {
+  pub readonly reviews: List<Review>,  // The most helpful per minute comes first.
+  pub readonly time: Duration,         // The estimated time for all of them.
+  pub readonly budget: Duration,
+  ids: Set<Int>,
+}
+  claim @time.micros() == @reviews.sum(review => review.answer_time.micros())
+  claim 0s <= @time <= @budget
+
+  // Both directions of a card have one id, so this rules out repeats and reversals alike.
+  claim every i in 0..@reviews.size {
+    every j in 0..i { @reviews[i].prompt.id != @reviews[j].prompt.id }
+  }
+  claim every id: Int {
+    @ids.has(id) == @reviews.any(review => review.prompt.id == id)
+  }
+
+pub fn empty(budget: Budget) -> Session { Session { reviews: [], time: 0s, budget, ids: Set() } }
+
+pub fn Session.time_left(self) -> Duration { @budget - @time }
+
+// Adds the review, unless there's no time for it or the session already has its card.
+pub fn offer(edit session: Session, review: Review) {
+  spec is_welcome = review.answer_time <= old session.time_left()
+    and not (old session.reviews).any(other => other.prompt.id == review.prompt.id)
+
+  claim session.reviews
+    == if is_welcome { old session.reviews + [review] } else { old session.reviews }
+  claim session.budget == old session.budget
+
+  if review.answer_time > session.time_left() or session.ids.has(review.prompt.id) { return }
+  session.reviews.push(review)
+  session.ids.add(review.prompt.id)
+  session.time += review.answer_time
+}

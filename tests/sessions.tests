@@ -1,0 +1,105 @@
+import flashcast { Card, Deck, Direction, Pool, Prompt, Session }
+import random
+import ./decks { deck_of, monday, sample }
+
+fn ids(session: Session) -> List<Int> { session.reviews.map(review => review.prompt.id) }
+
+fn taking(id: Int, answer_time: Duration) -> Card { Card { ..sample(id), answer_time } }
+
+test "of cards that are otherwise alike, the quicker come first" {
+  deck = deck_of([taking(1, 9s), taking(2, 3s), taking(3, 6s)])
+  expect ids(deck.plan(monday, 18s)) == [2, 3, 1]
+  expect ids(deck.plan(monday, 18s - 1us)) == [2, 3]
+  expect deck.plan(monday, 1m).time == 18s and deck.plan(monday, 1m).time_left() == 42s
+}
+
+test "a card that doesn't fit makes way for a less helpful one that does" {
+  urgent = Card { ..taking(1, 7s), last_review: monday - 24h * 90 }
+  deck = deck_of([taking(2, 6s), urgent])
+  expect ids(deck.plan(monday, 7s)) == [1] and ids(deck.plan(monday, 6s)) == [2]
+}
+
+test "only the more helpful direction of a card is shown" {
+  deck = deck_of([sample(1), Card { ..sample(1, :backward), answer_time: 3s }])
+  expect deck.plan(monday, 1h).reviews.map(review => review.prompt)
+    == [Prompt { id: 1, direction: :backward }]
+}
+
+test "ties go to the card that's earlier in the deck" {
+  expect ids(deck_of([sample(3), sample(1), sample(2)]).plan(monday, 12s)) == [3, 1]
+}
+
+test "cards that aren't due are only shown on request, and never if they were just answered" {
+  early = Card { ..sample(2), last_review: monday - 240h + 1m }
+  deck = deck_of([sample(1), early, Card { ..sample(3), last_review: monday }])
+  expect ids(deck.plan(monday, 1h)) == [1]
+  expect ids(deck.plan(monday, 1h, :all_cards)).sorted() == [1, 2]
+}
+
+test "no cards or no time gives an empty session, and less than no time is refused" {
+  expect Deck.new().plan(monday, 1h).reviews.is_empty()
+  expect deck_of([sample(1)]).plan(monday, 0s).reviews.is_empty()
+  expect deck_of([sample(1)]).plan(monday, -1us) fails :negative_budget(_)
+}
+
+test "a budget of thousands of years is as good as any other" {
+  expect ids(deck_of([sample(1), sample(2)]).plan(monday, 24h * 365 * 30_000)) == [1, 2]
+}
+
+test "fractions of a millisecond can't add up to an overrun" {
+  deck = deck_of(List.filled_by(10, id => taking(id, 1s + 1us)))
+  expect deck.plan(monday, 10s).reviews.size == 9
+}
+
+// The session as README.md describes it, by sorting the whole deck.
+fn model_session(deck: Deck, budget: Duration, pool: Pool) -> List<Prompt> {
+  cards = deck.cards()
+  scores = deck.estimates(monday).score
+  var left = budget, shown = Set<Int>(), prompts = List<Prompt>()
+  for at in List.filled_by(cards.size, at => at).sorted_by(at => (-Int(scores[at]), at)) {
+    card = cards[at]
+    is_wanted =
+      card.last_review + card.strength <= monday or (pool is :all_cards and scores[at] > 0)
+    if is_wanted and card.answer_time <= left and shown.add(card.id) {
+      left -= card.answer_time
+      prompts.push(card.prompt())
+    }
+  }
+
+  prompts
+}
+
+fn expect_right_session(deck: Deck, budget: Duration, pool: Pool) {
+  session = deck.plan(monday, budget, pool)
+  expect session.reviews.map(review => review.prompt) == model_session(deck, budget, pool)
+  expect session.time <= budget and Set.of(ids(session)).size == session.reviews.size
+}
+
+// There are few ids and few values, so that both directions and ties are common.
+type Few = Int where 0 <= it < 6
+data SmallCard { id: Few, direction: Direction, strength: Few, age: Few, seconds: Few }
+
+test "small decks get the model's session" (cards: List<SmallCard>, seconds: u8, pool: Pool) {
+  deck = deck_of(cards.map(card => Card {
+    ..sample(card.id, card.direction),
+    strength: 24h + 24h * card.strength,
+    last_review: monday + 24h - 48h * card.age,
+    answer_time: 1s + 1s * card.seconds,
+  }))
+
+  expect_right_session(deck, 1s * (seconds % 32), pool)
+}
+
+test "large decks get the model's session" {
+  var rng = random.new(each(1, 2))
+  deck = deck_of(List.filled_by(5000, n => Card {
+    id: n / 2,
+    direction: Direction.all[n % 2],
+    difficulty: 1 + rng.below(10),
+    strength: 1h * (1 + rng.below(1000)),
+    last_review: monday - 1h * rng.below(2000),
+    answer_time: 1ms * (1 + rng.below(30_000)),
+  }))
+
+  expect_right_session(deck, each(1s, 20m, 2h, 24h), each(Pool.all))
+}
