@@ -95,6 +95,11 @@ pub fn Deck.estimates(self, now: Moment) -> Estimates fails Problem {
   vector.estimates(@memories, to_minute(now))
 }
 
+// The same numbers without SIMD, for checking and timing `estimates` on your own hardware.
+pub fn Deck.plain_estimates(self, now: Moment) -> Estimates fails Problem {
+  vector.plain_estimates(@memories, to_minute(now))
+}
+
 // Fills a session with the reviews that help most per minute. It passes over a card that's too slow
 // for the time that's left, or whose other direction it already has, and carries on with the next.
 pub fn Deck.plan(self, now: Moment, budget: Duration, pool: Pool = :due_cards) -> Session

@@ -52,5 +52,6 @@ test "the estimates are in the deck's order, and agree with each card's own reca
   found = deck.estimates(monday)
   expect found.recall == deck.cards().map(given => u32(given.recall(monday)))
   expect found.recall == [31_043, 58_982] and found.score == [76_925, 97_160]
+  expect found == deck.plain_estimates(monday)
   expect deck.estimates(Moment.epoch() - 1s) fails :bad_time(_)
 }
