@@ -87,6 +87,7 @@ fn spread(last: Int) -> List<Int> {
   numbers
 }
 
+// A session passes over scores of 0, so a due card that had one would never be shown again.
 test "a due card is worth reviewing, however weak or overdue it is" (memory: Memory) {
   for now in spread(last_minute) {
     expect not memory.is_due(Minute(now)) or memory.benefit(Minute(now)) >= certain / 100

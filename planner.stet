@@ -3,8 +3,9 @@
 must only panic explicitly
 
 import ./card { Prompt }
-import ./columns { Columns }
-import ./memory { Minute }
+import ./columns { Columns, block_size }
+import ./memory { Minute, max_answer_ms }
+import ./ranking { Ranked }
 import ./session { Budget, Review, Session }
 
 // The cards that a session may draw on. `all_cards` adds those that aren't due yet, if a review
@@ -14,7 +15,7 @@ pub type Pool = due_cards | all_cards
 pub fn plan(
   prompts: Set<Prompt>,
   memories: Columns,
-  scores: [u32],
+  take scores: List<u32>,
   now: Minute,
   budget: Budget,
   pool: Pool,
@@ -24,26 +25,59 @@ pub fn plan(
   claim result.budget == budget
   claim every review in result.reviews { is_from(review, prompts, memories) }
 
-  var order = List<Size>()
-  for at, score in scores {
-    if memories.get(at).is_due(now) or (pool is :all_cards and score > 0) { order.push(at) }
-  }
+  // A score of 0 takes a card out of the running. A due card's score always starts above that.
+  if pool is :due_cards { drop_not_due(memories, edit scores, now) }
 
-  order.sort_by_int(at => -Int(scores.get(at) else panic("a position comes from the deck")))
-
-  var chosen = session.empty(budget)
-  for at in order {
-    invariant chosen.budget == budget
+  // A session holds few of a large deck's cards, so only the best are sorted. One for each second
+  // is usually plenty, and a second batch fills the gap at the end from the cards that still fit.
+  var chosen = session.empty(budget), batch_size = min(budget / 1s, memories.size) + 1
+  loop {
+    decreases max(memories.size - batch_size, 0)
+    invariant chosen.budget == budget and scores.size == memories.size
     invariant every review in chosen.reviews { is_from(review, prompts, memories) }
 
-    if at >= memories.size { panic("a position comes from the deck") }
-    session.offer(edit chosen, Review {
-      prompt: prompts.key_at(at),
-      answer_time: memories.get(at).answer_time(),
-    })
-  }
+    drop_slower_than(memories, edit scores, chosen.time_left())
+    batch = ranking.highest(scores, batch_size)
+    for Ranked { at, .. } in batch {
+      invariant chosen.budget == budget and scores.size == memories.size
+      invariant every review in chosen.reviews { is_from(review, prompts, memories) }
 
-  chosen
+      session.offer(edit chosen, Review {
+        prompt: prompts.key_at(at),
+        answer_time: memories.get(at).answer_time(),
+      })
+
+      scores[at] = 0
+    }
+
+    if batch.size < batch_size or batch_size >= memories.size { return chosen }
+    batch_size *= 4
+  }
+}
+
+simd fn drop_not_due(memories: Columns, edit scores: [u32], now: Minute) {
+  require scores.size == memories.size
+
+  for index, block in memories.blocks {
+    edit row = scores[index * block_size..min((index + 1) * block_size, scores.size)]
+    for k in 0..row.size {
+      row[k] = if block.last_review[k] + block.strength[k] <= now { row[k] } else { 0 }
+    }
+  }
+}
+
+simd fn drop_slower_than(memories: Columns, edit scores: [u32], limit: Duration) {
+  require scores.size == memories.size, limit >= 0s
+
+  if limit >= 1ms * max_answer_ms { return }
+
+  limit_ms = u32(limit.ms())
+  for index, block in memories.blocks {
+    edit row = scores[index * block_size..min((index + 1) * block_size, scores.size)]
+    for k in 0..row.size {
+      row[k] = if block.answer_ms[k] <= limit_ms { row[k] } else { 0 }
+    }
+  }
 }
 
 // Whether a review is of one of the deck's cards, and is charged that card's answering time.

@@ -103,3 +103,17 @@ test "large decks get the model's session" {
 
   expect_right_session(deck, each(1s, 20m, 2h, 24h), each(Pool.all))
 }
+
+test "a session is still filled when it takes many batches" {
+  deck = deck_of(List.filled_by(2000, n => Card {
+    ..sample(n / 2, Direction.all[n % 2]),
+    answer_time: 1ms * (1 + n % 7),
+  }))
+
+  expect_right_session(deck, each(1ms, 999ms, 2s, 5s), :due_cards)
+}
+
+test "a due card is shown even if its score is tiny" {
+  slow = Card { ..sample(1), strength: 1m, last_review: Moment.epoch(), answer_time: 1h }
+  expect ids(deck_of([slow]).plan(monday, 1h)) == [1]
+}
