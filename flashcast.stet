@@ -7,6 +7,7 @@ must only panic explicitly
 
 import ./card { to_card, to_memory, to_minute }
 import ./columns { Columns }
+import ./forecast
 import ./memory
 import ./planner
 import ./session { Budget }
@@ -14,6 +15,7 @@ import ./vector
 
 pub type Answer = memory.Answer
 pub type Card = card.Card
+pub type Day = forecast.Day
 pub type Direction = card.Direction
 pub type Estimates = vector.Estimates
 pub type Pool = planner.Pool
@@ -116,6 +118,19 @@ pub fn Deck.plan(self, now: Moment, budget: Duration, pool: Pool = :due_cards) -
   }
 
   minute = to_minute(now)
-  limit = Budget.of(budget) else fail Problem.negative_budget(budget)
+  limit = to_budget(budget)
   planner.plan(@prompts, @memories, vector.estimates(@memories, minute).score, minute, limit, pool)
 }
+
+// Forecasts the coming days, if the learner does a session of due cards now and every 24 hours, and
+// forgets as many as the curve expects. The deck itself isn't changed.
+pub fn Deck.forecast(self, now: Moment, days: Size, daily_budget: Duration) -> List<Day>
+    fails Problem {
+  claim if succeeds {
+    result.size == days and every day in result { day.review_time <= daily_budget }
+  }
+
+  forecast.play_out(@prompts, @memories, now, days, to_budget(daily_budget))
+}
+
+fn to_budget(time: Duration) -> Budget { Budget.of(time) else fail Problem.negative_budget(time) }

@@ -38,6 +38,7 @@ fn main() -> u8 {
     bench.time("SIMD estimates", times, time => deck.estimates(time))
     bench.time("20-minute session", times, time => deck.plan(time, 20m).time)
     bench.time("unlimited session", times, time => deck.plan(time, 24h * 36_525).time)
+    bench.time("30-day forecast", times, time => deck.forecast(time, 30, 20m))
   })
 
   Console.print("{count.with_commas()} cards")

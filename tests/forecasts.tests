@@ -1,0 +1,79 @@
+import flashcast { Answer, Card, Day, Deck, Direction, certain }
+import random
+import ./decks { deck_of, monday, sample }
+
+test "a card comes back at growing intervals" {
+  days = deck_of([sample(1)]).forecast(monday, 100, 1h)
+  expect days.filter(day => day.reviews > 0).map(day => (day.start - monday) / 24h) == [0, 26, 94]
+}
+
+test "a backlog is worked off a budget at a time" {
+  days = deck_of(List.filled_by(3, id => sample(id))).forecast(monday, 3, 13s)
+  expect days == [
+    Day { start: monday, remembered: 3, due: 3, due_time: 18s, reviews: 2, review_time: 12s },
+    Day { start: monday + 24h, remembered: 3, due: 1, due_time: 6s, reviews: 1, review_time: 6s },
+    Day { start: monday + 48h, remembered: 3, due: 0, due_time: 0s, reviews: 0, review_time: 0s },
+  ]
+}
+
+test "a card's other direction waits for the next day" {
+  days = deck_of([sample(1), sample(1, :backward)]).forecast(monday, 3, 1h)
+  expect days.map(day => (day.due, day.reviews)) == [(2, 1), (1, 1), (0, 0)]
+}
+
+test "forgotten cards come back sooner" {
+  days = deck_of(List.filled_by(200, id => sample(id))).forecast(monday, 4, 1h)
+  expect days.map(day => day.due) == [200, 0, 0, 20]
+}
+
+test "a removed card is no longer counted" {
+  var deck = deck_of([sample(1), sample(2)])
+  _ = deck.remove(sample(2).prompt())
+  expect deck.forecast(monday, 1, 0s).map(day => (day.remembered, day.due)) == [(1, 1)]
+}
+
+test "no days or no cards give an empty forecast, and impossible times are refused" {
+  deck = deck_of([sample(1)])
+  expect deck.forecast(monday, 0, 1h).is_empty()
+  expect Deck.new().forecast(monday, 2, 1h).map(day => day.due) == [0, 0]
+  expect deck.forecast(monday, 1, -1s) fails :negative_budget(_)
+  expect deck.forecast(monday, each(Size(1_000_000), 1 << 56), 1h) fails :bad_time(_)
+  expect deck.forecast(Moment.epoch() - 1s, 5, 1h) fails :bad_time(_)
+}
+
+fn after_a_break(edit rng: random.Rng) -> Deck {
+  deck_of(List.filled_by(2000, n => Card {
+    id: n / 2,
+    direction: Direction.all[n % 2],
+    difficulty: 1 + rng.below(10),
+    strength: 1h * (12 + rng.below(600)),
+    last_review: monday - 24h * 14 - 1h * rng.below(240),
+    answer_time: 1ms * (2000 + rng.below(10_000)),
+  }))
+}
+
+test "with no study, recall only falls and the backlog only grows" {
+  var rng = random.new(1)
+  days = after_a_break(edit rng).forecast(monday, 20, 0s)
+  for i in 1..days.size {
+    expect days[i].remembered < days[i - 1].remembered and days[i].due >= days[i - 1].due
+  }
+}
+
+// Chance alone moves the learner's counts by a few dozen of her 2,000 cards.
+test "the forecast is close to what happens to a learner who forgets at random" {
+  var rng = random.new(each(1, 2))
+  var deck = after_a_break(edit rng)
+  for day in deck.forecast(monday, 20, 20m) {
+    cards = deck.cards()
+    due = cards.count(card => card.last_review + card.strength <= day.start)
+    remembered = cards.sum(card => Int(card.recall(day.start))) / certain
+    expect (day.due - due).abs() <= 60 and (day.remembered - remembered).abs() <= 20
+
+    for review in deck.plan(day.start, 20m).reviews {
+      card = deck.get(review.prompt) else panic("a review is of one of the deck's cards")
+      answer: Answer = if rng.below(certain) < card.recall(day.start) { :good } else { :forgot }
+      _ = deck.record(review.prompt, answer, day.start)
+    }
+  }
+}
