@@ -1,6 +1,7 @@
-// Decks for the other tests.
+// Decks and a learner for the other tests.
 
-import flashcast { Card, Deck, Direction }
+import flashcast { Answer, Card, Deck, Direction, Prompt, certain }
+import random
 
 pub const monday = Moment.from_seconds(1_799_020_800)
 
@@ -13,4 +14,24 @@ pub fn deck_of(cards: [Card]) -> Deck {
   var deck = Deck.new()
   for card in cards { deck.put(card) }
   deck
+}
+
+pub fn after_a_break(edit rng: random.Rng) -> Deck {
+  deck_of(List.filled_by(2000, n => Card {
+    id: n / 2,
+    direction: Direction.all[n % 2],
+    difficulty: 1 + rng.below(10),
+    strength: 1h * (12 + rng.below(600)),
+    last_review: monday - 24h * 14 - 1h * rng.below(240),
+    answer_time: 1ms * (2000 + rng.below(10_000)),
+  }))
+}
+
+// Answers the prompts as a learner would who forgets at random, as often as the curve says.
+pub fn study(edit deck: Deck, prompts: [Prompt], now: Moment, edit rng: random.Rng) {
+  for prompt in prompts {
+    card = deck.get(prompt) else panic("a prompt is one of the deck's")
+    answer: Answer = if rng.below(certain) < card.recall(now) { :good } else { :forgot }
+    _ = deck.record(prompt, answer, now)
+  }
 }

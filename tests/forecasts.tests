@@ -1,6 +1,6 @@
-import flashcast { Answer, Card, Day, Deck, Direction, certain }
+import flashcast { Day, Deck, certain }
 import random
-import ./decks { deck_of, monday, sample }
+import ./decks { after_a_break, deck_of, monday, sample, study }
 
 test "a card comes back at growing intervals" {
   days = deck_of([sample(1)]).forecast(monday, 100, 1h)
@@ -41,17 +41,6 @@ test "no days or no cards give an empty forecast, and impossible times are refus
   expect deck.forecast(Moment.epoch() - 1s, 5, 1h) fails :bad_time(_)
 }
 
-fn after_a_break(edit rng: random.Rng) -> Deck {
-  deck_of(List.filled_by(2000, n => Card {
-    id: n / 2,
-    direction: Direction.all[n % 2],
-    difficulty: 1 + rng.below(10),
-    strength: 1h * (12 + rng.below(600)),
-    last_review: monday - 24h * 14 - 1h * rng.below(240),
-    answer_time: 1ms * (2000 + rng.below(10_000)),
-  }))
-}
-
 test "with no study, recall only falls and the backlog only grows" {
   var rng = random.new(1)
   days = after_a_break(edit rng).forecast(monday, 20, 0s)
@@ -70,10 +59,11 @@ test "the forecast is close to what happens to a learner who forgets at random" 
     remembered = cards.sum(card => Int(card.recall(day.start))) / certain
     expect (day.due - due).abs() <= 60 and (day.remembered - remembered).abs() <= 20
 
-    for review in deck.plan(day.start, 20m).reviews {
-      card = deck.get(review.prompt) else panic("a review is of one of the deck's cards")
-      answer: Answer = if rng.below(certain) < card.recall(day.start) { :good } else { :forgot }
-      _ = deck.record(review.prompt, answer, day.start)
-    }
+    study(
+      edit deck,
+      deck.plan(day.start, 20m).reviews.map(review => review.prompt),
+      day.start,
+      edit rng,
+    )
   }
 }

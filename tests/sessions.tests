@@ -1,6 +1,6 @@
-import flashcast { Card, Deck, Direction, Pool, Prompt, Session }
+import flashcast { Card, Deck, Direction, Pool, Prompt, Session, certain }
 import random
-import ./decks { deck_of, monday, sample }
+import ./decks { after_a_break, deck_of, monday, sample, study }
 
 fn ids(session: Session) -> List<Int> { session.reviews.map(review => review.prompt.id) }
 
@@ -116,4 +116,35 @@ test "a session is still filled when it takes many batches" {
 test "a due card is shown even if its score is tiny" {
   slow = Card { ..sample(1), strength: 1m, last_review: Moment.epoch(), answer_time: 1h }
   expect ids(deck_of([slow]).plan(monday, 1h)) == [1]
+}
+
+// What study apps usually do with a backlog.
+fn most_overdue_first(deck: Deck, now: Moment, budget: Duration) -> List<Prompt> {
+  var left = budget, prompts = List<Prompt>()
+  for card in deck.cards().sorted_by(card => card.last_review + card.strength) {
+    if card.last_review + card.strength <= now and card.answer_time <= left {
+      left -= card.answer_time
+      prompts.push(card.prompt())
+    }
+  }
+
+  prompts
+}
+
+fn remembered(deck: Deck, now: Moment) -> Int {
+  deck.estimates(now).recall.sum(chance => Int(chance)) / certain
+}
+
+test "after two weeks of short sessions, she remembers more than by most overdue first" {
+  var rng = random.new(each(1, 2))
+  var ours = after_a_break(edit rng)
+  var usual = copy ours
+  for day in 0..14 {
+    now = monday + 24h * day
+    study(edit ours, ours.plan(now, 5m).reviews.map(review => review.prompt), now, edit rng)
+    study(edit usual, most_overdue_first(usual, now, 5m), now, edit rng)
+  }
+
+  later = monday + 24h * each(14, 44, 180)
+  expect remembered(ours, later) > remembered(usual, later) + 20
 }
