@@ -46,7 +46,7 @@ pub fn Deck.cards(self) -> List<Card> {
 
 // Adds a card, or replaces the one that has the same id and direction.
 pub fn Deck.put(edit self, given: Card) fails Problem {
-  claim if fails { identical(self, old self) }
+  claim if to_memory(given) returns _ { succeeds } else { fails and identical(self, old self) }
   claim if succeeds {
     @get(given.prompt()) == to_card(given.prompt(), to_memory(given))
   }
@@ -76,6 +76,11 @@ pub fn Deck.remove(edit self, prompt: Prompt) -> Bool {
 pub fn Deck.record(edit self, prompt: Prompt, answer: Answer, time: Moment) -> Card fails Problem {
   claim if succeeds { @get(prompt) == result } else { identical(self, old self) }
   claim every other: Prompt { other == prompt or @get(other) == (old self).get(other) }
+  claim if succeeds {
+    (old self).get(prompt) is some(before)
+      and result.strength == 1m * to_memory(before).strength_after(answer, to_minute(time))
+  }
+
   claim if succeeds and answer is not :forgot {
     (old self).get(prompt) is some(before) and result.strength >= before.strength
   }
