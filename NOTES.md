@@ -13,3 +13,14 @@
 5. A session starts with the reviews that help most per minute, and leaves out no due card that it had time for, unless it has that card's other direction.
 6. Remembering a card never weakens it, and a better answer never leaves it weaker than a worse one would.
 7. An answer changes only the card that I answered, and a refused call changes nothing.
+
+## Other rules
+- Times and strengths are rounded down to a minute. Answering times are rounded up to a millisecond.
+- A card whose last review is in the future counts as just reviewed. It refuses answers until then, unless the app corrects it with `put`.
+- An answer changes neither the card's difficulty nor its usual answering time. Those are the app's to set.
+- No answer takes a strength above 100 years.
+- A card that's answered in under a second is scored as if it took a second, but a session charges its real time.
+- Of two cards with the same score, the one that's earlier in the deck goes first. Removing a card moves the last one into its place.
+- With `:all_cards`, a card that isn't due competes on its score like any other, and is left out if that's 0.
+- Each direction counts as a card in `size()` and in a forecast. Answering one direction doesn't change the other, which may be in the very next session.
+- There are no unseen cards. An app adds a card once it has been studied, with a strength of its choice.

@@ -1,2 +1,74 @@
 # flashcast
-A package that estimates the chance of recalling every flashcard today, and fills a limited study session with the reviews that should help most.
+A package that estimates the chance of recalling every flashcard today, and fills a limited study session with the reviews that should help most. It also updates strengths from the answers, and forecasts the coming workload. It reads no clock and saves nothing: your app passes the time, and keeps the cards.
+
+Add it to a project with `stet add PATH/TO/THIS/FOLDER study/flashcast`.
+
+```stet
+import study/flashcast { Card, Deck }
+
+fn main() {
+  now = Clock.now()
+  var deck = Deck.new()
+  deck.put(Card {
+    id: 1,
+    direction: :forward,  // The other direction is another Card with the same id.
+    difficulty: 5,
+    strength: 24h * 3,
+    last_review: now - 24h * 14,
+    answer_time: 6s,
+  })
+
+  for review in deck.plan(now, 20m).reviews {
+    updated = deck.record(review.prompt, :good, now)  // Save this card.
+    Console.print("card {updated.id} is due again in {updated.strength / 24h} days")
+  }
+
+  for day in deck.forecast(now, 30, 20m) {
+    if day.due > 0 { Console.print("{day.start}: {day.due} due, for {day.due_time}") }
+  }
+}
+```
+For a longer example, build the demo with `stet build demo/main.stet -o tmp/demo`, and run `tmp/demo`.
+
+| Call | What it does |
+|-|-|
+| `put(card)` | Adds a card, or replaces the one with that id and direction. |
+| `get(prompt)`, `remove(prompt)`, `cards()`, `size()` | A `Prompt` is an id and a direction. |
+| `estimates(now)` | Returns every card's recall and score by SIMD, in the order of `cards()`. `plain_estimates` does the same without SIMD, and `card.recall(now)` does one card's recall. |
+| `plan(now, budget)` | Returns a session of due cards. Add `:all_cards` to draw on those that aren't due yet too. |
+| `record(prompt, answer, time)` | Takes `:forgot`, `:hard`, `:good` or `:easy`, and returns the card with its new strength and last review. |
+| `forecast(now, days, daily_budget)` | For each day, says how many cards will be due, reviewed and remembered, and how long they'll take. |
+
+A difficulty is from 1 (easiest) to 10, a strength from a minute to 100 years, an answering time above 0 and up to an hour, and a time from 1970 to early 4011. These keep the arithmetic in 32-bit lanes. Anything else fails with a `Problem`, as does a negative budget, or an answer that's for an unknown card or older than its last review.
+
+## The model
+- **Recall** is `9s / (9s + t)`, at a time t after the last review. The strength s is how long it takes to fall to 90%, and then the card is *due*. A chance is a whole number out of `certain`, which is 65,536.
+- **A good answer** multiplies s by `1 + (26 - 2 × difficulty) × (1 - recall)`. A hard one gains half as much, and an easy one half as much again. Forgetting leaves a quarter of s, but at most a week. Any answer leaves at least 12 hours.
+- **The score** is how much a review now is expected to raise recall 30 days from now, for each minute of answering.
+- **A session** takes cards from the highest score down. It skips any that no longer fits, or whose other direction it has.
+- **The forecast** plays out a session every 24 hours, in which the learner forgets as many cards as the curve expects, and answers `:good` to the rest.
+
+## Speed
+These are for a million cards, on one core of an AMD EPYC. To time your own machine, build with `stet build bench/main.stet -o tmp/bench`, and run `tmp/bench`.
+
+| | AVX-512 | AVX2 |
+|-|-:|-:|
+| Plain estimates | 24 ms | 24 ms |
+| SIMD estimates | 1.0 ms | 2.5 ms |
+| A 20-minute session, with its estimates | 2.3 ms | 4.4 ms |
+| A 30-day forecast | 90 ms | 150 ms |
+
+## What's proved
+- A session's reviews are of the deck's cards, and their answering times add up to no more than its budget. Planning is refused only for a negative budget or a time that's out of range.
+- No session has two reviews of one card, in the same direction or in both.
+- The recall that `card.recall` predicts never rises as time passes.
+- Remembering a card never weakens it, and a better answer never leaves it weaker than a worse one would.
+- `put` and `record` leave every other card alone, and change nothing if they're refused. A card that the deck returns can be put back unchanged.
+
+## What's only tested
+- **That SIMD gives exactly the plain version's numbers.** It's tested on extremes, on generated cards, at the steps of its division, and on a million cards with real vector instructions. vector.stet explains why it should be exact.
+- That the recall from `estimates` is the same as `card.recall`, and so never rises either.
+- That a session takes the best cards first and leaves out none that it had room for, against a model that sorts the whole deck.
+- That the fixed-point benefit is within half a percentage point of the real-valued one, and that every due card has a score above 0.
+- Removing cards, against a Map.
+- The forecast's counts, against a simulated learner. She also remembers more with these sessions than by taking the most overdue cards first. She follows the same curve, so none of this shows that it fits real people.
