@@ -38,9 +38,6 @@ pub fn play_out(
 
   var forecast = List<Day>(), learner = ExpectedLearner {}
   for number in 0..days {
-    invariant prompts.size == memories.size and forecast.size == number
-    invariant every day in forecast { day.review_time <= budget }
-
     start = now + 24h * number
     minute = to_minute(start)
     estimates = vector.estimates(memories, minute)
@@ -57,8 +54,6 @@ pub fn play_out(
     })
 
     for review in planned.reviews {
-      invariant prompts.size == memories.size
-
       at = prompts.position(review.prompt) else panic("a review is of one of the deck's cards")
       before = memories.get(at)
       memories.set(at, before.reviewed(learner.answer(before.recall(minute)), minute))

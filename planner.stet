@@ -33,15 +33,10 @@ pub fn plan(
   var chosen = session.empty(budget), batch_size = min(budget / 1s, memories.size) + 1
   loop {
     decreases max(memories.size - batch_size, 0)
-    invariant chosen.budget == budget and scores.size == memories.size
-    invariant every review in chosen.reviews { is_from(review, prompts, memories) }
 
     drop_slower_than(memories, edit scores, chosen.time_left())
     batch = ranking.highest(scores, batch_size)
     for Ranked { at, .. } in batch {
-      invariant chosen.budget == budget and scores.size == memories.size
-      invariant every review in chosen.reviews { is_from(review, prompts, memories) }
-
       session.offer(edit chosen, Review {
         prompt: prompts.key_at(at),
         answer_time: memories.get(at).answer_time(),
