@@ -3,6 +3,7 @@
 
 import flashcast { Card, Deck, Direction, Pool }
 import random
+import /tests/plain
 
 const card_count = 1_000_000
 const last_minute = (1 << 30) - 1
@@ -47,26 +48,14 @@ fn main() {
     for pool in Pool.all { check_session(deck, now, budget, pool) }
   }
 
-  check(deck.forecast(now, 30, 20m).all(day => day.reviews > 0), "each day has a session")
+  ahead = deck.forecast(now, 30, 20m)
+  check(ahead.all(day => day.reviews > 0), "each day has a session")
+  check(ahead == plain.forecast(deck, now, 30, 20m), "the forecast is the plain one")
   Console.print("checked {card_count.with_commas()} cards in {Clock.monotonic() - start}")
 }
 
-// Walks the whole deck in order of score, and expects each card that could be next to be next.
 fn check_session(deck: Deck, now: Moment, budget: Duration, pool: Pool) {
-  reviews = deck.plan(now, budget, pool).reviews
-  cards = deck.cards()
-  scores = deck.plain_estimates(now).score
-  var order = List.filled_by(cards.size, at => at), left = budget, shown = Set<Int>()
-  order.sort_by_int(at => -Int(scores[at]))
-  for at in order {
-    card = cards[at]
-    is_due = card.last_review + card.strength <= now
-    is_wanted = is_due or (pool is :all_cards and scores[at] > 0)
-    if is_wanted and card.answer_time <= left and shown.add(card.id) {
-      check(reviews.get(shown.size - 1)?.prompt == card.prompt(), "the best card comes next")
-      left -= card.answer_time
-    }
-  }
-
-  check(reviews.size == shown.size, "the session has nothing else")
+  found = deck.plan(now, budget, pool).reviews.map(review => review.prompt)
+  expected = plain.session(deck, now, budget, pool).map(card => card.prompt())
+  check(found == expected, "a session of {budget} is the plain one")
 }

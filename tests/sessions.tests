@@ -1,6 +1,7 @@
 import flashcast { Card, Deck, Direction, Pool, Prompt, Session, certain }
 import random
 import ./decks { after_a_break, deck_of, monday, sample, study }
+import ./plain
 
 fn ids(session: Session) -> List<Int> { session.reviews.map(review => review.prompt.id) }
 
@@ -51,27 +52,10 @@ test "fractions of a millisecond can't add up to an overrun" {
   expect deck.plan(monday, 10s).reviews.size == 9
 }
 
-// The session as README.md describes it, by sorting the whole deck.
-fn model_session(deck: Deck, budget: Duration, pool: Pool) -> List<Prompt> {
-  cards = deck.cards()
-  scores = deck.estimates(monday).score
-  var left = budget, shown = Set<Int>(), prompts = List<Prompt>()
-  for at in List.filled_by(cards.size, at => at).sorted_by(at => (-Int(scores[at]), at)) {
-    card = cards[at]
-    is_wanted =
-      card.last_review + card.strength <= monday or (pool is :all_cards and scores[at] > 0)
-    if is_wanted and card.answer_time <= left and shown.add(card.id) {
-      left -= card.answer_time
-      prompts.push(card.prompt())
-    }
-  }
-
-  prompts
-}
-
 fn expect_right_session(deck: Deck, budget: Duration, pool: Pool) {
   session = deck.plan(monday, budget, pool)
-  expect session.reviews.map(review => review.prompt) == model_session(deck, budget, pool)
+  expect session.reviews.map(review => review.prompt)
+    == plain.session(deck, monday, budget, pool).map(card => card.prompt())
   expect session.time <= budget and Set.of(ids(session)).size == session.reviews.size
 }
 

@@ -1,0 +1,75 @@
+// Compares sessions and forecasts with the plain versions, on decks of many shapes.
+
+import flashcast { Card, Deck, Direction, Pool }
+import random
+import ./decks { monday, sample }
+import ./plain
+
+// `usual` is like a real learner's. `any_scale` has numbers from the smallest to the largest, and
+// reviews in the future. `alike` is mostly ties. `fresh` has weak cards, whose scores move quickly.
+type Shape = usual | any_scale | alike | fresh
+
+// A number from 1 to `last`, whose number of bits is as likely to be small as large.
+fn any_scale(edit rng: random.Rng, last: Int) -> Int {
+  1 + rng.below(max(last >> rng.below(last.bit_width()), 1))
+}
+
+fn any_card(edit rng: random.Rng, shape: Shape, id: Int, direction: Direction) -> Card {
+  (strength, age, answer_ms) = match shape {
+    :usual => {
+      minutes = 1440 + rng.below(1440 << rng.below(10))
+      (minutes, 14 * 1440 + rng.below(minutes), 2000 + rng.below(18_001))
+    }
+    :any_scale => (
+      any_scale(edit rng, 36_525 * 1440),
+      any_scale(edit rng, 50 * 365 * 1440) - any_scale(edit rng, 10_000),
+      any_scale(edit rng, 3_600_000),
+    )
+    :alike => (1440 << rng.below(2), 3 * 1440, 3000 + 4000 * rng.below(2))
+    :fresh => (any_scale(edit rng, 4000), any_scale(edit rng, 4000) - 1, 500 + rng.below(9000))
+  }
+
+  Card {
+    id,
+    direction,
+    difficulty: if shape is :alike { 5 } else { 1 + rng.below(10) },
+    strength: 1m * strength,
+    last_review: monday - 1m * age,
+    answer_time: 1ms * answer_ms,
+  }
+}
+
+// Some of its cards are replaced or removed, and a card's two directions may be far apart.
+fn any_deck(edit rng: random.Rng, shape: Shape, puts: Int) -> Deck {
+  var deck = Deck.new()
+  for _ in 0..puts {
+    id = rng.below(puts) * 1_000_000_007
+    deck.put(any_card(edit rng, shape, id, Direction.all[rng.below(2)]))
+    if rng.below(10) == 0 {
+      _ = deck.remove(sample(rng.below(puts) * 1_000_000_007).prompt())
+    }
+  }
+
+  deck
+}
+
+fn expect_plain_answers(deck: Deck, days: Size, budget: Duration) {
+  for pool in Pool.all {
+    expect deck.plan(monday, budget, pool).reviews.map(review => review.prompt)
+      == plain.session(deck, monday, budget, pool).map(card => card.prompt())
+  }
+
+  expect deck.forecast(monday, days, budget) == plain.forecast(deck, monday, days, budget)
+}
+
+test "generated decks get the plain sessions and forecasts" (seed: u32, shape: Shape, puts: u8) {
+  var rng = random.new(seed)
+  deck = any_deck(edit rng, shape, puts)
+  expect_plain_answers(deck, Size(rng.below(14)), 1ms * any_scale(edit rng, 1_000_000))
+}
+
+test "so do large decks, for a month" {
+  set_time_limit(120s)
+  var rng = random.new(1)
+  expect_plain_answers(any_deck(edit rng, each(Shape.all), 3000), 30, each(5s, 5m, 24h))
+}
