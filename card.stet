@@ -2,7 +2,9 @@
 
 must not panic
 
-import ./memory { AnswerMs, Chance, Difficulty, Memory, Minute, Strength }
+import ./memory {
+  AnswerMs, Chance, Difficulty, Memory, Minute, Strength, last_minute, max_answer_ms, max_strength,
+}
 
 pub type Direction = forward | backward
 
@@ -55,18 +57,33 @@ pub fn Card.recall(self, now: Moment) -> Chance fails Problem {
   to_memory(self).recall(to_minute(now))
 }
 
+// These test a number's range before they divide it, since an unsigned division is much quicker.
 pub fn to_minute(time: Moment) -> Minute {
-  Minute.of(time.micros().floor_div(micros_per_minute)) else fail Problem.bad_time(time)
+  micros = time.micros()
+  if not 0 <= micros < (last_minute + 1) * micros_per_minute { fail Problem.bad_time(time) }
+  Minute(micros / micros_per_minute)
 }
 
 pub fn to_memory(card: Card) -> Memory {
   claim if succeeds { result.answer_time() >= card.answer_time }
 
-  difficulty = Difficulty.of(card.difficulty) else fail Problem.bad_difficulty(card.difficulty)
-  strength = Strength.of(card.strength / 1m) else fail Problem.bad_strength(card.strength)
-  answer_ms = AnswerMs.of(card.answer_time.micros().ceil_div(micros_per_ms))
-    else fail Problem.bad_answer_time(card.answer_time)
-  Memory { difficulty, strength, last_review: to_minute(card.last_review), answer_ms }
+  strength = card.strength.micros()
+  answer_time = card.answer_time.micros()
+  if not 1 <= card.difficulty <= 10 { fail Problem.bad_difficulty(card.difficulty) }
+  if not micros_per_minute <= strength < (max_strength + 1) * micros_per_minute {
+    fail Problem.bad_strength(card.strength)
+  }
+
+  if not 0 < answer_time <= max_answer_ms * micros_per_ms {
+    fail Problem.bad_answer_time(card.answer_time)
+  }
+
+  Memory {
+    difficulty: Difficulty(card.difficulty),
+    strength: Strength(strength / micros_per_minute),
+    last_review: to_minute(card.last_review),
+    answer_ms: AnswerMs((answer_time + (micros_per_ms - 1)) / micros_per_ms),
+  }
 }
 
 pub fn to_card(prompt: Prompt, memory: Memory) -> Card {

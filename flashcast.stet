@@ -10,6 +10,7 @@ import ./columns { Columns }
 import ./forecast
 import ./memory
 import ./planner
+import ./prompts { Prompts }
 import ./session { Budget }
 import ./vector
 
@@ -29,9 +30,9 @@ pub type Chance = memory.Chance
 pub const certain = memory.certain
 
 // A learner's cards. The prompt at each position has its memory at the same position.
-pub type Deck { prompts: Set<Prompt>, memories: Columns } where prompts.size == memories.size
+pub type Deck { prompts: Prompts, memories: Columns } where prompts.size() == memories.size
 
-pub fn Deck.new() -> Deck { Deck { prompts: Set(), memories: Columns.new() } }
+pub fn Deck.new() -> Deck { Deck { prompts: Prompts.new(), memories: Columns.new() } }
 
 pub fn Deck.size(self) -> Size { @memories.size }
 
@@ -41,33 +42,22 @@ pub fn Deck.get(self, prompt: Prompt) -> Card? {
 
 // The cards in the order that they were added, except that a removal moves the last into the gap.
 pub fn Deck.cards(self) -> List<Card> {
-  List.filled_by(@size(), at => to_card(@prompts.key_at(at), @memories.get(at)))
+  List.filled_by(@size(), at => to_card(@prompts.prompt_at(at), @memories.get(at)))
 }
 
 // Adds a card, or replaces the one that has the same id and direction.
 pub fn Deck.put(edit self, given: Card) fails Problem {
   claim if to_memory(given) returns _ { succeeds } else { fails and identical(self, old self) }
-  claim if succeeds {
-    @get(given.prompt()) == to_card(given.prompt(), to_memory(given))
-  }
-
-  claim every other: Prompt {
-    other == given.prompt() or @get(other) == (old self).get(other)
-  }
 
   state = to_memory(given)
-  if @prompts.position(given.prompt()) is some(at) {
-    @memories.set(at, state)
-  } else {
-    @prompts.add(given.prompt())
-    @memories.push(state)
-  }
+  at = @prompts.position_or_add(given.prompt())
+  if at < @memories.size { @memories.set(at, state) } else { @memories.push(state) }
 }
 
 // Removes one direction of a card, and returns false if the deck didn't have it.
 pub fn Deck.remove(edit self, prompt: Prompt) -> Bool {
   at = @prompts.position(prompt) else return false
-  @prompts.swap_remove(prompt)
+  @prompts.swap_remove(at)
   @memories.swap_remove(at)
   true
 }
@@ -75,7 +65,6 @@ pub fn Deck.remove(edit self, prompt: Prompt) -> Bool {
 // Updates a card's strength and last review from an answer, and returns it for the app to save.
 pub fn Deck.record(edit self, prompt: Prompt, answer: Answer, time: Moment) -> Card fails Problem {
   claim if succeeds { @get(prompt) == result } else { identical(self, old self) }
-  claim every other: Prompt { other == prompt or @get(other) == (old self).get(other) }
   claim if succeeds {
     (old self).get(prompt) is some(before)
       and result.strength == 1m * to_memory(before).strength_after(answer, to_minute(time))
@@ -114,12 +103,6 @@ pub fn Deck.plan(self, now: Moment, budget: Duration, pool: Pool = :due_cards) -
   claim succeeds == (budget >= 0s and 0s <= now - Moment.epoch() < 1m * (memory.last_minute + 1))
   claim if succeeds {
     result.reviews.sum(review => review.answer_time.micros()) <= budget.micros()
-  }
-
-  claim if succeeds {
-    every review in result.reviews {
-      @get(review.prompt) is some(found) and found.answer_time == review.answer_time
-    }
   }
 
   minute = to_minute(now)

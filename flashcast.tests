@@ -1,3 +1,4 @@
+import random
 import ./tests/decks { deck_of, monday, sample }
 
 test "an answer updates one direction of one card" {
@@ -22,8 +23,12 @@ test "an answer in the same minute as the last one is accepted" {
   expect deck.record(Prompt { id: 1 }, :good, monday + 20s).strength == 60h
 }
 
-type FewIds = Int where 0 <= it < 4
-type Step = put(FewIds, Direction, u8) | remove(FewIds, Direction)
+type FewIds = Int where 0 <= it < 8
+
+type Step =
+  | put(FewIds, Direction, u8)
+  | remove(FewIds, Direction)
+  | record(FewIds, Direction, Answer)
 
 test "a deck behaves like a Map of cards" (steps: List<Step>) {
   var deck = Deck.new(), model = Map<Prompt, Card>()
@@ -39,11 +44,44 @@ test "a deck behaves like a Map of cards" (steps: List<Step>) {
         expect deck.remove(prompt) == (model.swap_remove(prompt) is not none)
         expect deck.get(prompt) is none
       }
+      :record(id, direction, answer) => {
+        prompt = Prompt { id, direction }
+        if model.has(prompt) {
+          model[prompt] = deck.record(prompt, answer, monday)
+        } else {
+          expect deck.record(prompt, answer, monday) fails :unknown_card(_)
+        }
+      }
     }
 
     expect deck.size() == model.size and deck.cards() == model.values()
-    expect model.all((prompt, expected) => deck.get(prompt) == expected)
+    for id in 0..8 {
+      for direction in Direction.all {
+        expect deck.get(Prompt { id, direction }) == model.get(Prompt { id, direction })
+      }
+    }
   }
+}
+
+test "so does a large deck with scattered ids" {
+  var deck = Deck.new(), model = Map<Prompt, Card>(), rng = random.new(1)
+  ids = List.filled_by(1500, _ => rng.below(Int.max_value()) - rng.below(Int.max_value()))
+  for step in 0..10_000 {
+    given = Card {
+      ..sample(ids[rng.below(ids.size)], Direction.all[rng.below(2)]),
+      strength: 1h + 1m * step,
+    }
+
+    expect deck.get(given.prompt()) == model.get(given.prompt())
+    if rng.below(3) == 0 {
+      expect deck.remove(given.prompt()) == (model.swap_remove(given.prompt()) is not none)
+    } else {
+      deck.put(given)
+      model[given.prompt()] = given
+    }
+  }
+
+  expect deck.cards() == model.values()
 }
 
 test "the estimates are in the deck's order, and agree with each card's own recall" {

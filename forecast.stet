@@ -2,10 +2,11 @@
 
 must only panic explicitly
 
-import ./card { Problem, Prompt, to_minute }
+import ./card { Problem, to_minute }
 import ./columns { Columns, block_size }
 import ./memory { Answer, Chance, Minute, certain }
 import ./planner
+import ./prompts { Prompts }
 import ./session { Budget }
 import ./vector
 
@@ -20,13 +21,13 @@ pub data Day {
 }
 
 pub fn play_out(
-  prompts: Set<Prompt>,
+  prompts: Prompts,
   take memories: Columns,
   now: Moment,
   days: Size,
   budget: Budget,
 ) -> List<Day> fails Problem {
-  require prompts.size == memories.size
+  require prompts.size() == memories.size
 
   claim if succeeds {
     result.size == days and every day in result { day.review_time <= budget }

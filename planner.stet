@@ -2,10 +2,10 @@
 
 must only panic explicitly
 
-import ./card { Prompt }
 import ./columns { Columns, block_size }
 import ./memory { Minute, max_answer_ms }
 import ./ranking { Ranked }
+import ./prompts { Prompts }
 import ./session { Budget, Review, Session }
 
 // The cards that a session may draw on. `all_cards` adds those that aren't due yet, if a review
@@ -13,17 +13,16 @@ import ./session { Budget, Review, Session }
 pub type Pool = due_cards | all_cards
 
 pub fn plan(
-  prompts: Set<Prompt>,
+  prompts: Prompts,
   memories: Columns,
   take scores: List<u32>,
   now: Minute,
   budget: Budget,
   pool: Pool,
 ) -> Session {
-  require prompts.size == memories.size, scores.size == memories.size
+  require prompts.size() == memories.size, scores.size == memories.size
 
   claim result.budget == budget
-  claim every review in result.reviews { is_from(review, prompts, memories) }
 
   // A score of 0 takes a card out of the running. A due card's score always starts above that.
   if pool is :due_cards { drop_not_due(memories, edit scores, now) }
@@ -38,7 +37,7 @@ pub fn plan(
     batch = ranking.highest(scores, batch_size)
     for Ranked { at, .. } in batch {
       session.offer(edit chosen, Review {
-        prompt: prompts.key_at(at),
+        prompt: prompts.prompt_at(at),
         answer_time: memories.get(at).answer_time(),
       })
 
@@ -73,11 +72,4 @@ simd fn drop_slower_than(memories: Columns, edit scores: [u32], limit: Duration)
       row[k] = if block.answer_ms[k] <= limit_ms { row[k] } else { 0 }
     }
   }
-}
-
-// Whether a review is of one of the deck's cards, and is charged that card's answering time.
-pub spec fn is_from(review: Review, prompts: Set<Prompt>, memories: Columns) -> Bool {
-  prompts.position(review.prompt) is some(at)
-    and at < memories.size
-    and review.answer_time == memories.get(at).answer_time()
 }

@@ -55,8 +55,9 @@ fn any_deck(edit rng: random.Rng, shape: Shape, puts: Int) -> Deck {
 
 fn expect_plain_answers(deck: Deck, days: Size, budget: Duration) {
   for pool in Pool.all {
-    expect deck.plan(monday, budget, pool).reviews.map(review => review.prompt)
-      == plain.session(deck, monday, budget, pool).map(card => card.prompt())
+    expect deck.plan(monday, budget, pool).reviews
+        .map(review => (review.prompt, review.answer_time))
+      == plain.session(deck, monday, budget, pool).map(card => (card.prompt(), card.answer_time))
   }
 
   expect deck.forecast(monday, days, budget) == plain.forecast(deck, monday, days, budget)

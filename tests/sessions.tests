@@ -54,8 +54,8 @@ test "fractions of a millisecond can't add up to an overrun" {
 
 fn expect_right_session(deck: Deck, budget: Duration, pool: Pool) {
   session = deck.plan(monday, budget, pool)
-  expect session.reviews.map(review => review.prompt)
-    == plain.session(deck, monday, budget, pool).map(card => card.prompt())
+  expect session.reviews.map(review => (review.prompt, review.answer_time))
+    == plain.session(deck, monday, budget, pool).map(card => (card.prompt(), card.answer_time))
   expect session.time <= budget and Set.of(ids(session)).size == session.reviews.size
 }
 
