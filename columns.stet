@@ -4,56 +4,93 @@ must only panic explicitly
 
 import ./memory { AnswerMs, Difficulty, Memory, Minute, Strength }
 
-pub const block_size = 128
+pub const block_size = 64
 
-// Lanes past the end of the list hold valid numbers that mean nothing. So vector code can always
-// work on a whole block, and needs no second loop for what's left over.
-pub data Block {
-  strength: [Strength; block_size] = [1; block_size],
-  last_review: [Minute; block_size] = [0; block_size],
-  answer_ms: [AnswerMs; block_size] = [1; block_size],
-  difficulty: [Difficulty; block_size] = [1; block_size],
+// Borrowed columns of one length. A forecast puts its own copies of the first two in one of these.
+pub data Sheet {
+  strength: [Strength],
+  last_review: [Minute],
+  answer_ms: [AnswerMs],
+  difficulty: [Difficulty],
+}
+  where last_review.size == strength.size,
+    answer_ms.size == strength.size,
+    difficulty.size == strength.size
+
+pub inline fn Sheet.size(self) -> Size { @strength.size }
+
+pub inline fn Sheet.block(self, start: Size) -> Sheet {
+  require start + block_size <= @size()
+
+  claim result.size() == block_size
+
+  end = start + block_size
+  Sheet {
+    strength: @strength[start..end],
+    last_review: @last_review[start..end],
+    answer_ms: @answer_ms[start..end],
+    difficulty: @difficulty[start..end],
+  }
 }
 
-pub type Columns { pub readonly blocks: List<Block> = [], pub readonly size: Size = 0 }
-  where blocks.size == size.ceil_div(block_size)
+// Each column is padded to a whole number of blocks, with valid numbers that mean nothing. So
+// vector code needs no second loop for what's left over.
+pub type Columns {
+  strength: List<Strength> = [],
+  last_review: List<Minute> = [],
+  answer_ms: List<AnswerMs> = [],
+  difficulty: List<Difficulty> = [],
+  pub readonly size: Size = 0,
+}
+  where strength.size == size.ceil_div(block_size) * block_size,
+    last_review.size == strength.size,
+    answer_ms.size == strength.size,
+    difficulty.size == strength.size
 
 pub fn Columns.new() -> Columns { Columns {} }
+
+// The columns with their padding.
+pub inline fn Columns.sheet(self) -> Sheet {
+  claim result.size() == @size.ceil_div(block_size) * block_size
+
+  Sheet {
+    strength: @strength,
+    last_review: @last_review,
+    answer_ms: @answer_ms,
+    difficulty: @difficulty,
+  }
+}
 
 pub fn Columns.get(self, at: Size) -> Memory {
   require at < @size
 
-  block = @blocks[at / block_size]
-  lane = at % block_size
   Memory {
-    difficulty: block.difficulty[lane],
-    strength: block.strength[lane],
-    last_review: block.last_review[lane],
-    answer_ms: block.answer_ms[lane],
+    difficulty: @difficulty[at],
+    strength: @strength[at],
+    last_review: @last_review[at],
+    answer_ms: @answer_ms[at],
   }
 }
 
-pub fn Columns.set(edit self, at: Size, state: Memory) {
-  require at < @size
+// Replaces the memory at a position, or adds one at the end.
+pub inline fn Columns.put(edit self, at: Size, state: Memory) {
+  require at <= @size
 
-  claim @size == old @size and @get(at) == state
-  claim every other in 0..@size { other == at or @get(other) == (old self).get(other) }
+  claim @size == max(old @size, at + 1) and @get(at) == state
+  claim every other in 0..old @size { other == at or @get(other) == (old self).get(other) }
 
-  edit block = @blocks[at / block_size]
-  lane = at % block_size
-  block.difficulty[lane] = state.difficulty
-  block.strength[lane] = state.strength
-  block.last_review[lane] = state.last_review
-  block.answer_ms[lane] = state.answer_ms
-}
+  if at == @strength.size {
+    @strength.grow_by(block_size, 1)
+    @last_review.grow_by(block_size, 0)
+    @answer_ms.grow_by(block_size, 1)
+    @difficulty.grow_by(block_size, 1)
+  }
 
-pub fn Columns.push(edit self, state: Memory) {
-  claim @size == old @size + 1 and @get(old @size) == state
-  claim every other in 0..old @size { @get(other) == (old self).get(other) }
-
-  if @size % block_size == 0 { @blocks.push(Block {}) }
-  @size += 1
-  @set(@size - 1, state)
+  @size = max(@size, at + 1)
+  @difficulty[at] = state.difficulty
+  @strength[at] = state.strength
+  @last_review[at] = state.last_review
+  @answer_ms[at] = state.answer_ms
 }
 
 // Removes a memory, and moves the last one into the gap.
@@ -62,7 +99,11 @@ pub fn Columns.swap_remove(edit self, at: Size) {
 
   claim @size == old @size - 1
 
-  @set(at, @get(@size - 1))
+  @put(at, @get(@size - 1))
   @size -= 1
-  @blocks.truncate(@size.ceil_div(block_size))
+  padded_size = @size.ceil_div(block_size) * block_size
+  @strength.truncate(padded_size)
+  @last_review.truncate(padded_size)
+  @answer_ms.truncate(padded_size)
+  @difficulty.truncate(padded_size)
 }

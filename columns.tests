@@ -11,7 +11,7 @@ test "it behaves like a list while it grows and shrinks by several blocks" {
   var columns = Columns.new(), model = List<Memory>()
   for _ in 0..2 {
     for n in 0..3 * block_size + 1 {
-      columns.push(numbered(n))
+      columns.put(n, numbered(n))
       model.push(numbered(n))
     }
 
@@ -22,6 +22,6 @@ test "it behaves like a list while it grows and shrinks by several blocks" {
       _ = model.swap_remove(at)
     }
 
-    expect columns.blocks.is_empty()
+    expect columns.sheet().size() == 0
   }
 }

@@ -50,8 +50,7 @@ pub fn Deck.put(edit self, given: Card) fails Problem {
   claim if to_memory(given) returns _ { succeeds } else { fails and identical(self, old self) }
 
   state = to_memory(given)
-  at = @prompts.position_or_add(given.prompt())
-  if at < @memories.size { @memories.set(at, state) } else { @memories.push(state) }
+  @memories.put(@prompts.position_or_add(given.prompt()), state)
 }
 
 // Removes one direction of a card, and returns false if the deck didn't have it.
@@ -82,7 +81,7 @@ pub fn Deck.record(edit self, prompt: Prompt, answer: Answer, time: Moment) -> C
   if now < before.last_review { fail Problem.before_last_review(time) }
 
   after = before.reviewed(answer, now)
-  @memories.set(at, after)
+  @memories.put(at, after)
   to_card(prompt, after)
 }
 

@@ -57,7 +57,7 @@ pub fn play_out(
     for review in planned.reviews {
       at = prompts.position(review.prompt) else panic("a review is of one of the deck's cards")
       before = memories.get(at)
-      memories.set(at, before.reviewed(learner.answer(before.recall(minute)), minute))
+      memories.put(at, before.reviewed(learner.answer(before.recall(minute)), minute))
     }
   }
 
@@ -89,18 +89,13 @@ simd fn expected_count(chances: [u32]) -> Int {
 
 // How many cards are due, and how long they'd take.
 simd fn backlog(memories: Columns, now: Minute) -> (Int, Duration) {
-  var count = 0, time = 0s
-  for index, block in memories.blocks {
-    var block_count: u32 = 0, block_ms: u32 = 0
-    for k in 0..min(block_size, memories.size - index * block_size) {
-      is_due = block.last_review[k] + block.strength[k] <= now
-      block_count += if is_due { 1 } else { 0 }
-      block_ms += if is_due { block.answer_ms[k] } else { 0 }
-    }
-
-    count += block_count
-    time += 1ms * block_ms
+  cards = memories.sheet()
+  var count = 0, ms = 0
+  for k in 0..memories.size {
+    is_due = cards.last_review[k] + cards.strength[k] <= now
+    count += if is_due { 1 } else { 0 }
+    ms += if is_due { cards.answer_ms[k] } else { 0 }
   }
 
-  (count, time)
+  (count, 1ms * ms)
 }

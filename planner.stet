@@ -2,7 +2,7 @@
 
 must only panic explicitly
 
-import ./columns { Columns, block_size }
+import ./columns { Columns }
 import ./memory { Minute, max_answer_ms }
 import ./ranking { Ranked }
 import ./prompts { Prompts }
@@ -52,11 +52,9 @@ pub fn plan(
 simd fn drop_not_due(memories: Columns, edit scores: [u32], now: Minute) {
   require scores.size == memories.size
 
-  for index, block in memories.blocks {
-    edit row = scores[index * block_size..min((index + 1) * block_size, scores.size)]
-    for k in 0..row.size {
-      row[k] = if block.last_review[k] + block.strength[k] <= now { row[k] } else { 0 }
-    }
+  cards = memories.sheet()
+  for k in 0..scores.size {
+    scores[k] = if cards.last_review[k] + cards.strength[k] <= now { scores[k] } else { 0 }
   }
 }
 
@@ -66,10 +64,8 @@ simd fn drop_slower_than(memories: Columns, edit scores: [u32], limit: Duration)
   if limit >= 1ms * max_answer_ms { return }
 
   limit_ms = u32(limit.ms())
-  for index, block in memories.blocks {
-    edit row = scores[index * block_size..min((index + 1) * block_size, scores.size)]
-    for k in 0..row.size {
-      row[k] = if block.answer_ms[k] <= limit_ms { row[k] } else { 0 }
-    }
+  cards = memories.sheet()
+  for k in 0..scores.size {
+    scores[k] = if cards.answer_ms[k] <= limit_ms { scores[k] } else { 0 }
   }
 }

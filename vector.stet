@@ -3,7 +3,7 @@
 
 must only panic explicitly
 
-import ./columns { Block, Columns, block_size }
+import ./columns { Columns, Sheet, block_size }
 import ./memory {
   Minute, certain, horizon, max_strength, max_strength_after_lapse, min_scored_ms, ms_per_minute,
   refreshed_strength,
@@ -33,8 +33,9 @@ pub simd fn estimates(memories: Columns, now: Minute) -> Estimates {
   score.reserve(memories.size + block_size)
 
   var recall_row: Row = [0; block_size], score_row: Row = [0; block_size]
-  for block in memories.blocks {
-    estimate_block(block, now, edit recall_row, edit score_row)
+  cards = memories.sheet()
+  for number in 0..cards.size() / block_size {
+    estimate_block(cards.block(number * block_size), now, edit recall_row, edit score_row)
     recall.extend(recall_row)
     score.extend(score_row)
   }
@@ -46,7 +47,9 @@ pub simd fn estimates(memories: Columns, now: Minute) -> Estimates {
 
 // Each division waits for the one before it, so one loop over all the steps would leave the
 // processor idle. Four short loops are about half again as fast.
-inline fn estimate_block(block: Block, now: Minute, edit recall: Row, edit score: Row) {
+inline fn estimate_block(block: Sheet, now: Minute, edit recall: Row, edit score: Row) {
+  require block.size() == block_size
+
   var without_review: Row = [0; block_size]
   var grown: Row = [0; block_size]
   var benefit: Row = [0; block_size]

@@ -3,7 +3,7 @@ import ./memory { AnswerMs, Difficulty, Memory, Strength, last_minute, max_answe
 
 fn columns_of(states: [Memory]) -> Columns {
   var memories = Columns.new()
-  for state in states { memories.push(state) }
+  for state in states { memories.put(memories.size, state) }
   memories
 }
 
