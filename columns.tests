@@ -7,10 +7,10 @@ fn numbered(n: Int) -> Memory {
   }
 }
 
-test "it behaves like a list while it grows and shrinks by several blocks" {
+test "it behaves like a list while it grows and shrinks several times" {
   var columns = Columns.new(), model = List<Memory>()
   for _ in 0..2 {
-    for n in 0..3 * block_size + 1 {
+    for n in 0..385 {
       columns.put(n, numbered(n))
       model.push(numbered(n))
     }
@@ -22,6 +22,6 @@ test "it behaves like a list while it grows and shrinks by several blocks" {
       _ = model.swap_remove(at)
     }
 
-    expect columns.sheet().size() == 0
+    expect columns.size == 0
   }
 }

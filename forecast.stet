@@ -3,7 +3,7 @@
 must only panic explicitly
 
 import ./card { Problem, to_minute }
-import ./columns { Columns, block_size }
+import ./columns { Columns }
 import ./memory { Answer, Chance, Minute, certain }
 import ./planner
 import ./prompts { Prompts }
@@ -78,7 +78,7 @@ fn ExpectedLearner.answer(edit self, recall: Chance) -> Answer {
 // The sum of the chances, to the nearest card.
 simd fn expected_count(chances: [u32]) -> Int {
   var total = certain / 2
-  for row in chances.chunks(block_size) {
+  for row in chances.chunks(128) {
     var row_total = 0
     for chance in row { row_total += chance }
     total = total.checked_add(row_total) else panic("2^47 cards wouldn't fit in memory")

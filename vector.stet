@@ -3,10 +3,11 @@
 
 must only panic explicitly
 
-import ./columns { Columns, Sheet, block_size }
+import cpu/simd512
+import ./columns { Columns }
 import ./memory {
-  Minute, certain, horizon, max_strength, max_strength_after_lapse, min_scored_ms, ms_per_minute,
-  refreshed_strength,
+  Memory, Minute, Strength, certain, horizon, max_strength, max_strength_after_lapse, min_scored_ms,
+  ms_per_minute, refreshed_strength,
 }
 
 // Each list has a number for each card, in the deck's order.
@@ -22,69 +23,57 @@ pub fn plain_estimates(memories: Columns, now: Minute) -> Estimates {
   }
 }
 
-type Row = [u32; block_size]
-
 pub simd fn estimates(memories: Columns, now: Minute) -> Estimates {
   tested claim same as plain_estimates
   claim result.score.size == memories.size
 
-  var recall = List<u32>(), score = List<u32>()
-  recall.reserve(memories.size + block_size)
-  score.reserve(memories.size + block_size)
-
-  var recall_row: Row = [0; block_size], score_row: Row = [0; block_size]
+  simd512.enable()
   cards = memories.sheet()
-  for number in 0..cards.size() / block_size {
-    estimate_block(cards.block(number * block_size), now, edit recall_row, edit score_row)
-    recall.extend(recall_row)
-    score.extend(score_row)
+  var recall = List.filled(cards.size(), u32(0)), score = List.filled(cards.size(), u32(0))
+  for at in 0..cards.size() {
+    found = estimate(cards.get(at), now)
+    recall[at] = found.recall
+    score[at] = found.score
   }
 
-  recall.truncate(memories.size)
-  score.truncate(memories.size)
   Estimates { recall, score }
 }
 
-// Each division waits for the one before it, so one loop over all the steps would leave the
-// processor idle. Four short loops are about half again as fast.
-inline fn estimate_block(block: Sheet, now: Minute, edit recall: Row, edit score: Row) {
-  require block.size() == block_size
+// `grown` is the strength after a good answer.
+pub data Estimate { recall: u32, grown: Strength, score: u32 }
 
-  var without_review: Row = [0; block_size]
-  var grown: Row = [0; block_size]
-  var benefit: Row = [0; block_size]
-  for k in 0..block_size {
-    elapsed = max(now, block.last_review[k]) -% block.last_review[k]
-    recall[k] = curve(block.strength[k], elapsed)
-    without_review[k] = curve(block.strength[k], elapsed +% horizon)
-  }
+// One lane's work.
+pub inline fn estimate(card: Memory, now: Minute) -> Estimate {
+  recall = curve(card.strength, card.elapsed(now))
+  without_review = curve(card.strength, card.elapsed(now) + horizon)
 
-  for k in 0..block_size {
-    faded = share_of(block.strength[k], certain -% recall[k])
+  // This is at most 25 times max_strength, which is under 2^31.
+  gained =
+    card.strength +% share_of(card.strength, certain -% recall) *% (26 - 2 * u32(card.difficulty))
+  grown = Strength(min(max(gained, refreshed_strength), max_strength))
 
-    // This is at most 25 times max_strength, which is under 2^31.
-    strength = block.strength[k] +% faded *% (26 - 2 * u32(block.difficulty[k]))
-    grown[k] = min(max(strength, refreshed_strength), max_strength)
-  }
-
-  for k in 0..block_size {
-    lapsed = min(max(u32(block.strength[k]) >> 2, refreshed_strength), max_strength_after_lapse)
-
-    // The two weights add up to 2^16, and both curves are below that, so the sum fits.
-    remembered = recall[k] *% curve(grown[k], horizon)
-    forgotten = (certain -% recall[k]) *% curve(lapsed, horizon)
-    benefit[k] = max((remembered +% forgotten) >> 16, without_review[k]) -% without_review[k]
-  }
-
-  for k in 0..block_size {
-    score[k] =
-      scaled_quotient(benefit[k], ms_per_minute, max(u32(block.answer_ms[k]), min_scored_ms))
-  }
+  // The mean of the two chances, weighted by recall. A lapse never leaves the higher one.
+  if_forgotten = at_horizon(lapsed(card.strength))
+  with_review = if_forgotten +% ((recall *% (at_horizon(grown) -% if_forgotten)) >> 16)
+  benefit = max(with_review, without_review) - without_review
+  score = scaled_quotient(benefit, ms_per_minute, max(u32(card.answer_ms), min_scored_ms))
+  Estimate { recall, grown, score }
 }
 
-inline fn curve(strength: u32, elapsed: u32) -> u32 {
+// The strength after a card is forgotten.
+pub inline fn lapsed(strength: Strength) -> Strength {
+  Strength(min(max(u32(strength) >> 2, refreshed_strength), max_strength_after_lapse))
+}
+
+pub inline fn curve(strength: u32, elapsed: u32) -> u32 {
   half_life = strength *% 9
   scaled_quotient(half_life, certain, half_life +% elapsed)
+}
+
+// `curve(strength, horizon)`, from the chance of forgetting, whose numerator is a constant. That
+// has to be rounded up.
+inline fn at_horizon(strength: Strength) -> u32 {
+  (certain - 1) -% scaled_quotient(certain * horizon / 9 - 1, 1, strength + horizon / 9)
 }
 
 // `amount * chance / certain`, from the two halves of `amount`, since the product needs 42 bits.
@@ -92,22 +81,19 @@ inline fn share_of(amount: u32, chance: u32) -> u32 {
   (amount >> 16) *% chance +% (((amount & 0xffff) *% chance) >> 16)
 }
 
-// Adding this to a float that's below it rounds that to a whole number, in the sum's low 23 bits.
-const two_to_the_23: F32 = 8_388_608.0
-
 // `n * scale / divisor`, rounded down. n and the divisor have to be below 2^31.
 //
 // Floats propose the quotient, and integers make it exact. Each float operation is off by at most
-// one part in 2^24. A curve has three that aren't exact, and a quotient of at most 2^16. A score
+// one part in 2^24. A curve has four that aren't exact, and a quotient of at most 2^16. A score
 // has two, and a quotient below 2^22. So the estimate is off by less than a half, and the nearest
 // whole number is the answer or one more. The remainder's sign says which. The remainder is smaller
 // than the divisor, so it comes out right even though both products wrap.
 inline fn scaled_quotient(n: u32, scale: u32, divisor: u32) -> u32 {
-  estimate = to_float(n) * to_float(scale) / to_float(divisor)
-  nearest = (estimate + two_to_the_23).bits() & 0x7f_ffff
+  half_up = (to_float(n) / to_float(divisor)).mul_add(to_float(scale), 0.5)
+  nearest = u32(half_up.to_int_clamped(0, 1 << 22))
   remainder = n *% scale -% nearest *% divisor
   nearest -% (remainder >> 31)
 }
 
 // AVX2 only converts signed lanes.
-inline fn to_float(n: u32) -> F32 { F32(i32.wrap(n)) }
+pub inline fn to_float(n: u32) -> F32 { F32(i32.wrap(n)) }

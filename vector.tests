@@ -1,5 +1,5 @@
 import random
-import ./memory { AnswerMs, Difficulty, Memory, Strength, last_minute, max_answer_ms }
+import ./memory { AnswerMs, Difficulty, last_minute, max_answer_ms }
 
 fn columns_of(states: [Memory]) -> Columns {
   var memories = Columns.new()
@@ -53,9 +53,9 @@ fn any_scale(edit rng: random.Rng, last: Int) -> Int {
   1 + rng.below(max(last >> rng.below(last.bit_width()), 1))
 }
 
-test "so do decks that end on either side of a block" (seed: u32) {
+test "so do decks that end on either side of a vector" (seed: u32) {
   var rng = random.new(seed), states = List<Memory>()
-  for _ in 0..each(0, 1, block_size - 1, block_size, block_size + 1, 3 * block_size) {
+  for _ in 0..each(0, 1, 15, 16, 17, 127, 128, 129, 384) {
     states.push(Memory {
       difficulty: Difficulty(1 + rng.below(10)),
       strength: Strength(any_scale(edit rng, max_strength)),
@@ -84,5 +84,13 @@ test "the curve is exact on both sides of its steps" (strength: Strength) {
     for elapsed in [u32(step), u32(step + 1)] {
       expect curve(strength, elapsed) == memory.curve(strength, elapsed)
     }
+  }
+}
+
+test "the chance at the horizon is the curve's" {
+  var strength = 1
+  while strength <= max_strength {
+    expect at_horizon(Strength(strength)) == memory.curve(Strength(strength), horizon)
+    strength += 1 + strength / 20_000
   }
 }
