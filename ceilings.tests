@@ -1,0 +1,54 @@
+import random
+import ./memory { Difficulty, Strength, day, last_minute, max_strength }
+
+fn expect_covered(card: Memory, span: Span, now: Minute) {
+  expect (span.is_due_only and not card.is_due(now)) or F32(card.score(now)) <= ceiling(card, span)
+}
+
+test "no score in a span is above its ceiling" (
+  card: Memory,
+  first: Minute,
+  minutes: u16,
+  seed: u32,
+) {
+  var rng = random.new(seed)
+  span = Span { first, last: Minute(min(first + minutes, last_minute)), is_due_only: true }
+  for now in [span.first, span.last, Minute(first + rng.below(span.last - first + 1))] {
+    expect_covered(card, span, now)
+    expect_covered(card, Span { first: now, last: now, is_due_only: false }, now)
+  }
+}
+
+// The quickest answers magnify an error the most. Some of these spans have the benefit's peak.
+test "nor is it for any scale of strength and time" {
+  difficulty = each(Difficulty(1), 5, 10)
+  var strength = 1
+  while strength <= max_strength {
+    card = Memory { difficulty, strength: Strength(strength), last_review: 0, answer_ms: 1000 }
+    var first = 0
+    while first < last_minute / 2 {
+      for length in [0, day, 5 * day, first / 4, first] {
+        span = Span { first: Minute(first), last: Minute(first + length), is_due_only: true }
+        for part in 0..=4 {
+          expect_covered(card, span, Minute(first + length * part / 4))
+        }
+      }
+
+      expect_covered(
+        card,
+        Span { first: Minute(first), last: Minute(first), is_due_only: false },
+        Minute(first),
+      )
+      first += 1 + first / 2
+    }
+
+    strength += 1 + strength / 3
+  }
+}
+
+test "a ceiling is close to the score, and is 0 for a card that won't be due" {
+  card = Memory { difficulty: 5, strength: 10 * day, last_review: 0, answer_ms: 6000 }
+  expect ceiling(card, Span { first: 20 * day, last: 25 * day, is_due_only: true })
+    < 1.1 * F32(card.score(20 * day))
+  expect ceiling(card, Span { first: 0, last: 10 * day - 1, is_due_only: true }) == 0.0
+}
