@@ -14,6 +14,12 @@ import ./vector { to_float }
 // The times that a ceiling covers. With `is_due_only`, it leaves out those when its card isn't due.
 pub data Span { first: Minute, last: Minute, is_due_only: Bool } where first <= last
 
+// How soon after its last review a card may be in a session. A loop that chose between the strength
+// and 0 with an `if` wouldn't be vectorized.
+pub inline fn shortest_wait(card: Memory, is_due_only: Bool) -> u32 {
+  card.strength & if is_due_only { u32.max_value() } else { 0 }
+}
+
 // Rounding makes the fixed-point benefit at most 7 parts in `certain` more than the real one. Six
 // of those come from rounding recall down, which overstates the strength that a review adds. The
 // rest of this covers the rounding of floats.
@@ -37,7 +43,7 @@ pub simd fn fill(edit ceilings: [F32], cards: Sheet, span: Span) {
 }
 
 inline fn ceiling(card: Memory, span: Span) -> F32 {
-  shortest = if span.is_due_only { u32(card.strength) } else { 0 }
+  shortest = shortest_wait(card, span.is_due_only)
   early = to_float(max(card.elapsed(span.first), shortest))
   late = to_float(card.elapsed(span.last))
   at_ends = at_least(real_benefit(card, early), real_benefit(card, late))

@@ -99,6 +99,29 @@ fn Columns.add_room(edit self, more: Size) {
   @difficulty.grow_by(more, 1)
 }
 
+// Adds the memories that are at these positions of a sheet.
+pub fn Columns.push_from(edit self, from: Sheet, positions: [u32]) {
+  claim @size == old @size + positions.size
+
+  (start, end) = (@size, @size + positions.size)
+  if end > @strength.size { @add_room(end - @strength.size) }
+  edit strength = @strength[start..end]
+  edit last_review = @last_review[start..end]
+  edit answer_ms = @answer_ms[start..end]
+  edit difficulty = @difficulty[start..end]
+  for i, at in positions {
+    if at >= from.size() { panic("a position is in its sheet") }
+    strength[i] = from.strength[at]
+    last_review[i] = from.last_review[at]
+    answer_ms[i] = from.answer_ms[at]
+    difficulty[i] = from.difficulty[at]
+  }
+
+  @size = end
+}
+
+pub fn Columns.clear(edit self) { @size = 0 }
+
 // Removes a memory, and moves the last one into the gap.
 pub fn Columns.swap_remove(edit self, at: Size) {
   require at < @size

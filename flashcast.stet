@@ -106,7 +106,7 @@ pub fn Deck.plan(self, now: Moment, budget: Duration, pool: Pool = :due_cards) -
 
   minute = to_minute(now)
   limit = to_budget(budget)
-  planner.plan(@prompts, @memories, vector.estimates(@memories, minute).score, minute, limit, pool)
+  planner.plan(@prompts, @memories.sheet(), minute, limit, pool)
 }
 
 // Forecasts the coming days, if the learner does a session of due cards now and every 24 hours, and

@@ -44,7 +44,7 @@ pub fn play_out(
     estimates = vector.estimates(memories, minute)
     remembered = expected_count(estimates.recall)
     (due, due_time) = backlog(memories, minute)
-    planned = planner.plan(prompts, memories, take estimates.score, minute, budget, :due_cards)
+    planned = planner.plan(prompts, memories.sheet(), minute, budget, :due_cards)
     forecast.push(Day {
       start,
       remembered,

@@ -12,6 +12,8 @@ pub fn Prompts.new() -> Prompts { Prompts { pairs: Pairs.new(), pair_numbers: []
 
 pub fn Prompts.size(self) -> Size { @pair_numbers.size }
 
+pub fn Prompts.pair_count(self) -> Size { @pairs.entries.size }
+
 pub fn Prompts.prompt_at(self, at: Size) -> Prompt {
   require at < @size()
 

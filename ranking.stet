@@ -1,52 +1,164 @@
-// Finds the few highest scores in a long list, without sorting it.
+// Finds the best cards for an amount of time, without sorting the rest.
 
 must only panic explicitly
 
+import arrays
 import masks
+import cpu/simd512
+import sorted/numbers
+import ./memory { AnswerMs }
 
-pub data Ranked { at: Size, score: u32 }
+// Every score is below this.
+pub const score_limit = 1 << 22
 
-const group_size = 32
+// This many answering times add up to less than 2^32.
+const run = 1024
 
-// The `count` highest scores that aren't 0, with the highest first. Ties keep their order.
-//
-// It collects whatever beats a cutoff, and raises the cutoff each time that it has twice as many as
-// it needs. Soon most groups have nothing that high, and cost one vector comparison.
-pub simd fn highest(scores: [u32], count: Size) -> List<Ranked> {
-  require count > 0
+// The answering time of the cards whose scores are at least `cutoff`.
+simd fn time_from(scores: [u32], answer_ms: [AnswerMs], cutoff: u32) -> Size {
+  require answer_ms.size == scores.size, scores.size <= 1 << 33
 
-  claim every item in result { item.at < scores.size }
-
-  var found = List<Ranked>(), cutoff: u32 = 0, start: Size = 0
-  while start + group_size <= scores.size {
-    var hits = u64(masks.bitmask_x32(k => scores[start + k] > cutoff))
-    while hits != 0 {
-      at = start + masks.first_set_bit(hits)
-      found.push(Ranked { at, score: scores[at] })
-      hits = masks.clear_first_set_bit(hits)
+  simd512.enable()
+  var total = 0
+  for number in 0..scores.size.ceil_div(run) {
+    start = number * run
+    var part: u32 = 0
+    for k in 0..min(run, scores.size - start) {
+      part += if scores[start + k] >= cutoff { answer_ms[start + k] } else { 0 }
     }
 
-    if found.size >= 2 * count {
-      keep_highest(edit found, count)
-      cutoff = found[count - 1].score
-    }
-
-    start += group_size
+    total += part
   }
 
-  for at in start..scores.size {
-    if scores[at] > cutoff { found.push(Ranked { at, score: scores[at] }) }
-  }
-
-  keep_highest(edit found, count)
-  found
+  total
 }
 
-// The sort is stable, and later finds are pushed after earlier ones, so ties stay in order.
-fn keep_highest(edit found: List<Ranked>, count: Size) {
-  claim found.size == min(old found.size, count)
-  claim every item in found { (old found).has(item) }
+// The cards whose scores are at least `score` take this long.
+pub data Cutoff { score: u32, ms: Size }
 
-  found.sort_by_int(item => -Int(item.score))
+// Finds a cutoff whose cards take from `least` to `most` milliseconds. They take less if it can't
+// go below `floor`, and more if too many of them tie at the cutoff.
+pub fn cutoff(scores: [u32], answer_ms: [AnswerMs], floor: u32, least: Size, most: Size) -> Cutoff {
+  require answer_ms.size == scores.size, scores.size <= 1 << 33
+
+  claim result.score >= floor
+
+  var low = Cutoff { score: floor, ms: time_from(scores, answer_ms, floor) }
+  var high = Cutoff { score: score_limit, ms: 0 }
+  while low.ms > most and low.score < high.score - 1 {
+    decreases high.score - low.score
+
+    gap = Int(high.score - low.score)
+    step = if high.score == score_limit {
+      // Scores are spread over many sizes, but the best are often near the floor.
+      max(Int(low.score) / 4, 1 << 14)
+    } else {
+      // This supposes that they're spread evenly, but never trusts that too far.
+      share = F64(low.ms - least / 2 - most / 2) / F64(low.ms - high.ms)
+      (share * F64(gap)).to_int_clamped(gap / 8, gap - gap / 8)
+    }
+
+    score = u32(low.score + step.clamp(1, gap - 1))
+    tried = Cutoff { score, ms: time_from(scores, answer_ms, score) }
+    if tried.ms >= least { low = tried } else { high = tried }
+  }
+
+  low
+}
+
+// A card's key sorts by falling score, and then by rising position.
+pub inline fn position_of(key: u64) -> u32 { u32.wrap(key) }
+
+// Lists the keys of the best cards in order, until they take at least `wanted_ms`. It returns true
+// if that's all of those whose scores are at least `floor`.
+pub fn list_best(
+  edit keys: List<u64>,
+  edit found: List<u32>,
+  scores: [u32],
+  answer_ms: [AnswerMs],
+  floor: u32,
+  wanted_ms: Size,
+) -> Bool {
+  require answer_ms.size == scores.size, scores.size <= 1 << 32, wanted_ms <= 1 << 55
+
+  enough = wanted_ms + wanted_ms / 8 + 60_000
+  best = cutoff(scores, answer_ms, floor, wanted_ms, enough)
+
+  // Of a crowd that ties at the cutoff, only the first are needed.
+  var end = scores.size
+  if best.ms > enough {
+    var ms = 0
+    end = 0
+    while end < scores.size and ms < wanted_ms {
+      next = min(end + 256, scores.size)
+      ms += time_from(scores[end..next], answer_ms[end..next], best.score)
+      end = next
+    }
+  }
+
+  found.clear()
+  find_from(edit found, scores[..end], 0, best.score)
+  find_from(edit found, scores[end..], end, best.score.saturating_add(1))
+  keys.clear()
+  keys.grow_by(found.size, 0)
+  for i, at in found {
+    score = scores.get(at) else panic("a position that was found is in the list")
+    keys[i] = (u64(~score) << 32) | at
+  }
+
+  numbers.sort_u64s(edit keys)
+  best.score == floor and end == scores.size
+}
+
+// The positions of the bits that are set in each byte.
+const set_bits: [[u8; 8]; 256] = arrays.filled_by(byte => bits_of(byte))
+
+fn bits_of(byte: Int) -> [u8; 8] {
+  var bits = [u8(0); 8], rest = u64.wrap(byte)
+  for edit bit in bits {
+    bit = u8(masks.first_set_bit(rest))
+    rest = masks.clear_first_set_bit(rest)
+  }
+
+  bits
+}
+
+// Appends the position of each value that's at least `cutoff`. The first value's position is
+// `first`.
+//
+// The hits are scattered, so a branch on each would often be mispredicted. Instead, each byte of a
+// mask stores eight positions, and the next byte's overwrite those that weren't hits.
+pub simd fn find_from<T: Ordered + Plain>(
+  edit found: List<u32>,
+  values: [T],
+  first: Size,
+  cutoff: T,
+) {
+  require first + values.size <= 1 << 32
+
+  simd512.enable()
+  var count = found.size, start: Size = 0
+  while start + 64 <= values.size {
+    mask = masks.bitmask_x64(k => values[start + k] >= cutoff)
+    if mask != 0 {
+      if found.size < count + 64 { found.grow_to(count + 512, 0) }
+      edit out = found[count..count + 64]
+      for part in 0..8 {
+        before = (mask & ((u64(1) << (8 * part)) - 1)).count_ones()
+        bits = set_bits[u8.wrap(mask >> (8 * part))]
+        var row = [u32(0); 8]
+        for k in 0..8 { row[k] = u32(first + start + 8 * part) +% bits[k] }
+        for k in 0..8 { out[before + k] = row[k] }
+      }
+
+      count += mask.count_ones()
+    }
+
+    start += 64
+  }
+
   found.truncate(count)
+  for at in start..values.size {
+    if values[at] >= cutoff { found.push(u32(first + at)) }
+  }
 }

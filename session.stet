@@ -25,7 +25,12 @@ pub type Session {
     @ids.has(id) == @reviews.any(review => review.prompt.id == id)
   }
 
-pub fn empty(budget: Budget) -> Session { Session { reviews: [], time: 0s, budget, ids: Set() } }
+pub fn empty(budget: Budget, room: Size) -> Session {
+  var reviews = List<Review>(), ids = Set<Int>()
+  reviews.reserve_exact(room)
+  ids.reserve(room)
+  Session { reviews, time: 0s, budget, ids }
+}
 
 pub fn Session.time_left(self) -> Duration { @budget - @time }
 

@@ -25,7 +25,6 @@ pub fn plain_estimates(memories: Columns, now: Minute) -> Estimates {
 
 pub simd fn estimates(memories: Columns, now: Minute) -> Estimates {
   tested claim same as plain_estimates
-  claim result.score.size == memories.size
 
   simd512.enable()
   cards = memories.sheet()

@@ -132,3 +132,10 @@ test "after two weeks of short sessions, she remembers more than by most overdue
   later = monday + 24h * each(14, 44, 180)
   expect remembered(ours, later) > remembered(usual, later) + 20
 }
+
+// The last card's score is far below any of the others', so it isn't on the first shortlist.
+test "a session's last seconds go to a card that barely helps" {
+  barely = Card { ..taking(-1, 3s), last_review: monday - 1h }
+  deck = deck_of(List.filled_by(3000, id => taking(id, 4s + 1ms * id)) + [barely])
+  expect ids(deck.plan(monday, 11s + 1ms, :all_cards)) == [0, 1, -1]
+}

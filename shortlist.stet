@@ -1,0 +1,96 @@
+// Copies of the cards that have a chance of being reviewed in the next few days. Those are few
+// enough to score exactly each day, and to stay in the processor's cache.
+
+must only panic explicitly
+
+import cpu/simd512
+import ./ceilings { Span }
+import ./columns { Columns, Sheet }
+import ./memory { AnswerMs, Memory, last_minute, max_strength }
+import ./ranking
+
+// The cards are in the deck's order, and are followed by enough blank ones to fill a whole vector.
+pub type Shortlist {
+  pub cards: Columns = Columns.new(),
+  pub readonly positions: List<u32> = [],  // Where each card is in the deck.
+
+  // Every card that was left out scores less than this, and takes at least `quickest_left_out`.
+  pub readonly floor: u32 = 1,
+  pub readonly quickest_left_out: u32? = none,
+}
+
+// This is never due, and has a score of 0.
+const blank = Memory {
+  difficulty: 1,
+  strength: max_strength,
+  last_review: last_minute,
+  answer_ms: 1,
+}
+
+// The deck is read in runs of this many cards, so that the chosen ones are copied from the cache.
+const run = 1024
+
+pub fn Shortlist.new() -> Shortlist { Shortlist {} }
+
+// Starts again with the cards whose ceilings are highest, and which take about `wanted_ms` in all.
+pub fn Shortlist.refill(edit self, deck: Sheet, span: Span, wanted_ms: Size) {
+  @floor = floor_for(deck, span, wanted_ms)
+  @cards.clear()
+  @positions.clear()
+
+  var scratch = [F32(0); run], quickest = u32.max_value()
+  for number in 0..deck.size().ceil_div(run) {
+    start = number * run
+    part = deck.part(start, min(start + run, deck.size()))
+    edit found = scratch[..part.size()]
+    ceilings.fill(edit found, part, span)
+    quickest = min(quickest, quickest_below(found, part.answer_ms, F32(@floor)))
+
+    before = @positions.size
+    ranking.find_from(edit @positions, found, start, F32(@floor))
+    @cards.push_from(deck, @positions[before..])
+  }
+
+  @quickest_left_out = if quickest < u32.max_value() { quickest } else { none }
+  while @cards.size % 64 != 0 { @cards.put(@cards.size, blank) }
+}
+
+// The floor is chosen from a sample. A poor one only costs time, since the planner then asks for
+// more.
+fn floor_for(deck: Sheet, span: Span, wanted_ms: Size) -> u32 {
+  width = 64
+  stride = (deck.size() / run).clamp(1, 8)
+  count = deck.size() / (width * stride)
+  var sample = List.filled(count * width, u32(0)), answer_ms = List<AnswerMs>()
+  answer_ms.reserve_exact(sample.size)
+  var found = [F32(0); 64]
+  for number in 0..count {
+    start = number * stride * width
+    part = deck.part(start, start + width)
+    ceilings.fill(edit found, part, span)
+    edit row = sample[number * width..(number + 1) * width]
+    for k in 0..width {
+      row[k] = u32(found[k].to_int_clamped(0, ranking.score_limit - 1))
+    }
+
+    answer_ms.extend(part.answer_ms)
+  }
+
+  share = wanted_ms / stride
+  ranking.cutoff(sample, answer_ms, 1, share, share + share / 16).score
+}
+
+simd fn quickest_below(found: [F32], answer_ms: [AnswerMs], floor: F32) -> u32 {
+  require answer_ms.size == found.size
+
+  simd512.enable()
+  var quickest = u32.max_value()
+  for k in 0..found.size {
+    quickest = min(
+      quickest,
+      if (found[k] > 0.0) & (found[k] < floor) { answer_ms[k] } else { u32.max_value() },
+    )
+  }
+
+  quickest
+}
