@@ -120,6 +120,13 @@ pub fn Columns.push_from(edit self, from: Sheet, positions: [u32]) {
   @size = end
 }
 
+pub inline fn Columns.review(edit self, at: Size, strength: Strength, now: Minute) {
+  require at < @size
+
+  @strength[at] = strength
+  @last_review[at] = now
+}
+
 pub fn Columns.clear(edit self) { @size = 0 }
 
 // Removes a memory, and moves the last one into the gap.

@@ -117,7 +117,7 @@ pub fn Deck.forecast(self, now: Moment, days: Size, daily_budget: Duration) -> L
     result.size == days and every day in result { day.review_time <= daily_budget }
   }
 
-  forecast.play_out(@prompts, @memories, now, days, to_budget(daily_budget))
+  forecast.play_out(@prompts, @memories.sheet(), now, days, to_budget(daily_budget))
 }
 
 fn to_budget(time: Duration) -> Budget { Budget.of(time) else fail Problem.negative_budget(time) }

@@ -3,11 +3,13 @@
 must only panic explicitly
 
 import ./card { Problem, to_minute }
-import ./columns { Columns }
-import ./memory { Answer, Chance, Minute, certain }
-import ./planner
+import ./ceilings { Span }
+import ./columns { Sheet }
+import ./memory { Minute, Strength, certain, day }
+import ./planner { Planner }
 import ./prompts { Prompts }
 import ./session { Budget }
+import ./totals { Totals }
 import ./vector
 
 // One day of a forecast. The first four fields describe the deck before that day's session.
@@ -20,44 +22,58 @@ pub data Day {
   review_time: Duration,
 }
 
-pub fn play_out(
-  prompts: Prompts,
-  take memories: Columns,
-  now: Moment,
-  days: Size,
-  budget: Budget,
-) -> List<Day> fails Problem {
-  require prompts.size() == memories.size
+// A shortlist is made to last this many days. With more, it would be longer and slower to score,
+// and with fewer, the whole deck would be read more often.
+const shortlist_days = 6
+
+pub fn play_out(prompts: Prompts, deck: Sheet, now: Moment, days: Size, budget: Budget) -> List<Day>
+    fails Problem {
+  require prompts.size() == deck.size()
 
   claim if succeeds {
-    result.size == days and every day in result { day.review_time <= budget }
+    result.size == days and every ahead in result { ahead.review_time <= budget }
   }
 
   // Both ends are checked first, so that a forecast isn't refused after most of its work.
   _ = to_minute(now)
   _ = to_minute(now + 24h * max(days - 1, 0))
 
-  var forecast = List<Day>(), learner = ExpectedLearner {}
-  for number in 0..days {
-    start = now + 24h * number
-    minute = to_minute(start)
-    estimates = vector.estimates(memories, minute)
-    remembered = expected_count(estimates.recall)
-    (due, due_time) = backlog(memories, minute)
-    planned = planner.plan(prompts, memories.sheet(), minute, budget, :due_cards)
-    forecast.push(Day {
-      start,
-      remembered,
-      due,
-      due_time,
-      reviews: planned.reviews.size,
-      review_time: planned.time,
-    })
+  var strength = copy deck.strength, last_review = copy deck.last_review
+  var forecast = List<Day>()
+  var planner = Planner.new(prompts.pair_count(), budget)
+  var learner = ExpectedLearner {}
+  while forecast.size < days {
+    length = min(shortlist_days, days - forecast.size)
+    span = Span {
+      first: to_minute(now + 24h * forecast.size),
+      last: to_minute(now + 24h * (forecast.size + length - 1)),
+      is_due_only: true,
+    }
 
-    for review in planned.reviews {
-      at = prompts.position(review.prompt) else panic("a review is of one of the deck's cards")
-      before = memories.get(at)
-      memories.put(at, before.reviewed(learner.answer(before.recall(minute)), minute))
+    // Cards that aren't on the shortlist won't be reviewed, so their totals are known in advance.
+    cards = Sheet { ..deck, strength, last_review }
+    planner.prepare(cards, span)
+    var whole = [Totals {}; shortlist_days], listed = [Totals {}; shortlist_days]
+    totals.add(edit whole[..length], cards, span.first)
+    totals.add(edit listed[..length], planner.shortlist.cards.sheet(), span.first)
+
+    for i in 0..length {
+      minute = Minute(span.first + i * day)
+      if not planner.choose(prompts.pair_numbers, minute) { break }
+
+      var today = [whole[i].minus(listed[i])]
+      totals.add(edit today, planner.shortlist.cards.sheet(), minute)
+      forecast.push(Day {
+        start: now + 24h * forecast.size,
+        remembered: today[0].remembered()
+          else totals.exactly_remembered(Sheet { ..deck, strength, last_review }, minute),
+        due: today[0].due,
+        due_time: 1ms * today[0].due_ms,
+        reviews: planner.chosen.size,
+        review_time: 1ms * (planner.budget_ms - planner.left_ms),
+      })
+
+      planner.answer_all(minute, recall => learner.forgets(recall), edit strength, edit last_review)
     }
   }
 
@@ -69,33 +85,8 @@ pub fn play_out(
 // rounds the count to the nearest.
 type ExpectedLearner { owed: Int = certain / 2 } where 0 <= owed < certain
 
-fn ExpectedLearner.answer(edit self, recall: Chance) -> Answer {
+fn ExpectedLearner.forgets(edit self, recall: u32) -> Bool {
   owed = @owed + (certain - recall)
-  @owed = owed % certain
-  if owed >= certain { :forgot } else { :good }
-}
-
-// The sum of the chances, to the nearest card.
-simd fn expected_count(chances: [u32]) -> Int {
-  var total = certain / 2
-  for row in chances.chunks(128) {
-    var row_total = 0
-    for chance in row { row_total += chance }
-    total = total.checked_add(row_total) else panic("2^47 cards wouldn't fit in memory")
-  }
-
-  total / certain
-}
-
-// How many cards are due, and how long they'd take.
-simd fn backlog(memories: Columns, now: Minute) -> (Int, Duration) {
-  cards = memories.sheet()
-  var count = 0, ms = 0
-  for k in 0..memories.size {
-    is_due = cards.last_review[k] + cards.strength[k] <= now
-    count += if is_due { 1 } else { 0 }
-    ms += if is_due { cards.answer_ms[k] } else { 0 }
-  }
-
-  (count, 1ms * ms)
+  @owed = owed & (certain - 1)
+  owed >= certain
 }

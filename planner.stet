@@ -143,6 +143,26 @@ pub fn Planner.choose(edit self, pair_numbers: [u32], now: Minute) -> Bool {
   true
 }
 
+// Answers the latest session's reviews in order, with `:forgot` or `:good`. It updates the
+// shortlist, and these copies of the deck's columns.
+pub inline fn Planner.answer_all(
+  edit self,
+  now: Minute,
+  forgets: fn(u32) -> Bool,
+  edit strength: [Strength],
+  edit last_review: [Minute],
+) {
+  for index in @chosen {
+    // This picks by an index, since a branch would often be mispredicted.
+    outcomes = [@grown[index], vector.lapsed(@shortlist.cards.get(index).strength)]
+    after = outcomes[Int(forgets(@recall[index]))]
+    @shortlist.cards.review(index, after, now)
+    at = @position(index)
+    strength[at] = after
+    last_review[at] = now
+  }
+}
+
 // Where a card of the shortlist is in the deck.
 pub inline fn Planner.position(self, index: u32) -> u32 {
   @shortlist.positions.get(index) else panic("a chosen card is on the shortlist")
