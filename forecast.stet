@@ -52,14 +52,14 @@ pub fn play_out(prompts: Prompts, deck: Sheet, now: Moment, days: Size, budget: 
 
     // Cards that aren't on the shortlist won't be reviewed, so their totals are known in advance.
     cards = Sheet { ..deck, strength, last_review }
-    planner.prepare(cards, span)
+    planner.prepare(cards, prompts.pair_numbers, span)
     var whole = [Totals {}; shortlist_days], listed = [Totals {}; shortlist_days]
     totals.add(edit whole[..length], cards, span.first)
     totals.add(edit listed[..length], planner.shortlist.cards.sheet(), span.first)
 
     for i in 0..length {
       minute = Minute(span.first + i * day)
-      if not planner.choose(prompts.pair_numbers, minute) { break }
+      if not planner.choose(minute) { break }
 
       var today = [whole[i].minus(listed[i])]
       totals.add(edit today, planner.shortlist.cards.sheet(), minute)

@@ -136,6 +136,7 @@ fn Pairs.grow(edit self) {
   hint.no_inline()
 
   @buckets = List.filled(@buckets.size * if @buckets.size < 1 << 16 { 4 } else { 2 }, Bucket {})
+  @entries.reserve_exact(@buckets.size + 1 - @entries.size)
   @spilled.clear()
   for number in 0..@entries.size {
     @entries[number].next = @link(@entries[number].id, u32(number))

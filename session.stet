@@ -43,8 +43,7 @@ pub fn offer(edit session: Session, review: Review) {
     == if is_welcome { old session.reviews + [review] } else { old session.reviews }
   claim session.budget == old session.budget
 
-  if review.answer_time > session.time_left() or session.ids.has(review.prompt.id) { return }
+  if review.answer_time > session.time_left() or not session.ids.add(review.prompt.id) { return }
   session.reviews.push(review)
-  session.ids.add(review.prompt.id)
   session.time += review.answer_time
 }

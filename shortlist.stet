@@ -6,18 +6,31 @@ must only panic explicitly
 import cpu/simd512
 import ./ceilings { Span }
 import ./columns { Columns, Sheet }
-import ./memory { AnswerMs, Memory, last_minute, max_strength }
+import ./memory { AnswerMs, Memory, Minute, Strength, last_minute, max_strength }
 import ./ranking
+import ./vector
 
-// The cards are in the deck's order, and are followed by enough blank ones to fill a whole vector.
+// The cards are in the deck's order, and are followed by enough blank ones to fill whole vectors.
 pub type Shortlist {
   pub cards: Columns = Columns.new(),
   pub readonly positions: List<u32> = [],  // Where each card is in the deck.
+  pub readonly pairs: List<u32> = [],      // The number that it shares with its other direction.
 
-  // Every card that was left out scores less than this, and takes at least `quickest_left_out`.
+  // Every card that was left out scores less than `floor`, and takes at least `quickest_left_out`.
   pub readonly floor: u32 = 1,
   pub readonly quickest_left_out: u32? = none,
+
+  // These come from `estimate`. A score of 0 takes a card out of the running.
+  pub readonly recall: List<u32> = [],
+  pub readonly grown: List<Strength> = [],
+  pub scores: List<u32> = [],
+  is_due_only: Bool = true,
 }
+  where pairs.size == positions.size,
+    positions.size <= cards.size <= 1 << 32,
+    recall.size >= cards.size,
+    grown.size == recall.size,
+    scores.size == recall.size
 
 // This is never due, and has a score of 0.
 const blank = Memory {
@@ -33,10 +46,14 @@ const run = 1024
 pub fn Shortlist.new() -> Shortlist { Shortlist {} }
 
 // Starts again with the cards whose ceilings are highest, and which take about `wanted_ms` in all.
-pub fn Shortlist.refill(edit self, deck: Sheet, span: Span, wanted_ms: Size) {
+pub fn Shortlist.refill(edit self, deck: Sheet, pair_numbers: [u32], span: Span, wanted_ms: Size) {
+  require pair_numbers.size == deck.size(), deck.size() <= 1 << 32
+
+  @is_due_only = span.is_due_only
   @floor = floor_for(deck, span, wanted_ms)
   @cards.clear()
   @positions.clear()
+  @pairs.clear()
 
   var scratch = [F32(0); run], quickest = u32.max_value()
   for number in 0..deck.size().ceil_div(run) {
@@ -49,10 +66,58 @@ pub fn Shortlist.refill(edit self, deck: Sheet, span: Span, wanted_ms: Size) {
     before = @positions.size
     ranking.find_from(edit @positions, found, start, F32(@floor))
     @cards.push_from(deck, @positions[before..])
+    @pairs.grow_to(@positions.size, 0)
+    for i in before..@positions.size {
+      @pairs[i] =
+        pair_numbers.get(@positions[i]) else panic("a position that was found is in the deck")
+    }
   }
 
   @quickest_left_out = if quickest < u32.max_value() { quickest } else { none }
   while @cards.size % 64 != 0 { @cards.put(@cards.size, blank) }
+  @recall.grow_to(@cards.size, 0)
+  @grown.grow_to(@cards.size, 1)
+  @scores.grow_to(@cards.size, 0)
+}
+
+// Whether a card that was left out might fit in this time.
+pub fn Shortlist.left_out_one_within(self, ms: Size) -> Bool {
+  @quickest_left_out is some(quickest) and quickest <= ms
+}
+
+// Scores the cards for a session. A due card's score is always above 0.
+pub simd fn Shortlist.estimate(edit self, now: Minute) {
+  simd512.enable()
+  cards = @cards.sheet()
+  edit recall = @recall[..cards.size()]
+  edit grown = @grown[..cards.size()]
+  edit scores = @scores[..cards.size()]
+  is_due_only = @is_due_only
+  for at in 0..cards.size() {
+    card = cards.get(at)
+    found = vector.estimate(card, now)
+    recall[at] = found.recall
+    grown[at] = found.grown
+    scores[at] = if card.elapsed(now) >= ceilings.shortest_wait(card, is_due_only) {
+      found.score
+    } else {
+      0
+    }
+  }
+}
+
+// Takes the slower cards out of the running, and returns false if that leaves none.
+pub simd fn Shortlist.keep_within(edit self, limit_ms: u32) -> Bool {
+  simd512.enable()
+  answer_ms = @cards.sheet().answer_ms
+  edit scores = @scores[..answer_ms.size]
+  var any_bits: u32 = 0
+  for k in 0..scores.size {
+    scores[k] = if answer_ms[k] <= limit_ms { scores[k] } else { 0 }
+    any_bits |= scores[k]
+  }
+
+  any_bits != 0
 }
 
 // The floor is chosen from a sample. A poor one only costs time, since the planner then asks for
