@@ -68,10 +68,10 @@ fn Pairs.find_spilled(self, id: Int) -> u32? {
 }
 
 // Adds an entry for an id that has none, and returns its number.
-pub inline fn Pairs.add(edit self, id: Int, positions: [u32; 2]) -> u32 {
+pub inline fn Pairs.add(edit self, id: Int) -> u32 {
   if @entries.size >= absent { panic("a deck has fewer than 2^32 cards") }
   number = u32(@entries.size)
-  @entries.push(Pair { id, positions, next: @link(id, number) })
+  @entries.push(Pair { id, positions: [absent; 2], next: @link(id, number) })
   if @entries.size > @buckets.size { @grow() }
   number
 }

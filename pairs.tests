@@ -32,7 +32,7 @@ fn expect_like_a_set(ids: [Int], seed: u32) {
       pairs.swap_remove(number)
       model.swap_remove(id)
     } else {
-      expect model.add(id) and pairs.add(id, [0, absent]) == model.size - 1
+      expect model.add(id) and pairs.add(id) == model.size - 1
     }
   }
 
@@ -53,6 +53,6 @@ test "it does so for ids that collide" { expect_like_a_set(colliding_ids(200), e
 
 test "ids that collide don't make a long chain" {
   var pairs = Pairs.new()
-  for id in colliding_ids(300) { _ = pairs.add(id, [0, absent]) }
+  for id in colliding_ids(300) { _ = pairs.add(id) }
   expect pairs.longest_chain() <= long_chain + 32 and pairs.spilled.size > 0
 }

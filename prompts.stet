@@ -40,8 +40,9 @@ pub inline fn Prompts.position_or_add(edit self, prompt: Prompt) -> Size {
     at = u32(end)
     @pair_numbers.push(number)
   } else {
-    positions = if prompt.direction is :forward { [u32(end), absent] } else { [absent, u32(end)] }
-    @pair_numbers.push(@pairs.add(prompt.id, positions))
+    number = @pairs.add(prompt.id)
+    @pairs.entry(number).positions[Int(prompt.direction)] = u32(end)
+    @pair_numbers.push(number)
   }
 
   end
