@@ -22,9 +22,13 @@ pub data Day {
   review_time: Duration,
 }
 
-// A shortlist is made to last this many days. With more, it would be longer and slower to score,
-// and with fewer, the whole deck would be read more often.
-const shortlist_days = 6
+const most_shortlist_days = 10
+
+// How many days a shortlist is made to last. With more, it's longer and slower to score each day.
+// With fewer, the whole deck is read more often, which matters most if sessions take little of it.
+fn shortlist_days(deck_size: Size, budget: Budget) -> Size {
+  if 50ms * deck_size > budget { most_shortlist_days } else { 6 }
+}
 
 pub fn play_out(prompts: Prompts, deck: Sheet, now: Moment, days: Size, budget: Budget) -> List<Day>
     fails Problem {
@@ -43,7 +47,7 @@ pub fn play_out(prompts: Prompts, deck: Sheet, now: Moment, days: Size, budget: 
   var planner = Planner.new(prompts.pair_count(), budget)
   var learner = ExpectedLearner {}
   while forecast.size < days {
-    length = min(shortlist_days, days - forecast.size)
+    length = min(shortlist_days(deck.size(), budget), days - forecast.size)
     span = Span {
       first: to_minute(now + 24h * forecast.size),
       last: to_minute(now + 24h * (forecast.size + length - 1)),
@@ -53,7 +57,7 @@ pub fn play_out(prompts: Prompts, deck: Sheet, now: Moment, days: Size, budget: 
     // Cards that aren't on the shortlist won't be reviewed, so their totals are known in advance.
     cards = Sheet { ..deck, strength, last_review }
     planner.prepare(cards, prompts.pair_numbers, span)
-    var whole = [Totals {}; shortlist_days], listed = [Totals {}; shortlist_days]
+    var whole = [Totals {}; most_shortlist_days], listed = [Totals {}; most_shortlist_days]
     totals.add(edit whole[..length], cards, span.first)
     totals.add(edit listed[..length], planner.shortlist.cards.sheet(), span.first)
 
