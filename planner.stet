@@ -80,8 +80,9 @@ pub fn Planner.new(pair_count: Size, budget: Budget) -> Planner {
 pub fn Planner.prepare(edit self, deck: Sheet, pair_numbers: [u32], span: Span) {
   require pair_numbers.size == deck.size(), deck.size() <= 1 << 32
 
-  // A short session needs more than its share, as it may have to pass over most cards.
-  days = (span.last - span.first) / day + 1
+  // A card whose other direction is taken has to wait a day, so even one day may need two days'
+  // cards. The two minutes are for a short session, which may have to pass over most of them.
+  days = max((span.last - span.first) / day + 1, 2)
   wanted_ms = @reach * (F64(days) * F64(@budget_ms) + 120_000.0)
   @shortlist.refill(deck, pair_numbers, span, wanted_ms.to_int_clamped(0, 1 << 55))
   @is_shortlist_used = false

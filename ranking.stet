@@ -33,6 +33,18 @@ simd fn time_from(scores: [u32], answer_ms: [AnswerMs], cutoff: u32) -> Size {
   total
 }
 
+simd fn highest_below(scores: [u32], limit: u32) -> u32 {
+  claim result <= limit
+
+  simd512.enable()
+  var highest: u32 = 0
+  for score in scores {
+    highest = max(highest, if score < limit { score } else { 0 })
+  }
+
+  highest
+}
+
 // The cards whose scores are at least `score` take this long.
 pub data Cutoff { score: u32, ms: Size }
 
@@ -40,8 +52,6 @@ pub data Cutoff { score: u32, ms: Size }
 // go below `floor`, and more if too many of them tie at the cutoff.
 pub fn cutoff(scores: [u32], answer_ms: [AnswerMs], floor: u32, least: Size, most: Size) -> Cutoff {
   require answer_ms.size == scores.size, scores.size <= 1 << 33
-
-  claim result.score >= floor
 
   var low = Cutoff { score: floor, ms: time_from(scores, answer_ms, floor) }
   var high = Cutoff { score: score_limit, ms: 0 }
@@ -60,7 +70,16 @@ pub fn cutoff(scores: [u32], answer_ms: [AnswerMs], floor: u32, least: Size, mos
 
     score = u32(low.score + step.clamp(1, gap - 1))
     tried = Cutoff { score, ms: time_from(scores, answer_ms, score) }
+    is_flat = tried.ms == low.ms or tried.ms == high.ms
     if tried.ms >= least { low = tried } else { high = tried }
+
+    // Scores may be bunched in a few large ties, which the search would be slow to close in on.
+    if is_flat and low.ms > most {
+      next = highest_below(scores, high.score)
+      below = Cutoff { score: next, ms: time_from(scores, answer_ms, next) }
+      if below.ms >= least { return below }
+      high = below
+    }
   }
 
   low
@@ -141,7 +160,7 @@ pub simd fn find_from<T: Ordered + Plain>(
   while start + 64 <= values.size {
     mask = masks.bitmask_x64(k => values[start + k] >= cutoff)
     if mask != 0 {
-      if found.size < count + 64 { found.grow_to(count + 512, 0) }
+      if found.size < count + 64 { found.grow_to(count + min(values.size - start, 512), 0) }
       edit out = found[count..count + 64]
       for part in 0..8 {
         before = (mask & ((u64(1) << (8 * part)) - 1)).count_ones()
