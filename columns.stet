@@ -5,6 +5,9 @@ must only panic explicitly
 import hint
 import ./memory { AnswerMs, Difficulty, Memory, Minute, Strength }
 
+// A position fits in 32 bits.
+pub const max_size = 1 << 32
+
 // Borrowed columns of one length. A forecast puts its own copies of the first two in one of these.
 pub data Sheet {
   strength: [Strength],
@@ -12,7 +15,8 @@ pub data Sheet {
   answer_ms: [AnswerMs],
   difficulty: [Difficulty],
 }
-  where last_review.size == strength.size,
+  where strength.size <= max_size,
+    last_review.size == strength.size,
     answer_ms.size == strength.size,
     difficulty.size == strength.size
 
@@ -50,7 +54,8 @@ pub type Columns {
   difficulty: List<Difficulty> = [],
   pub readonly size: Size = 0,
 }
-  where size <= strength.size,
+  where size <= max_size,
+    size <= strength.size,
     last_review.size == strength.size,
     answer_ms.size == strength.size,
     difficulty.size == strength.size
@@ -76,7 +81,7 @@ pub fn Columns.get(self, at: Size) -> Memory {
 
 // Replaces the memory at a position, or adds one at the end.
 pub inline fn Columns.put(edit self, at: Size, state: Memory) {
-  require at <= @size
+  require at <= @size, at < max_size
 
   claim @size == max(old @size, at + 1) and @get(at) == state
   claim every other in 0..old @size { other == at or @get(other) == (old self).get(other) }
@@ -101,6 +106,8 @@ fn Columns.add_room(edit self, more: Size) {
 
 // Adds the memories that are at these positions of a sheet.
 pub fn Columns.push_from(edit self, from: Sheet, positions: [u32]) {
+  require @size + positions.size <= max_size
+
   claim @size == old @size + positions.size
 
   (start, end) = (@size, @size + positions.size)
@@ -127,7 +134,11 @@ pub inline fn Columns.review(edit self, at: Size, strength: Strength, now: Minut
   @last_review[at] = now
 }
 
-pub fn Columns.clear(edit self) { @size = 0 }
+pub fn Columns.clear(edit self) {
+  claim @size == 0
+
+  @size = 0
+}
 
 // Removes a memory, and moves the last one into the gap.
 pub fn Columns.swap_remove(edit self, at: Size) {

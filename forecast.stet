@@ -90,7 +90,7 @@ pub fn play_out(prompts: Prompts, deck: Sheet, now: Moment, days: Size, budget: 
 type ExpectedLearner { owed: Int = certain / 2 } where 0 <= owed < certain
 
 fn ExpectedLearner.forgets(edit self, recall: u32) -> Bool {
-  owed = @owed + (certain - recall)
+  owed = @owed + (Int(certain) - recall)
   @owed = owed & (certain - 1)
   owed >= certain
 }

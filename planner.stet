@@ -78,7 +78,7 @@ pub fn Planner.new(pair_count: Size, budget: Budget) -> Planner {
 
 // Makes a shortlist for a session at the start of the span, and one every 24 hours to its end.
 pub fn Planner.prepare(edit self, deck: Sheet, pair_numbers: [u32], span: Span) {
-  require pair_numbers.size == deck.size(), deck.size() <= 1 << 32
+  require pair_numbers.size == deck.size()
 
   // A card whose other direction is taken has to wait a day, so even one day may need two days'
   // cards. The two minutes are for a short session, which may have to pass over most of them.

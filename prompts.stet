@@ -30,7 +30,7 @@ pub fn Prompts.position(self, prompt: Prompt) -> Size? {
 
 // Returns the prompt's position, after adding it at the end if it's new.
 pub inline fn Prompts.position_or_add(edit self, prompt: Prompt) -> Size {
-  claim result <= old @size() and @size() == max(old @size(), result + 1)
+  claim result < absent and result <= old @size() and @size() == max(old @size(), result + 1)
 
   end = @pair_numbers.size
   if end >= absent { panic("a deck has fewer than 2^32 cards") }

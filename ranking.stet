@@ -55,7 +55,7 @@ pub fn cutoff(scores: [u32], answer_ms: [AnswerMs], floor: u32, least: Size, mos
 
   var low = Cutoff { score: floor, ms: time_from(scores, answer_ms, floor) }
   var high = Cutoff { score: score_limit, ms: 0 }
-  while low.ms > most and low.score < high.score - 1 {
+  while low.ms > most and Int(low.score) + 1 < high.score {
     decreases high.score - low.score
 
     gap = Int(high.score - low.score)
@@ -154,6 +154,8 @@ pub simd fn find_from<T: Ordered + Plain>(
   cutoff: T,
 ) {
   require first + values.size <= 1 << 32
+
+  claim old found.size <= found.size <= old found.size + values.size
 
   simd512.enable()
   var count = found.size, start: Size = 0

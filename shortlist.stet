@@ -27,7 +27,7 @@ pub type Shortlist {
   is_due_only: Bool = true,
 }
   where pairs.size == positions.size,
-    positions.size <= cards.size <= 1 << 32,
+    positions.size <= cards.size,
     recall.size >= cards.size,
     grown.size == recall.size,
     scores.size == recall.size
@@ -47,7 +47,7 @@ pub fn Shortlist.new() -> Shortlist { Shortlist {} }
 
 // Starts again with the cards whose ceilings are highest, and which take about `wanted_ms` in all.
 pub fn Shortlist.refill(edit self, deck: Sheet, pair_numbers: [u32], span: Span, wanted_ms: Size) {
-  require pair_numbers.size == deck.size(), deck.size() <= 1 << 32
+  require pair_numbers.size == deck.size(), wanted_ms <= 1 << 55
 
   @is_due_only = span.is_due_only
   @floor = floor_for(deck, span, wanted_ms)
@@ -57,6 +57,8 @@ pub fn Shortlist.refill(edit self, deck: Sheet, pair_numbers: [u32], span: Span,
 
   var scratch = [F32(0); run], quickest = u32.max_value()
   for number in 0..deck.size().ceil_div(run) {
+    invariant @cards.size == @positions.size and @positions.size <= min(number * run, deck.size())
+
     start = number * run
     part = deck.part(start, min(start + run, deck.size()))
     edit found = scratch[..part.size()]
@@ -123,6 +125,8 @@ pub simd fn Shortlist.keep_within(edit self, limit_ms: u32) -> Bool {
 // The floor is chosen from a sample. A poor one only costs time, since the planner then asks for
 // more.
 fn floor_for(deck: Sheet, span: Span, wanted_ms: Size) -> u32 {
+  require wanted_ms <= 1 << 55
+
   width = 64
   stride = (deck.size() / run).clamp(1, 8)
   count = deck.size() / (width * stride)

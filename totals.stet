@@ -10,21 +10,28 @@ import ./vector { to_float }
 // The sum of the chances of recall is from `least_recall` to `most_recall`. The others are exact.
 pub data Totals { least_recall: Int = 0, most_recall: Int = 0, due: Int = 0, due_ms: Int = 0 }
 
+// A deck's totals are below 2^54.
+fn sum(a: Int, b: Int) -> Int { a.checked_add(b) else panic("a deck's totals fit in an Int") }
+
+fn difference(a: Int, b: Int) -> Int {
+  a.checked_sub(b) else panic("a deck's totals fit in an Int")
+}
+
 pub fn Totals.plus(self, other: Totals) -> Totals {
   Totals {
-    least_recall: @least_recall + other.least_recall,
-    most_recall: @most_recall + other.most_recall,
-    due: @due + other.due,
-    due_ms: @due_ms + other.due_ms,
+    least_recall: sum(@least_recall, other.least_recall),
+    most_recall: sum(@most_recall, other.most_recall),
+    due: sum(@due, other.due),
+    due_ms: sum(@due_ms, other.due_ms),
   }
 }
 
 pub fn Totals.minus(self, other: Totals) -> Totals {
   Totals {
-    least_recall: @least_recall - other.most_recall,
-    most_recall: @most_recall - other.least_recall,
-    due: @due - other.due,
-    due_ms: @due_ms - other.due_ms,
+    least_recall: difference(@least_recall, other.most_recall),
+    most_recall: difference(@most_recall, other.least_recall),
+    due: difference(@due, other.due),
+    due_ms: difference(@due_ms, other.due_ms),
   }
 }
 
@@ -38,7 +45,7 @@ pub fn Totals.remembered(self) -> Int? {
 // The same, for when they don't.
 pub simd fn exactly_remembered(cards: Sheet, now: Minute) -> Int {
   simd512.enable()
-  var total = 0
+  var total: u64 = 0
   for at in 0..cards.size() {
     total += vector.curve(cards.strength[at], cards.get(at).elapsed(now))
   }
@@ -46,7 +53,11 @@ pub simd fn exactly_remembered(cards: Sheet, now: Minute) -> Int {
   nearest_card(total)
 }
 
-fn nearest_card(recall: Int) -> Int { (recall + certain / 2) / certain }
+fn nearest_card(recall: i128) -> Int {
+  require Int.min_value() <= recall <= u64.max_value()
+
+  Int((recall + certain / 2) / certain)
+}
 
 const lanes = 16
 
