@@ -2,7 +2,6 @@
 
 must only panic explicitly
 
-import hint
 import ./memory { AnswerMs, Difficulty, Memory, Minute, Strength }
 
 // A position fits in 32 bits.
@@ -94,10 +93,10 @@ pub inline fn Columns.put(edit self, at: Size, state: Memory) {
   @answer_ms[at] = state.answer_ms
 }
 
-fn Columns.add_room(edit self, more: Size) {
+// `simd` widens the fills, and keeps this out of the code of `put`, which is then faster.
+simd fn Columns.add_room(edit self, more: Size) {
   claim @strength.size == old @strength.size + more and @size == old @size
 
-  hint.no_inline()
   @strength.grow_by(more, 1)
   @last_review.grow_by(more, 0)
   @answer_ms.grow_by(more, 1)

@@ -2,8 +2,6 @@
 
 must only panic explicitly
 
-import hint
-
 // This is neither a position nor an entry's number, so there's room for as many as a Set has.
 pub const absent: u32 = 0xffff_ffff
 
@@ -59,11 +57,6 @@ pub inline fn Pairs.find(self, id: Int) -> u32? {
     number = pair.next
   }
 
-  @find_spilled(id)
-}
-
-fn Pairs.find_spilled(self, id: Int) -> u32? {
-  hint.no_inline()
   @spilled.get(id)
 }
 
@@ -104,8 +97,6 @@ inline fn Pairs.link(edit self, id: Int, number: u32) -> u32 {
 }
 
 fn Pairs.try_to_spill(edit self, id: Int, number: u32, first: u32) -> Bool {
-  hint.no_inline()
-
   var next = first
   for _ in 0..long_chain {
     pair = @entries.get(next) else return false
@@ -132,9 +123,8 @@ fn Pairs.unlink(edit self, number: u32) {
 }
 
 // Growing means linking every entry again, so a table grows fourfold until it's large.
-fn Pairs.grow(edit self) {
-  hint.no_inline()
-
+// `simd` widens the fill, and keeps this out of the code of `put`, which is then faster.
+simd fn Pairs.grow(edit self) {
   @buckets = List.filled(@buckets.size * if @buckets.size < 1 << 16 { 4 } else { 2 }, Bucket {})
   @entries.reserve_exact(@buckets.size + 1 - @entries.size)
   @spilled.clear()

@@ -2,7 +2,6 @@
 
 must only panic explicitly
 
-import arrays
 import masks
 import cpu/simd512
 import sorted/numbers
@@ -130,16 +129,19 @@ pub fn list_best(
 }
 
 // The positions of the bits that are set in each byte.
-const set_bits: [[u8; 8]; 256] = arrays.filled_by(byte => bits_of(byte))
+const set_bits = set_bits_table()
 
-fn bits_of(byte: Int) -> [u8; 8] {
-  var bits = [u8(0); 8], rest = u64.wrap(byte)
-  for edit bit in bits {
-    bit = u8(masks.first_set_bit(rest))
-    rest = masks.clear_first_set_bit(rest)
+fn set_bits_table() -> [[u8; 8]; 256] {
+  var rows = [[u8(0); 8]; 256]
+  for byte in 0..256 {
+    var rest = u64(byte)
+    for edit bit in rows[byte] {
+      bit = u8(masks.first_set_bit(rest))
+      rest = masks.clear_first_set_bit(rest)
+    }
   }
 
-  bits
+  rows
 }
 
 // Appends the position of each value that's at least `cutoff`. The first value's position is
