@@ -53,22 +53,29 @@ These are for a million cards, on one core of an AMD EPYC. To time your own mach
 
 | | AVX-512 | AVX2 |
 |-|-:|-:|
-| Plain estimates | 24 ms | 24 ms |
-| SIMD estimates | 1.0 ms | 2.5 ms |
-| A 20-minute session, with its estimates | 2.3 ms | 4.4 ms |
-| A 30-day forecast | 90 ms | 150 ms |
+| Plain estimates | 20 ms | 20 ms |
+| SIMD estimates | 1.0 ms | 1.8 ms |
+| A 20-minute session | 0.9 ms | 1.4 ms |
+| A 30-day forecast | 14 ms | 24 ms |
+
+bench/morning.stet serves 1,000 learners in turn, with 24 million cards in all. With AVX-512 its calls take about 0.63 s: 190 ms to put the cards, 21 for estimates, 41 to plan, 21 to record and 360 to forecast. A deck takes about 35 bytes a card, and a forecast about 11 more while it runs.
+
+A session doesn't score the whole deck. One cheap pass finds a ceiling on each card's score (ceilings.stet), and only the cards with the highest ceilings are copied to a shortlist and scored exactly. A forecast uses each shortlist for several days. If a card that was left out could have made a difference, the shortlist is made again, longer, so the answers are those of sorting every card.
+
+Two kinds of input are slower. `put` takes about twice as long if a card's two directions don't come one after the other. And if most of a deck's cards have the same score, they're all on the shortlist, so a session takes about four times as long as usual and a forecast six.
 
 ## What's proved
-- A session's reviews are of the deck's cards, and their answering times add up to no more than its budget. Planning is refused only for a negative budget or a time that's out of range.
-- No session has two reviews of one card, in the same direction or in both.
+- The answering times of a session's reviews add up to no more than its budget, and no session has two reviews of one card, in the same direction or in both. Each review is checked against these rules as it's added, whatever the fast planner proposes. Planning is refused only for a negative budget or a time that's out of range.
 - The recall that `card.recall` predicts never rises as time passes.
 - Remembering a card never weakens it, and a better answer never leaves it weaker than a worse one would.
-- `put` and `record` leave every other card alone, and change nothing if they're refused. A card that the deck returns can be put back unchanged.
+- `put` and `record` change nothing if they're refused. `put` accepts every valid card, and a card that the deck returns has nothing to lose by being rounded again. After `record`, `get` returns the updated card.
 
 ## What's only tested
 - **That SIMD gives exactly the plain version's numbers.** It's tested on extremes, on generated cards, at the steps of its division, and on a million cards with real vector instructions. vector.stet explains why it should be exact.
 - That the recall from `estimates` is the same as `card.recall`, and so never rises either.
-- That a session takes the best cards first and leaves out none that it had room for, against a model that sorts the whole deck.
+- **That `put` stores its card, and that `put`, `record` and `remove` leave every other card alone.** These rest on the hash table in pairs.stet, and are tested against a Map, and with ids that collide.
+- **That a session's reviews are of the deck's cards, and are charged those cards' answering times.**
+- That a session takes the best cards first and leaves out none that it had room for, and that a forecast's numbers are exactly those of playing out each day. Both are compared with tests/plain.stet, which sorts the whole deck, on generated decks and on a million cards with real vector instructions.
+- That no score is above its ceiling. The margins in ceilings.stet come from a rounding argument and a numerical search, and are tested at every scale of strength and time.
 - That the fixed-point benefit is within half a percentage point of the real-valued one, and that every due card has a score above 0.
-- Removing cards, against a Map.
 - The forecast's counts, against a simulated learner. She also remembers more with these sessions than by taking the most overdue cards first. She follows the same curve, so none of this shows that it fits real people.
