@@ -7,7 +7,8 @@ import ./plain
 
 // `usual` is like a real learner's. `any_scale` has numbers from the smallest to the largest, and
 // reviews in the future. `alike` is mostly ties. `fresh` has weak cards, whose scores move quickly.
-type Shape = usual | any_scale | alike | fresh
+// `stragglers` has a few strong cards that score far below the rest, but fit where no other does.
+type Shape = usual | any_scale | alike | fresh | stragglers
 
 // A number from 1 to `last`, whose number of bits is as likely to be small as large.
 fn any_scale(edit rng: random.Rng, last: Int) -> Int {
@@ -27,6 +28,11 @@ fn any_card(edit rng: random.Rng, shape: Shape, id: Int, direction: Direction) -
     )
     :alike => (1440 << rng.below(2), 3 * 1440, 3000 + 4000 * rng.below(2))
     :fresh => (any_scale(edit rng, 4000), any_scale(edit rng, 4000) - 1, 500 + rng.below(9000))
+    :stragglers => if rng.below(50) == 0 {
+      (300 * 1440, 295 * 1440 + rng.below(10 * 1440), 4000 + rng.below(2000))
+    } else {
+      (3 * 1440, 14 * 1440, 6000 + 1000 * rng.below(5))
+    }
   }
 
   Card {
@@ -73,4 +79,13 @@ test "so do large decks, for a month" {
   set_time_limit(120s)
   var rng = random.new(1)
   expect_plain_answers(any_deck(edit rng, each(Shape.all), 3000), 30, each(5s, 5m, 24h))
+}
+
+// A session's last seconds are where it may need a card that isn't on its shortlist.
+test "so does every short budget" (seed: u32) {
+  var rng = random.new(seed)
+  deck = any_deck(edit rng, :stragglers, 200)
+  for seconds in 3..=12 {
+    expect_plain_answers(deck, 2, 1s * seconds - 1ms * rng.below(2))
+  }
 }

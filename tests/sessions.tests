@@ -139,3 +139,20 @@ test "a session's last seconds go to a card that barely helps" {
   deck = deck_of(List.filled_by(3000, id => taking(id, 4s + 1ms * id)) + [barely])
   expect ids(deck.plan(monday, 11s + 1ms, :all_cards)) == [0, 1, -1]
 }
+
+// The shortlist has only the weak cards, and none of those fits.
+test "a session too short for any of the best cards goes to a due one that fits" {
+  weak = List.filled_by(100, n => Card {
+    ..taking(n + 1, 6s + 1s * (n / 20)),
+    strength: 24h * 3,
+    last_review: monday - 24h * 14,
+  })
+
+  strong = Card { ..taking(101, 5s), strength: 24h * 300, last_review: monday - 24h * 301 }
+  deck = deck_of(weak + [strong])
+  expect ids(deck.plan(monday, 5s, each(Pool.all))) == [101]
+  expect deck.forecast(monday, 2, 5s).map(day => day.review_time) == [5s, 0s]
+
+  // With more time, the same happens wherever the weak cards leave five seconds over.
+  for seconds in 0..=60 { expect_right_session(deck, 1s * seconds, :due_cards) }
+}
