@@ -46,6 +46,33 @@ test "nor is it for any scale of strength and time" {
   }
 }
 
+// A search of every strength up to 14,000 minutes found these. Each has a benefit above
+// `least_benefit`, to which rounding adds over 3 parts.
+test "nor where rounding adds the most" {
+  (strength, now) = each((2500, 686), (1720, 540), (2425, 725), (3776, 1067))
+  card = Memory { difficulty: 1, strength: Strength(strength), last_review: 0, answer_ms: 1000 }
+  span = Span { first: Minute(now), last: Minute(now), is_due_only: false }
+  expect_covered(card, span, Minute(now))
+}
+
+// Rounding adds more to a small benefit, where a ceiling is raised to `least_benefit` anyway.
+test "the rounding margin is enough without the least benefit's help" {
+  for strength in 2000..=9000 by 7 {
+    card = Memory { difficulty: 1, strength: Strength(strength), last_review: 0, answer_ms: 1000 }
+    for now in 0..60 {
+      expect F32(card.benefit(Minute(now))) / 65_536.0
+        < real_benefit(card, F32(now)) + rounding_margin
+    }
+  }
+}
+
+// The benefit peaks in the middle of this span, by three quarters of what `bulge` allows.
+test "a ceiling covers the sharpest peak" {
+  card = Memory { difficulty: 1, strength: 1166, last_review: 0, answer_ms: 1000 }
+  span = Span { first: 3142, last: 6197, is_due_only: true }
+  for now in span.first..=span.last { expect_covered(card, span, Minute(now)) }
+}
+
 test "a ceiling is close to the score, and is 0 for a card that won't be due" {
   card = Memory { difficulty: 5, strength: 10 * day, last_review: 0, answer_ms: 6000 }
   expect ceiling(card, Span { first: 20 * day, last: 25 * day, is_due_only: true })
