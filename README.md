@@ -66,13 +66,12 @@ Two kinds of input are slower. `put` takes about twice as long if a card's two d
 
 ## What's proved
 - The answering times of a session's reviews add up to no more than its budget, and no session has two reviews of one card, in the same direction or in both. Each review is checked against these rules as it's added, whatever the fast planner proposes. Planning is refused only for a negative budget or a time that's out of range.
-- The recall that `card.recall` predicts never rises as time passes.
+- `estimates`, which uses SIMD, gives exactly the numbers that `plain_estimates` does.
+- The recall from `estimates` is that of `card.recall`, and neither ever rises as time passes.
 - Remembering a card never weakens it, and a better answer never leaves it weaker than a worse one would.
 - `put` and `record` change nothing if they're refused. `put` accepts every valid card, and a card that the deck returns has nothing to lose by being rounded again. After `record`, `get` returns the updated card.
 
 ## What's only tested
-- **That SIMD gives exactly the plain version's numbers.** It's tested on extremes, on generated cards, at the steps of its division, and on a million cards with real vector instructions. vector.stet explains why it should be exact.
-- That the recall from `estimates` is the same as `card.recall`, and so never rises either.
 - **That `put` stores its card, and that `put`, `record` and `remove` leave every other card alone.** These rest on the hash table in pairs.stet, and are tested against a Map, and with ids that collide.
 - **That a session's reviews are of the deck's cards, and are charged those cards' answering times.**
 - That a session takes the best cards first and leaves out none that it had room for, and that a forecast's numbers are exactly those of playing out each day. Both are compared with tests/plain.stet, which sorts the whole deck, on generated decks and on a million cards with real vector instructions.

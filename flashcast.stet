@@ -87,6 +87,13 @@ pub fn Deck.record(edit self, prompt: Prompt, answer: Answer, time: Moment) -> C
 
 // The recall and the score of every card, in the same order as `cards`.
 pub fn Deck.estimates(self, now: Moment) -> Estimates fails Problem {
+  claim same as Deck.plain_estimates
+  claim succeeds == is_in_range(now)
+  claim if succeeds {
+    result.recall.size == @size()
+      and every at, found in @cards() { result.recall[at] == found.recall(now) }
+  }
+
   vector.estimates(@memories, to_minute(now))
 }
 
@@ -95,11 +102,19 @@ pub fn Deck.plain_estimates(self, now: Moment) -> Estimates fails Problem {
   vector.plain_estimates(@memories, to_minute(now))
 }
 
+pub proof fn estimated_recall_never_rises(deck: Deck, earlier: Moment, later: Moment) {
+  require earlier <= later
+
+  claim if deck.estimates(earlier) returns before and deck.estimates(later) returns after {
+    every at in 0..deck.size() { after.recall[at] <= before.recall[at] }
+  }
+}
+
 // Fills a session with the reviews that help most per minute. It passes over a card that's too slow
 // for the time that's left, or whose other direction it already has, and carries on with the next.
 pub fn Deck.plan(self, now: Moment, budget: Duration, pool: Pool = :due_cards) -> Session
     fails Problem {
-  claim succeeds == (budget >= 0s and 0s <= now - Moment.epoch() < 1m * (memory.last_minute + 1))
+  claim succeeds == (budget >= 0s and is_in_range(now))
   claim if succeeds {
     result.reviews.sum(review => review.answer_time.micros()) <= budget.micros()
   }
@@ -118,6 +133,10 @@ pub fn Deck.forecast(self, now: Moment, days: Size, daily_budget: Duration) -> L
   }
 
   forecast.play_out(@prompts, @memories.sheet(), now, days, to_budget(daily_budget))
+}
+
+spec fn is_in_range(time: Moment) -> Bool {
+  0s <= time - Moment.epoch() < 1m * (memory.last_minute + 1)
 }
 
 fn to_budget(time: Duration) -> Budget { Budget.of(time) else fail Problem.negative_budget(time) }
