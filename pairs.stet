@@ -2,70 +2,123 @@
 
 must only panic explicitly
 
-// This is neither a position nor an entry's number, so there's room for as many as a Set has.
-pub const absent: u32 = 0xffff_ffff
+import ./card { Direction }
+import ./chains { Chains, absent }
 
 // Where a card's two directions are in the deck. `next` is the next entry in its bucket's chain.
-pub type Pair { pub readonly id: Int, pub positions: [u32; 2], next: u32 }
+pub type Pair { pub readonly id: Int, pub readonly positions: [u32; 2], next: u32 }
 
-// The filter has three bits set for each id that has been in the bucket. So a new id is nearly
-// always known to be new from one load, and is added with no branch that's hard to predict.
-data Bucket { filter: u32 = 0, first: u32 = absent }
+pub spec fn Pair.is_like(self, other: Pair) -> Bool {
+  @id == other.id and @positions == other.positions
+}
 
 // A chain stops growing at about this length, and its other ids go to a Map, whose hash is secret.
 // So ids that were chosen to collide can't make a deck slow.
 const long_chain = 8
 
-pub type Pairs { pub readonly entries: List<Pair>, buckets: List<Bucket>, spilled: Map<Int, u32> }
-  where buckets.size > 0, entries.size <= absent
+type Table { chains: Chains, spilled: Map<Int, u32> }
+
+// The table leads to this entry, by a chain or by the Map.
+spec fn Table.leads_to(self, number: u32, pair: Pair) -> Bool {
+  @chains.links.has(number) or @spilled.get(pair.id) == number
+}
+
+// All that the table has is true of these entries, though it may not have them all.
+spec fn Table.is_true_of(self, entries: [Pair]) -> Bool {
+  (every number: u32 {
+    if @chains.links.has(number) {
+      number < entries.size and @chains.holds(number, entries[number].id, entries[number].next)
+    }
+  })
+    and every id, number in @spilled {
+      number < entries.size
+        and entries[number].id == id
+        and not @chains.links.has(number)
+        and @chains.admits(id)
+    }
+}
+
+spec fn ids_differ(entries: [Pair]) -> Bool {
+  every a in 0..entries.size {
+    every b in 0..entries.size { a == b or entries[a].id != entries[b].id }
+  }
+}
+
+pub type Pairs { pub readonly entries: List<Pair>, table: Table } where entries.size <= absent
+  claim ids_differ(@entries)
+  claim @table.is_true_of(@entries)
+  claim every number, pair in @entries { @table.leads_to(u32(number), pair) }
 
 pub fn Pairs.new() -> Pairs {
-  Pairs { entries: [], buckets: List.filled(4, Bucket {}), spilled: Map() }
+  claim result.entries.is_empty()
+
+  Pairs { entries: [], table: Table { chains: Chains.new(4), spilled: Map() } }
 }
 
-pub inline fn Pairs.entry(self, number: u32) -> edit Pair {
-  @entries.get(number) else panic("a number is of one of the entries")
+pub inline fn Pairs.entry(self, number: u32) -> read Pair { entry(@entries, number) }
+
+inline fn entry(entries: [Pair], number: u32) -> read Pair {
+  entries.get(number) else panic("a number is of one of the entries")
 }
 
-inline fn hash(id: Int) -> u64 {
-  golden_ratio: u64 = 0x9e37_79b9_7f4a_7c15
-  u64.wrap(id).mul_high(golden_ratio) ^ (u64.wrap(id) *% golden_ratio)
+pub inline fn Pairs.set_position(edit self, number: u32, direction: Direction, at: u32) {
+  claim @entries.size == old @entries.size
+  claim every other, pair in old @entries {
+    @entries[other].id == pair.id and every side in 0..2 {
+      @entries[other].positions[side]
+        == if other == number and side == Int(direction) { at } else { pair.positions[side] }
+    }
+  }
+
+  edit pair = @entries.get(number) else panic("a number is of one of the entries")
+  pair.positions[Int(direction)] = at
 }
-
-inline fn filter_bits(id: Int) -> u32 {
-  bits = hash(id)
-  (u32(1) << Int(bits & 31))
-    | (u32(1) << Int((bits >> 5) & 31))
-    | (u32(1) << Int((bits >> 10) & 31))
-}
-
-inline fn Bucket.may_have(self, id: Int) -> Bool { (@filter & filter_bits(id)) == filter_bits(id) }
-
-// The number of buckets is a power of two.
-inline fn Pairs.home(self, id: Int) -> Size { Int(hash(id) >> 32) & (@buckets.size - 1) }
 
 pub inline fn Pairs.find(self, id: Int) -> u32? {
+  claim never panics
+  claim terminates
+  claim if result is some(number) { number < @entries.size and @entries[number].id == id }
+  claim if result is none {
+    every pair in @entries { pair.id != id }
+  }
+
   // Apps usually put a card's two directions one after the other.
   if @entries.last() is some(last) and last.id == id { return u32(@entries.size - 1) }
 
-  bucket = @buckets[@home(id)]
+  bucket = @table.chains.bucket(id)
   if not bucket.may_have(id) { return none }
 
+  spec links = @table.chains.links
   var number = bucket.first
   while @entries.get(number) is some(pair) {
+    invariant number == absent
+      or (links.has(number) and links[number].home == @table.chains.home(id))
+    invariant every wanted, link in links {
+      if @entries[wanted].id == id { links.has(number) and link.stamp <= links[number].stamp }
+    }
+
+    decreases if links.has(number) { links[number].stamp } else { 0 }
+
     if pair.id == id { return number }
     number = pair.next
   }
 
-  @spilled.get(id)
+  @table.spilled.get(id)
 }
 
 // Adds an entry for an id that has none, and returns its number.
 pub inline fn Pairs.add(edit self, id: Int) -> u32 {
+  proved require every pair in @entries { pair.id != id }
+
+  claim result == old @entries.size and @entries.size == result + 1
+  claim @entries[result].id == id and @entries[result].positions == [absent; 2]
+  claim every number, pair in old @entries { @entries[number].is_like(pair) }
+
   if @entries.size >= absent { panic("a deck has fewer than 2^32 cards") }
   number = u32(@entries.size)
-  @entries.push(Pair { id, positions: [absent; 2], next: @link(id, number) })
-  if @entries.size > @buckets.size { @grow() }
+  next = @table.link(@entries, id, number)
+  @entries.push(Pair { id, positions: [absent; 2], next })
+  if @entries.size > @table.chains.buckets.size { @grow() }
   number
 }
 
@@ -73,62 +126,105 @@ pub inline fn Pairs.add(edit self, id: Int) -> u32 {
 pub fn Pairs.swap_remove(edit self, number: u32) {
   require number < @entries.size
 
-  last = u32(@entries.size - 1)
-  @unlink(number)
-  if number < last {
-    @unlink(last)
-    moved = @entry(last)
-    next = @link(moved.id, number)
-    @entry(number) = Pair { ..moved, next }
+  claim @entries.size == old @entries.size - 1
+  claim every other, pair in @entries {
+    pair.is_like((old @entries)[if other == number { @entries.size } else { other }])
   }
 
-  @entries.pop()
+  last = u32(@entries.size - 1)
+  @table.unlink(edit @entries, number)
+  if number < last { @table.unlink(edit @entries, last) }
+  @entries.swap_remove(number)
+  if number < last { @table.relink(edit @entries, number) }
 }
 
 // Lets the table find an entry, and returns what that entry's `next` has to be.
-inline fn Pairs.link(edit self, id: Int, number: u32) -> u32 {
-  at = @home(id)
-  before = @buckets[at]
+inline fn Table.link(edit self, entries: [Pair], id: Int, number: u32) -> u32 {
+  proved require number != absent, not @chains.links.has(number)
 
   // Any other id sets a new bit of the filter, so only 32 of those can lengthen one chain.
-  if before.may_have(id) and @try_to_spill(id, number, before.first) { return absent }
-  @buckets[at] = Bucket { filter: before.filter | filter_bits(id), first: number }
-  before.first
+  bucket = @chains.bucket(id)
+  if bucket.may_have(id) and is_long(entries, bucket.first) {
+    spill(edit @spilled, id, number)
+    return absent
+  }
+
+  @chains.push(id, number)
 }
 
-fn Pairs.try_to_spill(edit self, id: Int, number: u32, first: u32) -> Bool {
+inline fn Table.relink(edit self, edit entries: [Pair], number: u32) {
+  require number < entries.size
+  proved require entries.size <= absent, ids_differ(entries)
+  proved require @is_true_of(entries), not @leads_to(number, entries[number])
+
+  claim every other, pair in old entries { entries[other].is_like(pair) }
+  claim @is_true_of(entries)
+  claim every other, pair in old entries {
+    @leads_to(u32(other), pair) == (other == number or (old self).leads_to(u32(other), pair))
+  }
+
+  entries[number].next = @link(entries, entries[number].id, number)
+}
+
+// This keeps the Map's code out of `put`.
+fn spill(edit spilled: Map<Int, u32>, id: Int, number: u32) { spilled[id] = number }
+
+fn is_long(entries: [Pair], first: u32) -> Bool {
   var next = first
   for _ in 0..long_chain {
-    pair = @entries.get(next) else return false
+    pair = entries.get(next) else return false
     next = pair.next
   }
 
-  @spilled[id] = number
   true
 }
 
-fn Pairs.unlink(edit self, number: u32) {
-  Pair { id, next, .. } = @entry(number)
+fn Table.unlink(edit self, edit entries: [Pair], number: u32) {
+  proved require number < entries.size <= absent, ids_differ(entries)
+  proved require @is_true_of(entries), @leads_to(number, entries[number])
+
+  claim every other, pair in old entries { entries[other].is_like(pair) }
+  claim @is_true_of(entries)
+  claim every other, pair in old entries {
+    @leads_to(u32(other), pair) == (other != number and (old self).leads_to(u32(other), pair))
+  }
+
+  Pair { id, next, .. } = entry(entries, number)
   if @spilled.swap_remove(id) is not none { return }
 
-  at = @home(id)
-  var before = @buckets[at].first
+  var before = @chains.bucket(id).first
   if before == number {
-    @buckets[at].first = next
+    @chains.remove_first(id, next)
     return
   }
 
-  while @entry(before).next != number { before = @entry(before).next }
-  @entry(before).next = next
+  while entry(entries, before).next != number {
+    invariant before == absent or @chains.links.has(before)
+
+    before = entry(entries, before).next
+  }
+
+  entries[before].next = next
+  @chains.remove_after(before, number)
 }
 
 // Growing means linking every entry again, so a table grows fourfold until it's large.
 // `simd` widens the fill, and keeps this out of the code of `put`, which is then faster.
 simd fn Pairs.grow(edit self) {
-  @buckets = List.filled(@buckets.size * if @buckets.size < 1 << 16 { 4 } else { 2 }, Bucket {})
-  @entries.reserve_exact(@buckets.size + 1 - @entries.size)
-  @spilled.clear()
+  claim @entries.size == old @entries.size
+  claim every number, pair in old @entries { @entries[number].is_like(pair) }
+
+  count = @table.chains.buckets.size
+  @table.chains = Chains.new(count * if count < 1 << 16 { 4 } else { 2 })
+  @entries.reserve_exact(@table.chains.buckets.size + 1 - @entries.size)
+  @table.spilled.clear()
   for number in 0..@entries.size {
-    @entries[number].next = @link(@entries[number].id, u32(number))
+    invariant every other, pair in old @entries { @entries[other].is_like(pair) }
+    invariant @table.is_true_of(@entries)
+    invariant every other, pair in @entries {
+      @table.leads_to(u32(other), pair) == (other < number)
+    }
+
+    @table.relink(edit @entries, u32(number))
   }
 }

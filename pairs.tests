@@ -4,7 +4,7 @@ import random
 fn colliding_ids(count: Size) -> List<Int> {
   var ids = List<Int>(), id = 0
   while ids.size < count {
-    if (hash(id) >> 32) % 1024 == 0 { ids.push(id) }
+    if (chains.hash(id) >> 32) % 1024 == 0 { ids.push(id) }
     id += 1
   }
 
@@ -13,7 +13,7 @@ fn colliding_ids(count: Size) -> List<Int> {
 
 fn Pairs.longest_chain(self) -> Int {
   var longest = 0
-  for bucket in @buckets {
+  for bucket in @table.chains.buckets {
     var length = 0, number = bucket.first
     while number != absent { (length, number) = (length + 1, @entry(number).next) }
     longest = max(longest, length)
@@ -54,5 +54,5 @@ test "it does so for ids that collide" { expect_like_a_set(colliding_ids(200), e
 test "ids that collide don't make a long chain" {
   var pairs = Pairs.new()
   for id in colliding_ids(300) { _ = pairs.add(id) }
-  expect pairs.longest_chain() <= long_chain + 32 and pairs.spilled.size > 0
+  expect pairs.longest_chain() <= long_chain + 32 and pairs.table.spilled.size > 0
 }

@@ -3,7 +3,8 @@
 must only panic explicitly
 
 import ./card { Prompt }
-import ./pairs { Pairs, absent }
+import ./chains { absent }
+import ./pairs { Pairs }
 
 // Each position has the number of its pair, and that pair has the position.
 pub type Prompts { pairs: Pairs, pub readonly pair_numbers: List<u32> }
@@ -35,13 +36,13 @@ pub inline fn Prompts.position_or_add(edit self, prompt: Prompt) -> Size {
   end = @pair_numbers.size
   if end >= absent { panic("a deck has fewer than 2^32 cards") }
   if @pairs.find(prompt.id) is some(number) {
-    edit at = @pairs.entry(number).positions[Int(prompt.direction)]
+    at = @pairs.entry(number).positions[Int(prompt.direction)]
     if at < end { return Size(at) }
-    at = u32(end)
+    @pairs.set_position(number, prompt.direction, u32(end))
     @pair_numbers.push(number)
   } else {
     number = @pairs.add(prompt.id)
-    @pairs.entry(number).positions[Int(prompt.direction)] = u32(end)
+    @pairs.set_position(number, prompt.direction, u32(end))
     @pair_numbers.push(number)
   }
 
@@ -68,9 +69,7 @@ pub fn Prompts.swap_remove(edit self, at: Size) {
 fn Prompts.move(edit self, from: Size, to: u32) {
   require from < @size()
 
-  for edit at in @pairs.entry(@pair_numbers[from]).positions {
-    if at == from { at = to }
-  }
+  @pairs.set_position(@pair_numbers[from], @prompt_at(from).direction, to)
 }
 
 fn Prompts.remove_pair(edit self, number: u32) {
