@@ -69,10 +69,10 @@ Two kinds of input are slower. `put` takes about twice as long if a card's two d
 - `estimates`, which uses SIMD, gives exactly the numbers that `plain_estimates` does.
 - The recall from `estimates` is that of `card.recall`, and neither ever rises as time passes.
 - Remembering a card never weakens it, and a better answer never leaves it weaker than a worse one would.
+- `put` stores its card, `remove` takes its card out, and those and `record` leave every other card alone.
 - `put` and `record` change nothing if they're refused. `put` accepts every valid card, and a card that the deck returns has nothing to lose by being rounded again. After `record`, `get` returns the updated card.
 
 ## What's only tested
-- **That `put` stores its card, and that `put`, `record` and `remove` leave every other card alone.** These rest on the hash table in pairs.stet, and are tested against a Map, and with ids that collide.
 - **That a session's reviews are of the deck's cards, and are charged those cards' answering times.**
 - That a session takes the best cards first and leaves out none that it had room for, and that a forecast's numbers are exactly those of playing out each day. Both are compared with tests/plain.stet, which sorts the whole deck, on generated decks and on a million cards with real vector instructions.
 - That no score is above its ceiling. The margins in ceilings.stet come from a rounding argument and a numerical search, and are tested at every scale of strength and time.

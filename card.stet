@@ -57,6 +57,24 @@ pub fn Card.recall(self, now: Moment) -> Chance fails Problem {
   to_memory(self).recall(to_minute(now))
 }
 
+// These give README.md's limits and rounding in its own units, apart from the code's constants.
+pub spec fn is_in_range(time: Moment) -> Bool { 0s <= time - Moment.epoch() < 1m * (1 << 30) }
+
+pub spec fn Card.is_valid(self) -> Bool {
+  1 <= @difficulty <= 10
+    and 1m <= @strength < 24h * 36_525 + 1m
+    and 0s < @answer_time <= 1h
+    and is_in_range(@last_review)
+}
+
+pub spec fn Card.is_rounded_from(self, given: Card) -> Bool {
+  @prompt() == given.prompt()
+    and @difficulty == given.difficulty
+    and 0s <= given.strength - @strength < 1m
+    and 0s <= given.last_review - @last_review < 1m
+    and 0s <= @answer_time - given.answer_time < 1ms
+}
+
 // These test a number's range before they divide it, since an unsigned division is much quicker.
 pub fn to_minute(time: Moment) -> Minute {
   micros = time.micros()
@@ -65,7 +83,8 @@ pub fn to_minute(time: Moment) -> Minute {
 }
 
 pub fn to_memory(card: Card) -> Memory {
-  claim if succeeds { result.answer_time() >= card.answer_time }
+  claim succeeds == card.is_valid()
+  claim if succeeds { to_card(card.prompt(), result).is_rounded_from(card) }
 
   strength = card.strength.micros()
   answer_time = card.answer_time.micros()

@@ -144,6 +144,9 @@ pub fn Columns.swap_remove(edit self, at: Size) {
   require at < @size
 
   claim @size == old @size - 1
+  claim every other in 0..@size {
+    @get(other) == (old self).get(if other == at { @size } else { other })
+  }
 
   @put(at, @get(@size - 1))
   @size -= 1

@@ -5,7 +5,7 @@ pub module
 
 must only panic explicitly
 
-import ./card { to_card, to_memory, to_minute }
+import ./card { is_in_range, to_card, to_memory, to_minute }
 import ./columns { Columns }
 import ./forecast
 import ./memory
@@ -32,22 +32,49 @@ pub const certain = memory.certain
 // A learner's cards. The prompt at each position has its memory at the same position.
 pub type Deck { prompts: Prompts, memories: Columns } where prompts.size() == memories.size
 
-pub fn Deck.new() -> Deck { Deck { prompts: Prompts.new(), memories: Columns.new() } }
+pub fn Deck.new() -> Deck {
+  claim result.size() == 0 and every prompt: Prompt { result.get(prompt) is none }
+
+  Deck { prompts: Prompts.new(), memories: Columns.new() }
+}
 
 pub fn Deck.size(self) -> Size { @memories.size }
 
 pub fn Deck.get(self, prompt: Prompt) -> Card? {
+  claim never panics
+  claim terminates
+
   to_card(prompt, @memories.get(try @prompts.position(prompt)))
 }
 
 // The cards in the order that they were added, except that a removal moves the last into the gap.
 pub fn Deck.cards(self) -> List<Card> {
+  claim result.size == @size() and every found in result { @get(found.prompt()) == found }
+  claim every prompt: Prompt {
+    if @get(prompt) is some(found) { result.has(found) }
+  }
+
   List.filled_by(@size(), at => to_card(@prompts.prompt_at(at), @memories.get(at)))
 }
 
 // Adds a card, or replaces the one that has the same id and direction.
 pub fn Deck.put(edit self, given: Card) fails Problem {
-  claim if to_memory(given) returns _ { succeeds } else { fails and identical(self, old self) }
+  claim if given.is_valid() { succeeds } else { fails and identical(self, old self) }
+  claim if succeeds {
+    @get(given.prompt()) == to_card(given.prompt(), to_memory(given))
+  }
+
+  claim if succeeds {
+    @get(given.prompt()) is some(stored) and stored.is_rounded_from(given)
+  }
+
+  claim every other: Prompt {
+    other == given.prompt() or @get(other) == (old self).get(other)
+  }
+
+  claim if succeeds {
+    @size() == old @size() + Int((old self).get(given.prompt()) is none)
+  }
 
   state = to_memory(given)
   @memories.put(@prompts.position_or_add(given.prompt()), state)
@@ -55,18 +82,43 @@ pub fn Deck.put(edit self, given: Card) fails Problem {
 
 // Removes one direction of a card, and returns false if the deck didn't have it.
 pub fn Deck.remove(edit self, prompt: Prompt) -> Bool {
+  claim result == ((old self).get(prompt) is not none) and @get(prompt) is none
+  claim every other: Prompt { other == prompt or @get(other) == (old self).get(other) }
+  claim if result { @size() == old @size() - 1 } else { identical(self, old self) }
+
   at = @prompts.position(prompt) else return false
   @prompts.swap_remove(at)
   @memories.swap_remove(at)
+  prove every other: Prompt {
+    if (old @prompts).position(other) is some(before) and before != at {
+      @prompts.position(other) == if before == @size() { at } else { before }
+    }
+  } by {
+    if (old @prompts).position(other) is some(before) {
+      prove @prompts.prompt_at(if before == @size() { at } else { before }) == other
+    }
+  }
+
+  prove every other: Prompt {
+    if @prompts.position(other) is some(after) {
+      (old @prompts).position(other) == if after == at { @size() } else { after }
+    }
+  }
+
   true
 }
 
 // Updates a card's strength and last review from an answer, and returns it for the app to save.
 pub fn Deck.record(edit self, prompt: Prompt, answer: Answer, time: Moment) -> Card fails Problem {
+  claim succeeds
+    == (is_in_range(time) and (old self).get(prompt) is some(before) and before.last_review <= time)
   claim if succeeds { @get(prompt) == result } else { identical(self, old self) }
+  claim every other: Prompt { other == prompt or @get(other) == (old self).get(other) }
   claim if succeeds {
     (old self).get(prompt) is some(before)
       and result.strength == 1m * to_memory(before).strength_after(answer, to_minute(time))
+      and 0s <= time - result.last_review < 1m
+      and Card { ..result, strength: before.strength, last_review: before.last_review } == before
   }
 
   claim if succeeds and answer is not :forgot {
@@ -87,7 +139,7 @@ pub fn Deck.record(edit self, prompt: Prompt, answer: Answer, time: Moment) -> C
 
 // The recall and the score of every card, in the same order as `cards`.
 pub fn Deck.estimates(self, now: Moment) -> Estimates fails Problem {
-  claim same as Deck.plain_estimates
+  claim if succeeds { result == @plain_estimates(now) }
   claim succeeds == is_in_range(now)
   claim if succeeds {
     result.recall.size == @size()
@@ -133,10 +185,6 @@ pub fn Deck.forecast(self, now: Moment, days: Size, daily_budget: Duration) -> L
   }
 
   forecast.play_out(@prompts, @memories.sheet(), now, days, to_budget(daily_budget))
-}
-
-spec fn is_in_range(time: Moment) -> Bool {
-  0s <= time - Moment.epoch() < 1m * (memory.last_minute + 1)
 }
 
 fn to_budget(time: Duration) -> Budget { Budget.of(time) else fail Problem.negative_budget(time) }

@@ -4,10 +4,28 @@ must only panic explicitly
 
 import ./card { Prompt }
 import ./chains { absent }
-import ./pairs { Pairs }
+import ./pairs { Pair, Pairs }
+
+pub type Prompts { pairs: Pairs, pub readonly pair_numbers: List<u32> }
+  where pair_numbers.size <= absent
+  claim agree(@pairs.entries, @pair_numbers)
+  claim every pair in @pairs.entries { pair.positions[0] != pair.positions[1] }
 
 // Each position has the number of its pair, and that pair has the position.
-pub type Prompts { pairs: Pairs, pub readonly pair_numbers: List<u32> }
+spec fn agree(entries: [Pair], numbers: [u32]) -> Bool {
+  (every at, number in numbers {
+    number < entries.size
+      and (entries[number].positions[0] == at or entries[number].positions[1] == at)
+  })
+    and every number, pair in entries {
+      points_back(numbers, pair.positions[0], number)
+        and points_back(numbers, pair.positions[1], number)
+    }
+}
+
+spec fn points_back(numbers: [u32], at: u32, number: Int) -> Bool {
+  at == absent or (at < numbers.size and numbers[at] == number)
+}
 
 pub fn Prompts.new() -> Prompts { Prompts { pairs: Pairs.new(), pair_numbers: [] } }
 
@@ -18,12 +36,15 @@ pub fn Prompts.pair_count(self) -> Size { @pairs.entries.size }
 pub fn Prompts.prompt_at(self, at: Size) -> Prompt {
   require at < @size()
 
+  claim never panics
+
   pair = @pairs.entry(@pair_numbers[at])
   Prompt { id: pair.id, direction: if pair.positions[0] == at { :forward } else { :backward } }
 }
 
 pub fn Prompts.position(self, prompt: Prompt) -> Size? {
   claim if result is some(at) { at < @size() }
+  claim every at in 0..@size() { (@prompt_at(at) == prompt) == (result == at) }
 
   at = @pairs.entry(try @pairs.find(prompt.id)).positions[Int(prompt.direction)]
   if at < @size() { Size(at) } else { none }
@@ -32,11 +53,14 @@ pub fn Prompts.position(self, prompt: Prompt) -> Size? {
 // Returns the prompt's position, after adding it at the end if it's new.
 pub inline fn Prompts.position_or_add(edit self, prompt: Prompt) -> Size {
   claim result < absent and result <= old @size() and @size() == max(old @size(), result + 1)
+  claim @prompt_at(result) == prompt
+  claim every at in 0..old @size() { @prompt_at(at) == (old self).prompt_at(at) }
 
   end = @pair_numbers.size
   if end >= absent { panic("a deck has fewer than 2^32 cards") }
   if @pairs.find(prompt.id) is some(number) {
     at = @pairs.entry(number).positions[Int(prompt.direction)]
+    prove points_back(@pair_numbers, at, number) by { cases prompt.direction }
     if at < end { return Size(at) }
     @pairs.set_position(number, prompt.direction, u32(end))
     @pair_numbers.push(number)
@@ -54,32 +78,40 @@ pub fn Prompts.swap_remove(edit self, at: Size) {
   require at < @size()
 
   claim @size() == old @size() - 1
+  claim every other in 0..@size() {
+    @prompt_at(other) == (old self).prompt_at(if other == at { @size() } else { other })
+  }
 
   last = @size() - 1
   number = @pair_numbers[at]
-  @move(at, to: absent)
-  if at < last {
-    @move(last, to: u32.of(at) else panic("a position fits in 32 bits"))
+  (removed, moved) = (@prompt_at(at), @prompt_at(last))
+  @pairs.set_position(@pair_numbers[last], moved.direction, u32(at))
+  @pairs.set_position(number, removed.direction, absent)
+  @pair_numbers.swap_remove(at)
+  prove agree(@pairs.entries, @pair_numbers)
+  if @pairs.entry(number).positions == [absent; 2] {
+    remove_pair(edit @pairs, edit @pair_numbers, number)
+  }
+}
+
+fn remove_pair(edit pairs: Pairs, edit numbers: [u32], number: u32) {
+  require number < pairs.entries.size
+  proved require agree(pairs.entries, numbers), numbers.size <= absent
+  proved require pairs.entries[number].positions == [absent; 2]
+
+  claim agree(pairs.entries, numbers)
+  claim every at, before in old numbers {
+    pairs.entries[numbers[at]].is_like((old pairs).entries[before])
   }
 
-  @pair_numbers.swap_remove(at)
-  if @pairs.entry(number).positions == [absent; 2] { @remove_pair(number) }
-}
+  claim pairs.entries.size == old pairs.entries.size - 1
+  claim every other, pair in pairs.entries {
+    pair.is_like((old pairs).entries[if other == number { pairs.entries.size } else { other }])
+  }
 
-fn Prompts.move(edit self, from: Size, to: u32) {
-  require from < @size()
-
-  @pairs.set_position(@pair_numbers[from], @prompt_at(from).direction, to)
-}
-
-fn Prompts.remove_pair(edit self, number: u32) {
-  require number < @pairs.entries.size
-
-  claim @size() == old @size()
-
-  @pairs.swap_remove(number)
-  moved = @pairs.entries.get(number) else return
+  pairs.swap_remove(number)
+  moved = pairs.entries.get(number) else return
   for at in moved.positions {
-    if at < @pair_numbers.size { @pair_numbers[at] = number }
+    if at < numbers.size { numbers[at] = number }
   }
 }
