@@ -65,6 +65,7 @@ A session doesn't score the whole deck. One cheap pass finds a ceiling on each c
 Two kinds of input are slower. `put` takes about twice as long if a card's two directions don't come one after the other. And if most of a deck's cards have the same score, they're all on the shortlist, so a session takes about four times as long as usual and a forecast six.
 
 ## What's proved
+- A session's reviews are of the deck's cards, and are charged those cards' answering times.
 - The answering times of a session's reviews add up to no more than its budget, and no session has two reviews of one card, in the same direction or in both. Each review is checked against these rules as it's added, whatever the fast planner proposes. Planning is refused only for a negative budget or a time that's out of range.
 - `estimates`, which uses SIMD, gives exactly the numbers that `plain_estimates` does.
 - The recall from `estimates` is that of `card.recall`, and neither ever rises as time passes.
@@ -73,7 +74,6 @@ Two kinds of input are slower. `put` takes about twice as long if a card's two d
 - `put` and `record` change nothing if they're refused. `put` accepts every valid card, and a card that the deck returns has nothing to lose by being rounded again. After `record`, `get` returns the updated card.
 
 ## What's only tested
-- **That a session's reviews are of the deck's cards, and are charged those cards' answering times.**
 - That a session takes the best cards first and leaves out none that it had room for, and that a forecast's numbers are exactly those of playing out each day. Both are compared with tests/plain.stet, which sorts the whole deck, on generated decks and on a million cards with real vector instructions.
 - That no score is above its ceiling. The margins in ceilings.stet come from a rounding argument and a numerical search, and are tested at every scale of strength and time.
 - That the fixed-point benefit is within half a percentage point of the real-valued one, and that every due card has a score above 0.

@@ -108,6 +108,8 @@ pub fn Columns.push_from(edit self, from: Sheet, positions: [u32]) {
   require @size + positions.size <= max_size
 
   claim @size == old @size + positions.size
+  claim every at in 0..old @size { @get(at) == (old self).get(at) }
+  claim every i, at in positions { at < from.size() and @get(old @size + i) == from.get(at) }
 
   (start, end) = (@size, @size + positions.size)
   if end > @strength.size { @add_room(end - @strength.size) }

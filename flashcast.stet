@@ -171,6 +171,12 @@ pub fn Deck.plan(self, now: Moment, budget: Duration, pool: Pool = :due_cards) -
     result.reviews.sum(review => review.answer_time.micros()) <= budget.micros()
   }
 
+  claim if succeeds {
+    every review in result.reviews {
+      @get(review.prompt) is some(found) and found.answer_time == review.answer_time
+    }
+  }
+
   minute = to_minute(now)
   limit = to_budget(budget)
   planner.plan(@prompts, @memories.sheet(), minute, limit, pool)

@@ -19,6 +19,7 @@ pub fn plan(prompts: Prompts, deck: Sheet, now: Minute, budget: Budget, pool: Po
   require prompts.size() == deck.size()
 
   claim result.budget == budget
+  claim every review in result.reviews { is_in_deck(review, prompts, deck) }
 
   var planner = Planner.new(prompts.pair_count(), budget)
   loop {
@@ -47,6 +48,12 @@ pub fn plan(prompts: Prompts, deck: Sheet, now: Minute, budget: Budget, pool: Po
   var planned = session.empty(budget, reviews.size)
   for review in reviews { session.offer(edit planned, review) }
   planned
+}
+
+spec fn is_in_deck(review: Review, prompts: Prompts, deck: Sheet) -> Bool {
+  prompts.position(review.prompt) is some(at)
+    and at < deck.size()
+    and deck.get(at).answer_time() == review.answer_time
 }
 
 // A shortlist starts with cards for this many times its sessions' budgets. The extra ones cover
@@ -79,6 +86,8 @@ pub fn Planner.new(pair_count: Size, budget: Budget) -> Planner {
 // Makes a shortlist for a session at the start of the span, and one every 24 hours to its end.
 pub fn Planner.prepare(edit self, deck: Sheet, pair_numbers: [u32], span: Span) {
   require pair_numbers.size == deck.size()
+
+  claim @shortlist.is_from(deck, pair_numbers)
 
   // A card whose other direction is taken has to wait a day, so even one day may need two days'
   // cards. The two minutes are for a short session, which may have to pass over most of them.

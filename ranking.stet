@@ -158,10 +158,13 @@ pub simd fn find_from<T: Ordered + Plain>(
   require first + values.size <= 1 << 32
 
   claim old found.size <= found.size <= old found.size + values.size
+  claim every i, at in old found { found[i] == at }
 
   simd512.enable()
   var count = found.size, start: Size = 0
   while start + 64 <= values.size {
+    invariant every i, at in old found { found[i] == at }
+
     mask = masks.bitmask_x64(k => values[start + k] >= cutoff)
     if mask != 0 {
       if found.size < count + 64 { found.grow_to(count + min(values.size - start, 512), 0) }

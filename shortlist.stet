@@ -45,9 +45,28 @@ const run = 1024
 
 pub fn Shortlist.new() -> Shortlist { Shortlist {} }
 
+// Each card here is the one at its position in the deck.
+pub spec fn Shortlist.is_from(self, deck: Sheet, pair_numbers: [u32]) -> Bool {
+  are_copies(@cards, @pairs, @positions, deck, pair_numbers)
+}
+
+spec fn are_copies(
+  cards: Columns,
+  pairs: [u32],
+  positions: [u32],
+  deck: Sheet,
+  pair_numbers: [u32],
+) -> Bool {
+  positions.size <= cards.size and positions.size == pairs.size and every i, at in positions {
+    at < deck.size() and cards.get(i) == deck.get(at) and pair_numbers.get(at) == pairs[i]
+  }
+}
+
 // Starts again with the cards whose ceilings are highest, and which take about `wanted_ms` in all.
 pub fn Shortlist.refill(edit self, deck: Sheet, pair_numbers: [u32], span: Span, wanted_ms: Size) {
   require pair_numbers.size == deck.size(), wanted_ms <= 1 << 55
+
+  claim @is_from(deck, pair_numbers)
 
   @is_due_only = span.is_due_only
   @floor = floor_for(deck, span, wanted_ms)
@@ -58,6 +77,7 @@ pub fn Shortlist.refill(edit self, deck: Sheet, pair_numbers: [u32], span: Span,
   var scratch = [F32(0); run], quickest = u32.max_value()
   for number in 0..deck.size().ceil_div(run) {
     invariant @cards.size == @positions.size and @positions.size <= min(number * run, deck.size())
+    invariant are_copies(@cards, @pairs, @positions, deck, pair_numbers)
 
     start = number * run
     part = deck.part(start, min(start + run, deck.size()))
@@ -68,18 +88,34 @@ pub fn Shortlist.refill(edit self, deck: Sheet, pair_numbers: [u32], span: Span,
     before = @positions.size
     ranking.find_from(edit @positions, found, start, F32(@floor))
     @cards.push_from(deck, @positions[before..])
-    @pairs.grow_to(@positions.size, 0)
-    for i in before..@positions.size {
-      @pairs[i] =
-        pair_numbers.get(@positions[i]) else panic("a position that was found is in the deck")
-    }
+    push_from(edit @pairs, pair_numbers, @positions[before..])
+    prove every i in before..@positions.size { @positions[i] == @positions[before..][i - before] }
   }
 
   @quickest_left_out = if quickest < u32.max_value() { quickest } else { none }
-  while @cards.size % 64 != 0 { @cards.put(@cards.size, blank) }
+  fill_last_vector(edit @cards)
   @recall.grow_to(@cards.size, 0)
   @grown.grow_to(@cards.size, 1)
   @scores.grow_to(@cards.size, 0)
+}
+
+inline fn push_from(edit pairs: List<u32>, pair_numbers: [u32], positions: [u32]) {
+  claim pairs.size == old pairs.size + positions.size
+  claim every i, pair in old pairs { pairs[i] == pair }
+  claim every i, at in positions { pair_numbers.get(at) == pairs[old pairs.size + i] }
+
+  start = pairs.size
+  pairs.grow_by(positions.size, 0)
+  for i, at in positions {
+    pairs[start + i] = pair_numbers.get(at) else panic("a position that was found is in the deck")
+  }
+}
+
+inline fn fill_last_vector(edit cards: Columns) {
+  claim cards.size >= old cards.size
+  claim every at in 0..old cards.size { cards.get(at) == (old cards).get(at) }
+
+  while cards.size % 64 != 0 { cards.put(cards.size, blank) }
 }
 
 // Whether a card that was left out might fit in this time.
