@@ -75,6 +75,6 @@ Two kinds of input are slower. `put` takes about twice as long if a card's two d
 
 ## What's only tested
 - That a session takes the best cards first and leaves out none that it had room for, and that a forecast's numbers are exactly those of playing out each day. Both are compared with tests/plain.stet, which sorts the whole deck, on generated decks and on a million cards with real vector instructions.
-- That no score is above its ceiling. The margins in ceilings.stet come from a rounding argument and a numerical search, and are tested at every scale of strength and time.
+- That no score is above a ceiling that covers several days. That's proved of a session's ceilings, which cover one moment. The margin for the days in between comes from a numerical search, and is tested at every scale of strength and time.
 - That the fixed-point benefit is within half a percentage point of the real-valued one, and that every due card has a score above 0.
 - The forecast's counts, against a simulated learner. She also remembers more with these sessions than by taking the most overdue cards first. She follows the same curve, so none of this shows that it fits real people.

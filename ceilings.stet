@@ -3,11 +3,13 @@
 
 must only panic explicitly
 
+part proofs/ceilings
+
 import cpu/simd512
 import ./columns { Sheet }
 import ./memory {
-  Memory, Minute, certain, horizon, max_strength_after_lapse, min_scored_ms, ms_per_minute,
-  refreshed_strength,
+  Memory, Minute, Strength, certain, fraction, horizon, max_strength_after_lapse, min_scored_ms,
+  ms_per_minute, refreshed_strength,
 }
 import ./vector { to_float }
 
@@ -34,49 +36,107 @@ const bulge: F32 = 0.02
 // much gives them high ceilings, so that they're seldom left off a shortlist.
 const least_benefit: F32 = 0.12
 
+// This leaves room for a score to be rounded as it's converted to an F32.
+pub spec fn is_above(bound: F32, score: u32) -> Bool {
+  bound > 0.0 and F64(bound) >= 1.000_001 * F64(score)
+}
+
+// What's proved of a ceiling. A session's span is one moment, and longer ones are only tested.
+pub spec fn covers(bound: F32, card: Memory, span: Span) -> Bool {
+  opaque
+  if span.first == span.last and (card.is_due(span.last) or not span.is_due_only) {
+    is_above(bound, card.score(span.last))
+  }
+}
+
 // A card's ceiling is 0 if the span has no time for it, and otherwise over 100.
 pub simd fn fill(edit ceilings: [F32], cards: Sheet, span: Span) {
   require ceilings.size == cards.size()
+
+  claim every at in 0..cards.size() { covers(ceilings[at], cards.get(at), span) }
 
   simd512.enable()
   for at in 0..cards.size() { ceilings[at] = ceiling(cards.get(at), span) }
 }
 
 inline fn ceiling(card: Memory, span: Span) -> F32 {
+  claim covers(result, card, span)
+
   shortest = shortest_wait(card, span.is_due_only)
   early = to_float(max(card.elapsed(span.first), shortest))
   late = to_float(card.elapsed(span.last))
   at_ends = at_least(real_benefit(card, early), real_benefit(card, late))
-  spread = (late - early) * (late - early) / late.mul_add(early, 1.0)
-  benefit = at_least(spread.mul_add(bulge, at_ends + rounding_margin), least_benefit)
-  score = benefit * F32(certain * ms_per_minute) / to_float(max(u32(card.answer_ms), min_scored_ms))
+  benefit = with_margins(at_ends, early, late)
+  proof if span.first == span.last and card.elapsed(span.last) >= shortest {
+    benefit_is_close(card, span.last)
+    prove identical(early, late)
+    prove identical(at_ends, real_benefit(card, late))
+    margin_is_enough(card.benefit(span.last), at_ends, card.elapsed(span.last))
+    score_is_covered(card, span.last, benefit)
+  }
+
+  score = per_minute(benefit, card)
   if card.elapsed(span.last) >= shortest { score } else { 0.0 }
 }
 
+inline fn with_margins(at_ends: F32, early: F32, late: F32) -> F32 {
+  spread = (late - early) * (late - early) / late.mul_add(early, 1.0)
+  at_least(spread.mul_add(bulge, at_ends + rounding_margin), least_benefit)
+}
+
+inline fn per_minute(benefit: F32, card: Memory) -> F32 {
+  benefit * F32(certain * ms_per_minute) / to_float(max(u32(card.answer_ms), min_scored_ms))
+}
+
+const ahead = F32(horizon)
+
 // `Memory.benefit` in real numbers, as a fraction of 1. It leaves out the limit on a strength,
 // which can only make it larger.
-//
-// A card is forgotten by the horizon with a chance of `horizon / (half_life + horizon)`. `grown`
-// and `lapsed` are that denominator after each answer, and the three chances share one division.
 inline fn real_benefit(card: Memory, elapsed: F32) -> F32 {
-  ahead = F32(horizon)
-  half_life = 9.0 * to_float(card.strength)
-  gain = to_float(u32(card.difficulty)).mul_add(-2.0, 26.0)
-  recall = half_life / (half_life + elapsed)
+  fall_in_forgetting(
+    elapsed + ahead,
+    half_life(card) + ahead + elapsed,
+    real_recall(card, elapsed),
+    if_remembered(card, elapsed),
+    if_forgotten(card),
+  )
+}
 
-  least = F32(9 * refreshed_strength + horizon)
-  grown = at_least((gain * elapsed).mul_add(recall, half_life + ahead), least)
-  lapsed = at_most(
-    at_least(half_life.mul_add(0.25, ahead), least),
+inline fn half_life(card: Memory) -> F32 { 9.0 * to_float(card.strength) }
+
+inline fn real_recall(card: Memory, elapsed: F32) -> F32 {
+  half_life(card) / (half_life(card) + elapsed)
+}
+
+// A card is forgotten by the horizon with a chance of `horizon / (half_life + horizon)`. These are
+// that denominator after each answer, and the least that either can be.
+const if_refreshed = F32(9 * refreshed_strength + horizon)
+
+inline fn if_remembered(card: Memory, elapsed: F32) -> F32 {
+  gain = to_float(u32(card.difficulty)).mul_add(-2.0, 26.0)
+  grown = (gain * elapsed).mul_add(real_recall(card, elapsed), half_life(card) + ahead)
+  at_least(grown, if_refreshed)
+}
+
+inline fn if_forgotten(card: Memory) -> F32 {
+  at_most(
+    at_least(half_life(card).mul_add(0.25, ahead), if_refreshed),
     F32(9 * max_strength_after_lapse + horizon),
   )
+}
 
-  // Without a review, the chance of forgetting is `(elapsed + ahead) / unreviewed`. With one, it's
-  // `mixed / both`.
-  unreviewed = half_life + ahead + elapsed
+// Without a review, the chance of forgetting is `waited / unreviewed`. With one, it's
+// `mixed / both`. The two share one division.
+inline fn fall_in_forgetting(
+  waited: F32,
+  unreviewed: F32,
+  recall: F32,
+  grown: F32,
+  lapsed: F32,
+) -> F32 {
   mixed = recall.mul_add(lapsed - grown, grown)
   both = grown * (lapsed * (1.0 / ahead))
-  (elapsed + ahead).mul_add(both, -(mixed * unreviewed)) / (both * unreviewed)
+  waited.mul_add(both, -(mixed * unreviewed)) / (both * unreviewed)
 }
 
 // Each of these is one instruction, unlike `min` and `max`, which have to look for NaNs.

@@ -2,6 +2,8 @@
 
 must not panic
 
+part proofs/chances
+
 // Times are whole minutes, and are small enough that the curve's sums fit in 31 bits.
 pub const day = 24 * 60
 pub const last_minute = (1 << 30) - 1  // This is in the year 4011.
