@@ -69,6 +69,7 @@ Two kinds of input are slower. `put` takes about twice as long if a card's two d
 - The answering times of a session's reviews add up to no more than its budget, and no session has two reviews of one card, in the same direction or in both. Each review is checked against these rules as it's added, whatever the fast planner proposes. Planning is refused only for a negative budget or a time that's out of range.
 - `estimates`, which uses SIMD, gives exactly the numbers that `plain_estimates` does.
 - The recall from `estimates` is that of `card.recall`, and neither ever rises as time passes.
+- Every due card has a score above 0.
 - Remembering a card never weakens it, and a better answer never leaves it weaker than a worse one would.
 - `put` stores its card, `remove` takes its card out, and those and `record` leave every other card alone.
 - `put` and `record` change nothing if they're refused. `put` accepts every valid card, and a card that the deck returns has nothing to lose by being rounded again. After `record`, `get` returns the updated card.
@@ -76,5 +77,5 @@ Two kinds of input are slower. `put` takes about twice as long if a card's two d
 ## What's only tested
 - That a session takes the best cards first and leaves out none that it had room for, and that a forecast's numbers are exactly those of playing out each day. Both are compared with tests/plain.stet, which sorts the whole deck, on generated decks and on a million cards with real vector instructions.
 - That no score is above a ceiling that covers several days. That's proved of a session's ceilings, which cover one moment. The margin for the days in between comes from a numerical search, and is tested at every scale of strength and time.
-- That the fixed-point benefit is within half a percentage point of the real-valued one, and that every due card has a score above 0.
+- That the fixed-point benefit is within half a percentage point of the real-valued one.
 - The forecast's counts, against a simulated learner. She also remembers more with these sessions than by taking the most overdue cards first. She follows the same curve, so none of this shows that it fits real people.

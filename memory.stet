@@ -2,7 +2,7 @@
 
 must not panic
 
-part proofs/chances
+part proofs/chances, proofs/due
 
 // Times are whole minutes, and are small enough that the curve's sums fit in 31 bits.
 pub const day = 24 * 60
@@ -134,4 +134,13 @@ pub proof fn better_answer_never_hurts(memory: Memory, now: Minute) {
   claim memory.strength_after(:forgot, now) <= memory.strength_after(:hard, now)
   claim memory.strength_after(:hard, now) <= memory.strength_after(:good, now)
   claim memory.strength_after(:good, now) <= memory.strength_after(:easy, now)
+}
+
+// A session passes over scores of 0, so a due card that had one would never be shown again.
+pub proof fn due_card_has_a_score(memory: Memory, now: Minute) {
+  require memory.is_due(now)
+
+  claim memory.score(now) > 0
+
+  due_card_has_a_benefit(memory, now)
 }

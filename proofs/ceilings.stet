@@ -143,22 +143,14 @@ proof fn rounded_mean_keeps_bounds(weight: u32, high: u32, low: u32, recall: F64
   mean_keeps_bounds(fraction(weight), fraction(high), fraction(low), recall, a, b)
 }
 
-spec fn with_review(card: Memory, now: Minute) -> Int {
-  memory.mean(
-    card.recall(now),
-    memory.curve(card.strength_after(:good, now), horizon),
-    memory.curve(card.strength_after(:forgot, now), horizon),
-  )
-}
-
 proof fn reviewing_is_close(card: Memory, now: Minute) {
   spec recall = F64(real_recall(card, to_float(card.elapsed(now))))
   spec grown = if_remembered(card, to_float(card.elapsed(now)))
   spec a = 43_200.0 / F64(grown)
   spec b = 43_200.0 / F64(if_forgotten(card))
 
-  claim 0 <= with_review(card, now) <= certain
-  claim F64(with_review(card, now)) / 65_536.0 <= 1.0 - recall * a - (1.0 - recall) * b + 1.17e-4
+  claim 0 <= card.with_review(now) <= certain
+  claim F64(card.with_review(now)) / 65_536.0 <= 1.0 - recall * a - (1.0 - recall) * b + 1.17e-4
 
   spec good = card.strength_after(:good, now)
   spec forgot = card.strength_after(:forgot, now)
@@ -212,10 +204,10 @@ proof fn benefit_is_close(card: Memory, now: Minute) {
   )
   spec without = memory.curve(card.strength, card.elapsed(now) + horizon)
   spec recall = F64(real_recall(card, elapsed))
-  prove card.benefit(now) == max(with_review(card, now) - without, 0)
+  prove card.benefit(now) == max(card.with_review(now) - without, 0)
   if card.benefit(now) > 0 {
     errors_add_up(
-      with_review(card, now),
+      card.with_review(now),
       without,
       card.benefit(now),
       real_benefit(card, elapsed),

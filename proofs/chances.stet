@@ -23,3 +23,12 @@ pub proof fn mean_is_close(weight: u32, high: u32, low: u32) {
   claim 0 <= mean(weight, high, low) <= certain
   claim real - 1.6e-5 <= F64(mean(weight, high, low)) / 65_536.0 <= real + 1e-9
 }
+
+// The chance of recall at the horizon, if the card is reviewed now.
+pub spec fn Memory.with_review(self, now: Minute) -> Int {
+  mean(
+    @recall(now),
+    curve(@strength_after(:good, now), horizon),
+    curve(@strength_after(:forgot, now), horizon),
+  )
+}
