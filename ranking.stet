@@ -2,9 +2,9 @@
 
 must only panic explicitly
 
-import masks
 import cpu/simd512
 import sorted/numbers
+import ./hits { find_from }
 import ./memory { AnswerMs }
 
 // Every score is below this.
@@ -126,65 +126,4 @@ pub fn list_best(
 
   numbers.sort_u64s(edit keys)
   best.score == floor and end == scores.size
-}
-
-// The positions of the bits that are set in each byte.
-const set_bits = set_bits_table()
-
-fn set_bits_table() -> [[u8; 8]; 256] {
-  var rows = [[u8(0); 8]; 256]
-  for byte in 0..256 {
-    var rest = u64(byte)
-    for edit bit in rows[byte] {
-      bit = u8(masks.first_set_bit(rest))
-      rest = masks.clear_first_set_bit(rest)
-    }
-  }
-
-  rows
-}
-
-// Appends the position of each value that's at least `cutoff`. The first value's position is
-// `first`.
-//
-// The hits are scattered, so a branch on each would often be mispredicted. Instead, each byte of a
-// mask stores eight positions, and the next byte's overwrite those that weren't hits.
-pub simd fn find_from<T: Ordered + Plain>(
-  edit found: List<u32>,
-  values: [T],
-  first: Size,
-  cutoff: T,
-) {
-  require first + values.size <= 1 << 32
-
-  claim old found.size <= found.size <= old found.size + values.size
-  claim every i, at in old found { found[i] == at }
-
-  simd512.enable()
-  var count = found.size, start: Size = 0
-  while start + 64 <= values.size {
-    invariant every i, at in old found { found[i] == at }
-
-    mask = masks.bitmask_x64(k => values[start + k] >= cutoff)
-    if mask != 0 {
-      if found.size < count + 64 { found.grow_to(count + min(values.size - start, 512), 0) }
-      edit out = found[count..count + 64]
-      for part in 0..8 {
-        before = (mask & ((u64(1) << (8 * part)) - 1)).count_ones()
-        bits = set_bits[u8.wrap(mask >> (8 * part))]
-        var row = [u32(0); 8]
-        for k in 0..8 { row[k] = u32(first + start + 8 * part) +% bits[k] }
-        for k in 0..8 { out[before + k] = row[k] }
-      }
-
-      count += mask.count_ones()
-    }
-
-    start += 64
-  }
-
-  found.truncate(count)
-  for at in start..values.size {
-    if values[at] >= cutoff { found.push(u32(first + at)) }
-  }
 }

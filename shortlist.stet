@@ -6,6 +6,7 @@ must only panic explicitly
 import cpu/simd512
 import ./ceilings { Span }
 import ./columns { Columns, Sheet }
+import ./hits
 import ./memory { AnswerMs, Memory, Minute, Strength, last_minute, max_strength }
 import ./ranking
 import ./vector
@@ -86,7 +87,7 @@ pub fn Shortlist.refill(edit self, deck: Sheet, pair_numbers: [u32], span: Span,
     quickest = min(quickest, quickest_below(found, part.answer_ms, F32(@floor)))
 
     before = @positions.size
-    ranking.find_from(edit @positions, found, start, F32(@floor))
+    hits.find_from(edit @positions, found, start, F32(@floor))
     @cards.push_from(deck, @positions[before..])
     push_from(edit @pairs, pair_numbers, @positions[before..])
     prove every i in before..@positions.size { @positions[i] == @positions[before..][i - before] }
