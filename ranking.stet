@@ -2,6 +2,8 @@
 
 must only panic explicitly
 
+part proofs/ranking
+
 import cpu/simd512
 import sorted/numbers
 import ./hits { find_from }
@@ -52,6 +54,8 @@ pub data Cutoff { score: u32, ms: Size }
 pub fn cutoff(scores: [u32], answer_ms: [AnswerMs], floor: u32, least: Size, most: Size) -> Cutoff {
   require answer_ms.size == scores.size, scores.size <= 1 << 33
 
+  claim result.score >= floor
+
   var low = Cutoff { score: floor, ms: time_from(scores, answer_ms, floor) }
   var high = Cutoff { score: score_limit, ms: 0 }
   while low.ms > most and Int(low.score) + 1 < high.score {
@@ -74,7 +78,7 @@ pub fn cutoff(scores: [u32], answer_ms: [AnswerMs], floor: u32, least: Size, mos
 
     // Scores may be bunched in a few large ties, which the search would be slow to close in on.
     if is_flat and low.ms > most {
-      next = highest_below(scores, high.score)
+      next = max(highest_below(scores, high.score), low.score)
       below = Cutoff { score: next, ms: time_from(scores, answer_ms, next) }
       if below.ms >= least { return below }
       high = below
@@ -87,6 +91,42 @@ pub fn cutoff(scores: [u32], answer_ms: [AnswerMs], floor: u32, least: Size, mos
 // A card's key sorts by falling score, and then by rising position.
 pub inline fn position_of(key: u64) -> u32 { u32.wrap(key) }
 
+inline fn key_of(score: u32, at: u32) -> u64 {
+  claim result == (u32.max_value() - score) * (1 << 32) + at and position_of(result) == at
+
+  (u64(~score) << 32) | at
+}
+
+pub spec fn ranks_before(scores: [u32], a: Size, b: Size) -> Bool {
+  a < scores.size
+    and b < scores.size
+    and (scores[a] > scores[b] or (scores[a] == scores[b] and a < b))
+}
+
+// Each key's score is at least `floor`, and any card that ranks before it has an earlier key.
+pub spec fn are_best(keys: [u64], scores: [u32], floor: u32) -> Bool {
+  every j, key in keys {
+    position_of(key) < scores.size
+      and scores[position_of(key)] >= floor
+      and every at in 0..scores.size {
+        if ranks_before(scores, at, position_of(key)) {
+          any i in 0..j { position_of(keys[i]) == at }
+        }
+      }
+  }
+}
+
+// The same for positions that aren't sorted yet.
+spec fn are_top(found: [u32], scores: [u32], floor: u32) -> Bool {
+  every listed in found {
+    listed < scores.size and scores[listed] >= floor and every at in 0..scores.size {
+      if ranks_before(scores, at, listed) {
+        any i in 0..found.size { found[i] == at }
+      }
+    }
+  }
+}
+
 // Lists the keys of the best cards in order, until they take at least `wanted_ms`. It returns true
 // if that's all of those whose scores are at least `floor`.
 pub fn list_best(
@@ -98,6 +138,8 @@ pub fn list_best(
   wanted_ms: Size,
 ) -> Bool {
   require answer_ms.size == scores.size, scores.size <= 1 << 32, wanted_ms <= 1 << 55
+
+  claim are_best(keys, scores, floor)
 
   enough = wanted_ms + wanted_ms / 8 + 60_000
   best = cutoff(scores, answer_ms, floor, wanted_ms, enough)
@@ -114,16 +156,60 @@ pub fn list_best(
     }
   }
 
+  find_top(edit found, scores, best.score, end)
+  sort_keys(edit keys, found, scores)
+  best.score == floor and end == scores.size
+}
+
+// Finds the scores that are above `lowest`, and those before `end` that equal it.
+inline fn find_top(edit found: List<u32>, scores: [u32], lowest: u32, end: Size) {
+  require end <= scores.size <= 1 << 32
+
+  claim are_top(found, scores, lowest)
+
   found.clear()
-  find_from(edit found, scores[..end], 0, best.score)
-  find_from(edit found, scores[end..], end, best.score.saturating_add(1))
+  find_from(edit found, scores[..end], 0, lowest)
+  spec early = found
+  prove every at in 0..end { scores[at] == scores[..end][at] }
+  above = lowest.saturating_add(1)
+  find_from(edit found, scores[end..], end, above)
+  prove every at in end..scores.size { scores[at] == scores[end..][at - end] }
+  prove every at in found {
+    at < scores.size and scores[at] >= if at < end { lowest } else { above }
+  }
+
+  prove every at in 0..end {
+    if scores[at] >= lowest {
+      any i in 0..found.size { found[i] == at }
+    }
+  }
+
+  prove every at in end..scores.size {
+    if scores[at] >= above {
+      any i in 0..found.size { found[i] == at }
+    }
+  }
+}
+
+inline fn sort_keys(edit keys: List<u64>, found: [u32], scores: [u32]) {
+  claim every floor: u32 {
+    if are_top(found, scores, floor) { are_best(keys, scores, floor) }
+  }
+
   keys.clear()
   keys.grow_by(found.size, 0)
   for i, at in found {
+    invariant every k in 0..i { is_key(keys[k], scores) and position_of(keys[k]) == found[k] }
+
     score = scores.get(at) else panic("a position that was found is in the list")
-    keys[i] = (u64(~score) << 32) | at
+    keys[i] = key_of(score, at)
   }
 
+  spec unsorted = keys
   numbers.sort_u64s(edit keys)
-  best.score == floor and end == scores.size
+  prove every floor: u32 {
+    if are_top(found, scores, floor) { are_best(keys, scores, floor) }
+  } by {
+    sorting_ranks(unsorted, keys, found, scores, floor)
+  }
 }
