@@ -36,6 +36,7 @@ pub inline fn Sheet.part(self, start: Size, end: Size) -> Sheet {
   require start <= end <= @size()
 
   claim result.size() == end - start
+  claim every at in start..end { result.get(at - start) == @get(at) }
 
   Sheet {
     strength: @strength[start..end],

@@ -3,6 +3,8 @@
 
 must only panic explicitly
 
+part proofs/shortlist
+
 import cpu/simd512
 import ./ceilings { Span }
 import ./columns { Columns, Sheet }
@@ -25,7 +27,7 @@ pub type Shortlist {
   pub readonly recall: List<u32> = [],
   pub readonly grown: List<Strength> = [],
   pub scores: List<u32> = [],
-  is_due_only: Bool = true,
+  pub readonly is_due_only: Bool = true,
 }
   where pairs.size == positions.size,
     positions.size <= cards.size,
@@ -63,11 +65,44 @@ spec fn are_copies(
   }
 }
 
+pub spec fn is_rising(positions: [u32]) -> Bool {
+  every j in 0..positions.size {
+    every i in 0..j { positions[i] < positions[j] }
+  }
+}
+
+// `floor` and `quickest_left_out` are right for a session at this time.
+pub spec fn Shortlist.bounds_the_rest(self, deck: Sheet, now: Minute) -> Bool {
+  every at in 0..deck.size() {
+    @positions.has(u32(at))
+      or may_leave_out(
+        deck.get(at),
+        now,
+        @is_due_only,
+        @floor,
+        @quickest_left_out else u32.max_value(),
+      )
+  }
+}
+
+spec fn may_leave_out(
+  card: Memory,
+  now: Minute,
+  is_due_only: Bool,
+  floor: u32,
+  quickest: u32,
+) -> Bool {
+  score = card.score_in_pool(now, is_due_only)
+  score == 0 or (score < floor and quickest <= card.answer_ms)
+}
+
 // Starts again with the cards whose ceilings are highest, and which take about `wanted_ms` in all.
 pub fn Shortlist.refill(edit self, deck: Sheet, pair_numbers: [u32], span: Span, wanted_ms: Size) {
   require pair_numbers.size == deck.size(), wanted_ms <= 1 << 55
 
-  claim @is_from(deck, pair_numbers)
+  claim @is_from(deck, pair_numbers) and is_rising(@positions)
+  claim @floor > 0 and @is_due_only == span.is_due_only
+  claim if span.first == span.last { @bounds_the_rest(deck, span.last) }
 
   @is_due_only = span.is_due_only
   @floor = floor_for(deck, span, wanted_ms)
@@ -79,15 +114,12 @@ pub fn Shortlist.refill(edit self, deck: Sheet, pair_numbers: [u32], span: Span,
   for number in 0..deck.size().ceil_div(run) {
     invariant @cards.size == @positions.size and @positions.size <= min(number * run, deck.size())
     invariant are_copies(@cards, @pairs, @positions, deck, pair_numbers)
+    invariant is_sifted(@positions, quickest, deck, min(number * run, deck.size()), span, @floor)
 
     start = number * run
-    part = deck.part(start, min(start + run, deck.size()))
-    edit found = scratch[..part.size()]
-    ceilings.fill(edit found, part, span)
-    quickest = min(quickest, quickest_below(found, part.answer_ms, F32(@floor)))
-
+    end = min(start + run, deck.size())
     before = @positions.size
-    hits.find_from(edit @positions, found, start, F32(@floor))
+    sift(edit @positions, edit quickest, edit scratch[..end - start], deck, start, span, @floor)
     @cards.push_from(deck, @positions[before..])
     push_from(edit @pairs, pair_numbers, @positions[before..])
     prove every i in before..@positions.size { @positions[i] == @positions[before..][i - before] }
@@ -98,6 +130,39 @@ pub fn Shortlist.refill(edit self, deck: Sheet, pair_numbers: [u32], span: Span,
   @recall.grow_to(@cards.size, 0)
   @grown.grow_to(@cards.size, 1)
   @scores.grow_to(@cards.size, 0)
+}
+
+// Lists the cards of one run whose ceilings reach the floor, and notes the quickest of the rest.
+// `found` is scratch space for the ceilings, and is as long as the run.
+inline fn sift(
+  edit positions: List<u32>,
+  edit quickest: u32,
+  edit found: [F32],
+  deck: Sheet,
+  start: Size,
+  span: Span,
+  floor: u32,
+) {
+  require start + found.size <= deck.size()
+  proved require is_sifted(positions, quickest, deck, start, span, floor)
+
+  claim is_sifted(positions, quickest, deck, start + found.size, span, floor)
+  claim old positions.size <= positions.size <= old positions.size + found.size
+  claim every i, at in old positions { positions[i] == at }
+
+  part = deck.part(start, start + found.size)
+  ceilings.fill(edit found, part, span)
+  quickest = min(quickest, quickest_below(found, part.answer_ms, F32(floor)))
+  hits.find_from(edit positions, found, start, F32(floor))
+  prove every at in old positions { positions.has(at) }
+  prove every at in start..start + found.size {
+    span.first < span.last
+      or positions.has(u32(at))
+      or may_leave_out(deck.get(at), span.last, span.is_due_only, floor, quickest)
+  } by {
+    prove part.get(at - start) == deck.get(at)
+    low_ceiling_may_be_left_out(found[at - start], deck.get(at), span, floor, quickest)
+  }
 }
 
 inline fn push_from(edit pairs: List<u32>, pair_numbers: [u32], positions: [u32]) {
@@ -126,6 +191,15 @@ pub fn Shortlist.left_out_one_within(self, ms: Size) -> Bool {
 
 // Scores the cards for a session. A due card's score is always above 0.
 pub simd fn Shortlist.estimate(edit self, now: Minute) {
+  claim every at in 0..@cards.size {
+    @scores[at] == @cards.get(at).score_in_pool(now, @is_due_only)
+  }
+
+  claim every at in 0..@cards.size {
+    @recall[at] == @cards.get(at).recall(now)
+      and @grown[at] == @cards.get(at).strength_after(:good, now)
+  }
+
   simd512.enable()
   cards = @cards.sheet()
   edit recall = @recall[..cards.size()]
@@ -147,6 +221,12 @@ pub simd fn Shortlist.estimate(edit self, now: Minute) {
 
 // Takes the slower cards out of the running, and returns false if that leaves none.
 pub simd fn Shortlist.keep_within(edit self, limit_ms: u32) -> Bool {
+  claim every at in 0..@cards.size {
+    @scores[at] == if @cards.get(at).answer_ms <= limit_ms { (old @scores)[at] } else { 0 }
+  }
+
+  claim result == any at in 0..@cards.size { @scores[at] != 0 }
+
   simd512.enable()
   answer_ms = @cards.sheet().answer_ms
   edit scores = @scores[..answer_ms.size]
@@ -163,6 +243,8 @@ pub simd fn Shortlist.keep_within(edit self, limit_ms: u32) -> Bool {
 // more.
 fn floor_for(deck: Sheet, span: Span, wanted_ms: Size) -> u32 {
   require wanted_ms <= 1 << 55
+
+  claim result > 0
 
   width = 64
   stride = (deck.size() / run).clamp(1, 8)
@@ -188,6 +270,10 @@ fn floor_for(deck: Sheet, span: Span, wanted_ms: Size) -> u32 {
 
 simd fn quickest_below(found: [F32], answer_ms: [AnswerMs], floor: F32) -> u32 {
   require answer_ms.size == found.size
+
+  claim every k, ceiling in found {
+    if 0.0 < ceiling < floor { result <= answer_ms[k] }
+  }
 
   simd512.enable()
   var quickest = u32.max_value()

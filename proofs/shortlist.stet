@@ -1,0 +1,38 @@
+// Why a card whose ceiling is below the floor can be left out.
+
+part of shortlist
+
+// Each of the deck's cards before `end` is either listed, or rightly left out.
+spec fn is_sifted(
+  positions: [u32],
+  quickest: u32,
+  deck: Sheet,
+  end: Size,
+  span: Span,
+  floor: u32,
+) -> Bool {
+  end <= deck.size()
+    and is_rising(positions)
+    and (every at in positions { at < end })
+    and every at in 0..end {
+      span.first < span.last
+        or positions.has(u32(at))
+        or may_leave_out(deck.get(at), span.last, span.is_due_only, floor, quickest)
+    }
+}
+
+proof fn low_ceiling_may_be_left_out(
+  ceiling: F32,
+  card: Memory,
+  span: Span,
+  floor: u32,
+  quickest: u32,
+) {
+  require ceilings.covers(ceiling, card, span), span.first == span.last
+  require not 0.0 < ceiling < F32(floor) or quickest <= card.answer_ms
+
+  claim ceiling >= F32(floor) or may_leave_out(card, span.last, span.is_due_only, floor, quickest)
+
+  unfold ceilings.covers(ceiling, card, span)
+  unfold card.score_in_pool(span.last, span.is_due_only)
+}
