@@ -2,9 +2,12 @@
 
 must only panic explicitly
 
+part proofs/planner
+
 import ./ceilings { Span }
 import ./columns { Sheet }
 import ./memory { Minute, Strength, day, max_answer_ms }
+import ./menu as menus { Menu }
 import ./prompts { Prompts }
 import ./ranking
 import ./session { Budget, Review, Session }
@@ -100,6 +103,12 @@ pub fn Planner.prepare(edit self, deck: Sheet, pair_numbers: [u32], span: Span) 
 // Chooses a session. It returns false if that might need a card that isn't on the shortlist, and
 // the next `prepare` then makes a longer one. In the end that leaves out no card at all.
 pub fn Planner.choose(edit self, now: Minute) -> Bool {
+  spec menu = (old @shortlist).menu(now, old @budget_ms)
+
+  claim if result {
+    menu.is_best_first(@chosen) and menu.is_full(@chosen) and @left_ms == menu.left_ms(@chosen)
+  }
+
   if @try_to_fill(now) {
     @reach = max(0.98 * @reach, usual_reach)
     @is_shortlist_used = true
@@ -111,21 +120,31 @@ pub fn Planner.choose(edit self, now: Minute) -> Bool {
 }
 
 fn Planner.try_to_fill(edit self, now: Minute) -> Bool {
+  spec menu = (old @shortlist).menu(now, old @budget_ms)
+
+  claim if result {
+    menu.is_best_first(@chosen) and menu.is_full(@chosen) and @left_ms == menu.left_ms(@chosen)
+  }
+
   @shortlist.estimate(now)
   @chosen.clear()
   @shown.fill(0)
   @left_ms = @budget_ms
+  proof nothing_is_shown(@shown)
 
   // One batch usually holds the session, and a second fills its end from the cards that still fit.
   var spare_ms = 15_000
   loop {
+    invariant describes(menu, @shortlist)
+    invariant is_partway(menu, @chosen, @left_ms, @shown, @shortlist.scores)
+
     // A card below the floor has to wait behind any that was left out and might still fit.
     floor = if @shortlist.left_out_one_within(@left_ms) { @shortlist.floor } else { 1 }
     answer_ms = @shortlist.cards.sheet().answer_ms
     scores = @shortlist.scores[..answer_ms.size]
     wanted_ms = @left_ms + @left_ms / 16 + spare_ms
     is_last = ranking.list_best(edit @keys, edit @found, scores, answer_ms, floor, wanted_ms)
-    @offer_keys()
+    @offer_keys(proof_only(menu), proof_only(floor))
 
     if is_last and @shortlist.left_out_one_within(@left_ms) { return false }
     if not @shortlist.keep_within(u32(min(@left_ms, max_answer_ms))) {
@@ -136,25 +155,51 @@ fn Planner.try_to_fill(edit self, now: Minute) -> Bool {
   }
 }
 
-fn Planner.offer_keys(edit self) {
+fn Planner.offer_keys(edit self, menu: ProofOnly<Menu>, floor: ProofOnly<u32>) {
+  spec ranked = (old @shortlist.scores)[..old @shortlist.cards.size]
+
+  proved require describes(menu, @shortlist), ranking.are_best(@keys, ranked, floor)
+  proved require floor > 0, floor == menu.floor or not menu.might_add_unlisted(@chosen)
+  proved require is_partway(menu, @chosen, @left_ms, @shown, @shortlist.scores)
+
+  claim is_partway(menu, @chosen, @left_ms, @shown, @shortlist.scores)
+
   pairs = @shortlist.pairs
   answer_ms = @shortlist.cards.sheet().answer_ms
   edit scores = @shortlist.scores[..pairs.size]
   var left_ms = @left_ms
-  for key in @keys {
+  for done, key in @keys {
+    invariant is_partway(menu, @chosen, left_ms, @shown, scores) and 0 <= left_ms <= @left_ms
+    invariant every at, score in scores { score == 0 or score == ranked[at] }
+    invariant every i in 0..done { scores.get(ranking.position_of(@keys[i])) == 0 }
+
     index = ranking.position_of(key)
     if index >= pairs.size { panic("a blank card has no score") }
-    scores[index] = 0
-    bit = u64(1) << (pairs[index] % 64)
-    edit word = @shown.get(pairs[index] / 64) else panic("every pair has a bit")
-    if answer_ms[index] <= left_ms and (word & bit) == 0 {
-      word |= bit
+    if answer_ms[index] <= left_ms and try_to_show(edit @shown, pairs[index]) {
+      proof next_key_is_best(menu, @chosen, @keys, done, ranked, scores, floor)
+      proof menus.picking(menu, @chosen, index)
       @chosen.push(index)
       left_ms -= answer_ms[index]
     }
+
+    scores[index] = 0
   }
 
   @left_ms = left_ms
+}
+
+// Sets a pair's bit, and returns false if it was set already.
+inline fn try_to_show(edit shown: [u64], pair: u32) -> Bool {
+  claim result == not is_shown(old shown, pair)
+  claim every other: u32 {
+    is_shown(shown, other) == (other == pair or is_shown(old shown, other))
+  }
+
+  bit = u64(1) << (pair % 64)
+  edit word = shown.get(pair / 64) else panic("every pair has a bit")
+  if (word & bit) != 0 { return false }
+  word |= bit
+  true
 }
 
 // Answers the latest session's reviews in order, with `:forgot` or `:good`. It updates the

@@ -10,6 +10,7 @@ import ./ceilings { Span }
 import ./columns { Columns, Sheet }
 import ./hits
 import ./memory { AnswerMs, Memory, Minute, Strength, last_minute, max_strength }
+import ./menu { Menu, Offer }
 import ./ranking
 import ./vector
 
@@ -29,7 +30,8 @@ pub type Shortlist {
   pub scores: List<u32> = [],
   pub readonly is_due_only: Bool = true,
 }
-  where pairs.size == positions.size,
+  where floor > 0,
+    pairs.size == positions.size,
     positions.size <= cards.size,
     recall.size >= cards.size,
     grown.size == recall.size,
@@ -96,12 +98,22 @@ spec fn may_leave_out(
   score == 0 or (score < floor and quickest <= card.answer_ms)
 }
 
+pub spec fn Shortlist.menu(self, now: Minute, budget_ms: Int) -> Menu {
+  offers =
+    range_list(0, @pairs.size).map(at => offer_of(@cards.get(at), @pairs[at], now, @is_due_only))
+  Menu { offers, budget_ms, floor: @floor, quickest_unlisted: @quickest_left_out }
+}
+
+pub spec fn offer_of(card: Memory, pair: u32, now: Minute, is_due_only: Bool) -> Offer {
+  Offer { score: card.score_in_pool(now, is_due_only), ms: card.answer_ms, pair }
+}
+
 // Starts again with the cards whose ceilings are highest, and which take about `wanted_ms` in all.
 pub fn Shortlist.refill(edit self, deck: Sheet, pair_numbers: [u32], span: Span, wanted_ms: Size) {
   require pair_numbers.size == deck.size(), wanted_ms <= 1 << 55
 
   claim @is_from(deck, pair_numbers) and is_rising(@positions)
-  claim @floor > 0 and @is_due_only == span.is_due_only
+  claim @is_due_only == span.is_due_only
   claim if span.first == span.last { @bounds_the_rest(deck, span.last) }
 
   @is_due_only = span.is_due_only

@@ -1,0 +1,66 @@
+// What's true of a planner while it fills a session.
+
+part of planner
+
+// The menu has the shortlist's cards, whatever has since happened to their scores.
+spec fn describes(menu: Menu, list: Shortlist) -> Bool {
+  menu.offers.size == list.pairs.size
+    and menu.floor == list.floor
+    and menu.quickest_unlisted == list.quickest_left_out
+    and every at, pair in list.pairs {
+      menu.offer(at).pair == pair and menu.offer(at).ms == list.cards.sheet().answer_ms[at]
+    }
+}
+
+spec fn is_shown(shown: [u64], pair: u32) -> Bool {
+  opaque
+  pair / 64 < shown.size and has_bit(shown[pair / 64], pair % 64)
+}
+
+// The session is right so far, and no card that it could still use is out of the running.
+spec fn is_partway(menu: Menu, chosen: [u32], left_ms: Int, shown: [u64], scores: [u32]) -> Bool {
+  menu.is_best_first(chosen)
+    and left_ms == menu.left_ms(chosen)
+    and (every pair: u32 { is_shown(shown, pair) == menu.shows(chosen, pair) })
+    and menu.offers.size <= scores.size
+    and every at in 0..menu.offers.size {
+      scores[at] == menu.offer(at).score or (scores[at] == 0 and not menu.could_add(chosen, at))
+    }
+}
+
+// `ranked` is the scores that the keys were made from, and `scores` has since lost some.
+proof fn next_key_is_best(
+  menu: Menu,
+  chosen: [u32],
+  keys: [u64],
+  done: Size,
+  ranked: [u32],
+  scores: [u32],
+  floor: u32,
+) {
+  require done < keys.size, ranking.are_best(keys, ranked, floor), floor > 0
+  require menu.offers.size <= ranked.size, menu.offers.size <= scores.size
+  require every at in 0..menu.offers.size {
+    (ranked[at] == 0 or ranked[at] == menu.offer(at).score)
+      and (not menu.could_add(chosen, at) or (scores[at] > 0 and ranked[at] > 0))
+  }
+
+  require every i in 0..done { scores.get(ranking.position_of(keys[i])) == 0 }
+  require floor == menu.floor or not menu.might_add_unlisted(chosen)
+  require menu.could_add(chosen, ranking.position_of(keys[done]))
+
+  claim menu.is_best_next(chosen, ranking.position_of(keys[done]))
+
+  spec next = ranking.position_of(keys[done])
+  prove every at in 0..menu.offers.size {
+    if menu.could_add(chosen, at) { not ranking.ranks_before(ranked, at, next) }
+  }
+
+  unfold menu.is_best_next(chosen, next)
+}
+
+proof fn nothing_is_shown(shown: [u64]) {
+  require every word in shown { word == 0 }
+
+  claim every pair: u32 { not is_shown(shown, pair) }
+}
