@@ -60,6 +60,8 @@ pub fn Card.recall(self, now: Moment) -> Chance fails Problem {
 // These give README.md's limits and rounding in its own units, apart from the code's constants.
 pub spec fn is_in_range(time: Moment) -> Bool { 0s <= time - Moment.epoch() < 1m * (1 << 30) }
 
+pub spec fn Card.is_due(self, now: Moment) -> Bool { @last_review + @strength <= now }
+
 pub spec fn Card.is_valid(self) -> Bool {
   1 <= @difficulty <= 10
     and 1m <= @strength < 24h * 36_525 + 1m

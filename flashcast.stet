@@ -11,6 +11,7 @@ import ./forecast
 import ./memory
 import ./planner
 import ./prompts { Prompts }
+import ./request as requests { Request }
 import ./session { Budget }
 import ./vector
 
@@ -168,7 +169,8 @@ pub fn Deck.plan(self, now: Moment, budget: Duration, pool: Pool = :due_cards) -
     fails Problem {
   claim succeeds == (budget >= 0s and is_in_range(now))
   claim if succeeds {
-    result.reviews.sum(review => review.answer_time.micros()) <= budget.micros()
+    result.budget == budget
+      and result.reviews.sum(review => review.answer_time.micros()) <= budget.micros()
   }
 
   claim if succeeds {
@@ -177,9 +179,30 @@ pub fn Deck.plan(self, now: Moment, budget: Duration, pool: Pool = :due_cards) -
     }
   }
 
+  // It takes the best card that it can each time, and only stops when it can take no more.
+  claim if succeeds {
+    asked = Request { cards: @cards(), scores: @plain_estimates(now).score, now, budget, pool }
+    asked.is_best_first(result.reviews)
+      and asked.is_full(result.reviews)
+      and asked.is_in_order(result.reviews)
+  }
+
+  // She's never sent away with time to spare for a card that's due.
+  claim if succeeds {
+    every found in @cards() {
+      if found.is_due(now) and found.answer_time <= result.time_left() {
+        result.reviews.any(review => review.prompt.id == found.id)
+      }
+    }
+  }
+
   minute = to_minute(now)
   limit = to_budget(budget)
-  planner.plan(@prompts, @memories.sheet(), minute, limit, pool)
+  spec scores = vector.plain_estimates(@memories, minute).score
+  spec request = Request { cards: @cards(), scores, now, budget, pool }
+  planned = planner.plan(@prompts, @memories.sheet(), minute, limit, pool, proof_only(request))
+  proof requests.best_first_is_in_order(request, planned.reviews)
+  planned
 }
 
 // Forecasts the coming days, if the learner does a session of due cards now and every 24 hours, and

@@ -2,14 +2,16 @@
 
 must only panic explicitly
 
-part proofs/planner
+part proofs/plan, proofs/planner
 
+import ./card { to_card }
 import ./ceilings { Span }
 import ./columns { Sheet }
 import ./memory { Minute, Strength, day, max_answer_ms }
 import ./menu as menus { Menu }
-import ./prompts { Prompts }
+import ./prompts { Prompts, pairs_go_by_id }
 import ./ranking
+import ./request as requests { Request }
 import ./session { Budget, Review, Session }
 import ./shortlist { Shortlist }
 import ./vector
@@ -18,11 +20,21 @@ import ./vector
 // would help them at all.
 pub type Pool = due_cards | all_cards
 
-pub fn plan(prompts: Prompts, deck: Sheet, now: Minute, budget: Budget, pool: Pool) -> Session {
+pub fn plan(
+  prompts: Prompts,
+  deck: Sheet,
+  now: Minute,
+  budget: Budget,
+  pool: Pool,
+  request: ProofOnly<Request>,
+) -> Session {
   require prompts.size() == deck.size()
+  proved require is_request_for(request, prompts, deck, now)
+  proved require request.budget == budget, request.pool == pool
 
   claim result.budget == budget
   claim every review in result.reviews { is_in_deck(review, prompts, deck) }
+  claim request.is_best_first(result.reviews) and request.is_full(result.reviews)
 
   var planner = Planner.new(prompts.pair_count(), budget)
   loop {
@@ -48,8 +60,29 @@ pub fn plan(prompts: Prompts, deck: Sheet, now: Minute, budget: Budget, pool: Po
     }
   })
 
+  proof shortlist_makes_a_menu(request, prompts, deck, now, list, planner.budget_ms)
+  proof sessions_agree(
+    list.menu(now, planner.budget_ms),
+    planner.chosen,
+    request,
+    reviews,
+    list.positions,
+  )
+  session_of(reviews, budget, request)
+}
+
+fn session_of(reviews: [Review], budget: Budget, request: ProofOnly<Request>) -> Session {
+  proved require request.budget == budget, request.is_best_first(reviews)
+
+  claim result.reviews == reviews and result.budget == budget
+
   var planned = session.empty(budget, reviews.size)
-  for review in reviews { session.offer(edit planned, review) }
+  for count, review in reviews {
+    invariant planned.reviews == reviews[..count] and planned.budget == budget
+
+    session.offer(edit planned, review)
+  }
+
   planned
 }
 
@@ -81,7 +114,7 @@ pub type Planner {
 } where left_ms <= budget_ms, budget_ms <= 1 << 54
 
 pub fn Planner.new(pair_count: Size, budget: Budget) -> Planner {
-  claim 1ms * result.budget_ms <= budget
+  claim 1ms * result.budget_ms <= budget and budget.micros() - 1000 * result.budget_ms < 1000
 
   Planner { budget_ms: budget.ms(), shown: List.filled(pair_count.ceil_div(64), u64(0)) }
 }
@@ -90,7 +123,9 @@ pub fn Planner.new(pair_count: Size, budget: Budget) -> Planner {
 pub fn Planner.prepare(edit self, deck: Sheet, pair_numbers: [u32], span: Span) {
   require pair_numbers.size == deck.size()
 
-  claim @shortlist.is_from(deck, pair_numbers)
+  claim @shortlist.is_from(deck, pair_numbers) and shortlist.is_rising(@shortlist.positions)
+  claim @shortlist.is_due_only == span.is_due_only
+  claim if span.first == span.last { @shortlist.bounds_the_rest(deck, span.last) }
 
   // A card whose other direction is taken has to wait a day, so even one day may need two days'
   // cards. The two minutes are for a short session, which may have to pass over most of them.

@@ -115,3 +115,11 @@ fn remove_pair(edit pairs: Pairs, edit numbers: [u32], number: u32) {
     if at < numbers.size { numbers[at] = number }
   }
 }
+
+pub proof fn pairs_go_by_id(prompts: Prompts) {
+  claim every a, one in prompts.pair_numbers {
+    every b, other in prompts.pair_numbers {
+      (one == other) == (prompts.prompt_at(a).id == prompts.prompt_at(b).id)
+    }
+  }
+}
