@@ -209,6 +209,8 @@ pub fn Deck.plan(self, now: Moment, budget: Duration, pool: Pool = :due_cards) -
 // forgets as many as the curve expects. The deck itself isn't changed.
 pub fn Deck.forecast(self, now: Moment, days: Size, daily_budget: Duration) -> List<Day>
     fails Problem {
+  claim succeeds
+    == (daily_budget >= 0s and is_in_range(now) and is_in_range(now + 24h * max(days - 1, 0)))
   claim if succeeds {
     result.size == days and every day in result { day.review_time <= daily_budget }
   }

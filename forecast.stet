@@ -2,7 +2,7 @@
 
 must only panic explicitly
 
-import ./card { Problem, to_minute }
+import ./card { Problem, is_in_range, to_minute }
 import ./ceilings { Span }
 import ./columns { Sheet }
 import ./memory { Minute, Strength, certain, day }
@@ -34,6 +34,7 @@ pub fn play_out(prompts: Prompts, deck: Sheet, now: Moment, days: Size, budget: 
     fails Problem {
   require prompts.size() == deck.size()
 
+  claim succeeds == (is_in_range(now) and is_in_range(now + 24h * max(days - 1, 0)))
   claim if succeeds {
     result.size == days and every ahead in result { ahead.review_time <= budget }
   }

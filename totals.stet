@@ -10,6 +10,8 @@ import ./vector { to_float }
 // The sum of the chances of recall is from `least_recall` to `most_recall`. The others are exact.
 pub data Totals { least_recall: Int = 0, most_recall: Int = 0, due: Int = 0, due_ms: Int = 0 }
 
+spec fn Totals.allows(self, recall: Int) -> Bool { @least_recall <= recall <= @most_recall }
+
 // A deck's totals are below 2^54.
 fn sum(a: Int, b: Int) -> Int { a.checked_add(b) else panic("a deck's totals fit in an Int") }
 
@@ -18,6 +20,13 @@ fn difference(a: Int, b: Int) -> Int {
 }
 
 pub fn Totals.plus(self, other: Totals) -> Totals {
+  claim result.due == @due + other.due and result.due_ms == @due_ms + other.due_ms
+  claim every a: Int {
+    every b: Int {
+      if @allows(a) and other.allows(b) { result.allows(a + b) }
+    }
+  }
+
   Totals {
     least_recall: sum(@least_recall, other.least_recall),
     most_recall: sum(@most_recall, other.most_recall),
@@ -27,6 +36,13 @@ pub fn Totals.plus(self, other: Totals) -> Totals {
 }
 
 pub fn Totals.minus(self, other: Totals) -> Totals {
+  claim result.due == @due - other.due and result.due_ms == @due_ms - other.due_ms
+  claim every a: Int {
+    every b: Int {
+      if @allows(a) and other.allows(b) { result.allows(a - b) }
+    }
+  }
+
   Totals {
     least_recall: difference(@least_recall, other.most_recall),
     most_recall: difference(@most_recall, other.least_recall),
@@ -38,6 +54,10 @@ pub fn Totals.minus(self, other: Totals) -> Totals {
 // The sum of the chances, to the nearest card. The bounds are about 1 part in `certain` apart for
 // every 25 cards, so they nearly always settle it.
 pub fn Totals.remembered(self) -> Int? {
+  claim every recall: Int {
+    if @allows(recall) and result is some(count) { count == (recall + certain / 2) / certain }
+  }
+
   nearest = nearest_card(@least_recall)
   if nearest == nearest_card(@most_recall) { nearest } else { none }
 }

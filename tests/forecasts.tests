@@ -41,6 +41,14 @@ test "no days or no cards give an empty forecast, and impossible times are refus
   expect deck.forecast(Moment.epoch() - 1s, 5, 1h) fails :bad_time(_)
 }
 
+test "a forecast may end in the last minute that's in range, and no later" {
+  deck = deck_of([sample(1)])
+  start = Moment.epoch() + 1m * (1 << 30) - 24h * 11
+  expect deck.forecast(start - 1us, 12, 1h).size == 12
+  expect deck.forecast(start, 12, 1h) fails :bad_time(_)
+  expect deck.forecast(Moment.epoch() - 1us, 0, 1h) fails :bad_time(_)
+}
+
 test "with no study, recall only falls and the backlog only grows" {
   var rng = random.new(1)
   days = after_a_break(edit rng).forecast(monday, 20, 0s)
