@@ -86,6 +86,8 @@ pub fn Deck.remove(edit self, prompt: Prompt) -> Bool {
   claim result == ((old self).get(prompt) is not none) and @get(prompt) is none
   claim every other: Prompt { other == prompt or @get(other) == (old self).get(other) }
   claim if result { @size() == old @size() - 1 } else { identical(self, old self) }
+  claim never panics
+  claim terminates
 
   at = @prompts.position(prompt) else return false
   @prompts.swap_remove(at)
@@ -111,6 +113,7 @@ pub fn Deck.remove(edit self, prompt: Prompt) -> Bool {
 
 // Updates a card's strength and last review from an answer, and returns it for the app to save.
 pub fn Deck.record(edit self, prompt: Prompt, answer: Answer, time: Moment) -> Card fails Problem {
+  claim never panics
   claim succeeds
     == (is_in_range(time) and (old self).get(prompt) is some(before) and before.last_review <= time)
   claim if succeeds { @get(prompt) == result } else { identical(self, old self) }

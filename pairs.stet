@@ -198,8 +198,12 @@ fn Table.unlink(edit self, edit entries: [Pair], number: u32) {
     return
   }
 
+  spec links = @chains.links
   while entry(entries, before).next != number {
-    invariant before == absent or @chains.links.has(before)
+    invariant links.has(before)
+      and links[before].home == links[number].home
+      and links[before].stamp > links[number].stamp
+    decreases links[before].stamp
 
     before = entry(entries, before).next
   }
