@@ -124,6 +124,10 @@ pub proof fn recall_never_rises(card: Card, earlier: Moment, later: Moment) {
   claim if card.recall(earlier) returns before and card.recall(later) returns after {
     after <= before
   }
+
+  if card.is_valid() and is_in_range(earlier) and is_in_range(later) {
+    memory.recall_never_rises(to_memory(card), to_minute(earlier), to_minute(later))
+  }
 }
 
 // An app can save a card that it was given and load it again, and nothing drifts.
