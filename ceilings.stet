@@ -69,8 +69,6 @@ inline fn ceiling(card: Memory, span: Span) -> F32 {
   benefit = with_margins(at_ends, early, late)
   proof if span.first == span.last and card.elapsed(span.last) >= shortest {
     benefit_is_close(card, span.last)
-    prove identical(early, late)
-    prove identical(at_ends, real_benefit(card, late))
     margin_is_enough(card.benefit(span.last), at_ends, card.elapsed(span.last))
     score_is_covered(card, span.last, benefit)
   }

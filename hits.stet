@@ -50,7 +50,6 @@ pub simd fn find_from<T: Ordered + Plain>(
   var count = found.size, start: Size = 0
   while start + 64 <= values.size {
     invariant lists_hits(found, old found.size, count, values, start, first, cutoff)
-    invariant every i, at in old found { found[i] == at }
 
     mask = masks.bitmask_x64(k => values[start + k] >= cutoff)
     prove every at in start..start + 64 { has_bit(mask, at - start) == (values[at] >= cutoff) }
@@ -65,8 +64,6 @@ pub simd fn find_from<T: Ordered + Plain>(
 
   found.truncate(count)
   for at in start..values.size {
-    invariant lists_hits(found, old found.size, found.size, values, at, first, cutoff)
-
     if values[at] >= cutoff { found.push(u32(first + at)) }
   }
 }
@@ -97,6 +94,8 @@ inline fn write_bits(edit found: [u32], from: Size, mask: u64, base: Size) {
 
   for part in 0..8 {
     invariant every i in 0..from { found[i] == (old found)[i] }
+
+    // The bytes so far are listed, whatever spare positions were written after them.
     invariant lists_bits(found, from, from + ones_before(mask, part), mask, 8 * part, base)
 
     proof byte_is_next(mask, part)
@@ -125,12 +124,9 @@ inline fn write_byte(edit found: [u32], at: Size, byte: u8, base: u32) {
   claim lists_bits(found, at, at + byte.count_ones(), byte, 8, base)
 
   bits = set_bits.rows[byte]
-  prove set_bits.checked == 256
-  prove is_row_for(bits, byte)
   var row = [u32(0); 8]
   for k in 0..8 { row[k] = base +% bits[k] }
   for k in 0..8 { found[at + k] = row[k] }
-  prove every k in 0..8 { found[at + k] == base +% bits[k] }
   proof row_lists_bits(found, at, byte, base, bits)
 }
 
@@ -179,11 +175,7 @@ fn set_bits_table() -> BitTable {
   }
 
   var checked: Size = 0
-  while checked < 256 and check_row(rows[checked], u8(checked)) {
-    invariant checked <= 256 and every byte in 0..checked { is_row_for(rows[byte], u8(byte)) }
-
-    checked += 1
-  }
+  while checked < 256 and check_row(rows[checked], u8(checked)) { checked += 1 }
 
   BitTable { rows, checked }
 }

@@ -58,11 +58,4 @@ pub proof fn picking(menu: Menu, picks: [u32], next: u32) {
   claim every at in 0..menu.offers.size {
     if menu.could_add(picks + [next], at) { menu.could_add(picks, at) and at != next }
   }
-
-  prove every count in 0..=picks.size { (picks + [next])[..count] == picks[..count] }
-  prove (picks + [next])[picks.size] == next
-  prove every i, at in picks { (picks + [next])[i] == at }
-
-  unfold menu.is_best_first(picks)
-  unfold menu.is_best_first(picks + [next])
 }

@@ -224,7 +224,6 @@ simd fn Pairs.grow(edit self) {
   @table.spilled.clear()
   for number in 0..@entries.size {
     invariant every other, pair in old @entries { @entries[other].is_like(pair) }
-    invariant @table.is_true_of(@entries)
     invariant every other, pair in @entries {
       @table.leads_to(u32(other), pair) == (other < number)
     }

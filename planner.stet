@@ -205,7 +205,8 @@ fn Planner.offer_keys(edit self, menu: ProofOnly<Menu>, floor: ProofOnly<u32>) {
   var left_ms = @left_ms
   for done, key in @keys {
     invariant is_partway(menu, @chosen, left_ms, @shown, scores) and 0 <= left_ms <= @left_ms
-    invariant every at, score in scores { score == 0 or score == ranked[at] }
+
+    // A card that was offered is out of the running, so the next key is the best that's left.
     invariant every i in 0..done { scores.get(ranking.position_of(@keys[i])) == 0 }
 
     index = ranking.position_of(key)

@@ -60,7 +60,7 @@ pub inline fn Prompts.position_or_add(edit self, prompt: Prompt) -> Size {
   if end >= absent { panic("a deck has fewer than 2^32 cards") }
   if @pairs.find(prompt.id) is some(number) {
     at = @pairs.entry(number).positions[Int(prompt.direction)]
-    prove points_back(@pair_numbers, at, number) by { cases prompt.direction }
+    prove points_back(@pair_numbers, at, number)
     if at < end { return Size(at) }
     @pairs.set_position(number, prompt.direction, u32(end))
     @pair_numbers.push(number)

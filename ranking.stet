@@ -169,26 +169,8 @@ inline fn find_top(edit found: List<u32>, scores: [u32], lowest: u32, end: Size)
 
   found.clear()
   find_from(edit found, scores[..end], 0, lowest)
-  spec early = found
-  prove every at in 0..end { scores[at] == scores[..end][at] }
   above = lowest.saturating_add(1)
   find_from(edit found, scores[end..], end, above)
-  prove every at in end..scores.size { scores[at] == scores[end..][at - end] }
-  prove every at in found {
-    at < scores.size and scores[at] >= if at < end { lowest } else { above }
-  }
-
-  prove every at in 0..end {
-    if scores[at] >= lowest {
-      any i in 0..found.size { found[i] == at }
-    }
-  }
-
-  prove every at in end..scores.size {
-    if scores[at] >= above {
-      any i in 0..found.size { found[i] == at }
-    }
-  }
 }
 
 inline fn sort_keys(edit keys: List<u64>, found: [u32], scores: [u32]) {
@@ -199,8 +181,6 @@ inline fn sort_keys(edit keys: List<u64>, found: [u32], scores: [u32]) {
   keys.clear()
   keys.grow_by(found.size, 0)
   for i, at in found {
-    invariant every k in 0..i { is_key(keys[k], scores) and position_of(keys[k]) == found[k] }
-
     score = scores.get(at) else panic("a position that was found is in the list")
     keys[i] = key_of(score, at)
   }

@@ -77,10 +77,4 @@ pub proof fn best_first_is_in_order(request: Request, reviews: [Review]) {
   require request.has_no_repeats(), request.is_best_first(reviews)
 
   claim request.is_in_order(reviews)
-
-  prove every j in 1..reviews.size {
-    every at in 0..request.cards.size {
-      if request.could_add(reviews[..j], at) { request.could_add(reviews[..j - 1], at) }
-    }
-  }
 }

@@ -134,7 +134,6 @@ pub fn Shortlist.refill(edit self, deck: Sheet, pair_numbers: [u32], span: Span,
     sift(edit @positions, edit quickest, edit scratch[..end - start], deck, start, span, @floor)
     @cards.push_from(deck, @positions[before..])
     push_from(edit @pairs, pair_numbers, @positions[before..])
-    prove every i in before..@positions.size { @positions[i] == @positions[before..][i - before] }
   }
 
   @quickest_left_out = if quickest < u32.max_value() { quickest } else { none }
@@ -166,13 +165,11 @@ inline fn sift(
   ceilings.fill(edit found, part, span)
   quickest = min(quickest, quickest_below(found, part.answer_ms, F32(floor)))
   hits.find_from(edit positions, found, start, F32(floor))
-  prove every at in old positions { positions.has(at) }
   prove every at in start..start + found.size {
     span.first < span.last
       or positions.has(u32(at))
       or may_leave_out(deck.get(at), span.last, span.is_due_only, floor, quickest)
   } by {
-    prove part.get(at - start) == deck.get(at)
     low_ceiling_may_be_left_out(found[at - start], deck.get(at), span, floor, quickest)
   }
 }

@@ -62,14 +62,11 @@ pub inline fn estimate(card: Memory, now: Minute) -> Estimate {
   recall = curve(card.strength, card.elapsed(now))
   without_review = curve(card.strength, card.elapsed(now) + horizon)
   grown = remembered(card, recall)
-  prove grown == card.strength_after(:good, now)
-  prove lapsed(card.strength) == card.strength_after(:forgot, now)
 
   // A lapse never leaves the higher chance.
   proof memory.strength_never_hurts(lapsed(card.strength), grown, horizon)
   with_review = weighted_mean(at_horizon(lapsed(card.strength)), at_horizon(grown), recall)
   benefit = max(with_review, without_review) - without_review
-  prove benefit == card.benefit(now)
   Estimate { recall, grown, score: per_minute(benefit, card.answer_ms) }
 }
 

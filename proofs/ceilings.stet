@@ -7,8 +7,6 @@ proof fn recall_is_close(card: Memory, elapsed: Minute) {
 
   claim 0.0 <= recall <= 1.000_001
   claim fraction(memory.curve(card.strength, elapsed)) <= F64(recall) + 1e-6
-
-  memory.curve_is_close(card.strength, elapsed)
 }
 
 proof fn fading_is_close(strength: Strength, elapsed: Minute) {
@@ -64,7 +62,6 @@ proof fn slope_is_gentle(strength: Strength) {
 
   // It's steepest where the half-life is the horizon.
   prove (s - 4800.0) * (s - 4800.0) >= 0.0
-  prove (strength - 4800) * (strength - 4800) >= 0
 }
 
 proof fn remembering_is_close(strength: Strength, after: Strength, grown: F32) {
@@ -87,7 +84,6 @@ proof fn forgetting_is_close(card: Memory, now: Minute) {
   claim fraction(memory.curve(after, horizon)) <= 1.0 - 43_200.0 / F64(if_forgotten(card)) + 2e-6
 
   memory.curve_is_close(after, horizon)
-  prove F64(if_forgotten(card)) >= 9.0 * F64(after) + 43_199.95
 }
 
 proof fn waiting_is_close(card: Memory, elapsed: Minute) {
@@ -98,8 +94,6 @@ proof fn waiting_is_close(card: Memory, elapsed: Minute) {
   claim F64(waited) / F64(unreviewed) <= 1.001
   claim fraction(memory.curve(card.strength, elapsed + horizon))
     >= 1.0 - F64(waited) / F64(unreviewed) - 1.7e-5
-
-  memory.curve_is_close(card.strength, elapsed + horizon)
 }
 
 proof fn one_division_is_close(waited: F32, unreviewed: F32, recall: F32, grown: F32, lapsed: F32) {
@@ -124,10 +118,6 @@ proof fn mean_keeps_bounds(weight: F64, high: F64, low: F64, recall: F64, a: F64
   require weight <= recall + 1e-6, high <= 1.0 - a + 1.1e-4, low <= 1.0 - b + 2e-6
 
   claim weight * high + (1.0 - weight) * low <= 1.0 - recall * a - (1.0 - recall) * b + 1.16e-4
-
-  prove weight * (high - low) <= recall * (high - low) + 1.1e-6
-  prove recall * high <= recall * (1.0 - a) + 1.101e-4
-  prove (1.0 - recall) * low <= (1.0 - recall) * (1.0 - b) + 4.1e-6 by { cases recall <= 1.0 }
 }
 
 proof fn rounded_mean_keeps_bounds(weight: u32, high: u32, low: u32, recall: F64, a: F64, b: F64) {

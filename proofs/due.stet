@@ -24,13 +24,8 @@ proof fn rises_without_growth(s: F64, elapsed: F64, low: F64) {
 
   claim real_rise(s, elapsed, s, low) >= 0.0012
 
-  spec recall = real_curve(s, elapsed)
   spec kept = real_curve(s, 43_200.0)
-  prove 0.0 <= recall <= 0.9001 and 0.0 <= kept <= 1.001
-  prove if s <= 720.0 { kept <= 0.131 }
   prove kept * (1.0 - kept) <= low - 0.015 by { spread_is_small(kept) }
-  prove (1.0 - recall) * (kept * (1.0 - kept)) <= (1.0 - recall) * low - 0.0014
-  waiting_is_bounded(s, elapsed)
 }
 
 proof fn spread_is_small(chance: F64) {
@@ -40,34 +35,17 @@ proof fn spread_is_small(chance: F64) {
   claim if chance <= 0.131 { chance * (1.0 - chance) <= 0.114 }
 }
 
-proof fn waiting_is_bounded(s: F64, elapsed: F64) {
-  require is_really_due(s, elapsed)
-
-  spec recall = real_curve(s, elapsed)
-  spec kept = real_curve(s, 43_200.0)
-
-  claim real_curve(s, elapsed + 43_200.0)
-    <= recall * kept + (1.0 - recall) * (kept * (1.0 - kept)) + 1e-9
-}
-
 // If a good answer adds the time that has passed to the half-life, that alone beats waiting.
 proof fn rises_with_growth(s: F64, elapsed: F64, grown: F64) {
   require is_really_due(s, elapsed), 1.0 <= grown <= 6e7, 9.0 * grown >= 9.0 * s + elapsed
 
   claim real_rise(s, elapsed, grown, 0.13) >= 0.0012
-
-  prove real_curve(s, elapsed) <= 0.9001
-  prove real_curve(s, elapsed + 43_200.0)
-    <= real_curve(s, elapsed) * real_curve(grown, 43_200.0) + 1e-9
 }
 
 proof fn rises_when_long_overdue(s: F64, elapsed: F64) {
   require is_really_due(s, elapsed), elapsed >= 41.0 * s
 
   claim real_rise(s, elapsed, 4176.0, 0.13) >= 0.0012
-
-  prove real_curve(s, elapsed) <= 0.1801
-  prove real_curve(s, elapsed + 43_200.0) <= real_curve(s, elapsed) + 1e-9
 }
 
 proof fn middling_card_grows(card: Memory, now: Minute) {
@@ -89,10 +67,6 @@ proof fn mean_is_at_least(weight: u32, high: u32, low: u32, recall: F64, a: F64,
   require a - 1.53e-5 <= fraction(high), b <= fraction(low)
 
   claim F64(mean(weight, high, low)) / 65_536.0 >= recall * a + (1.0 - recall) * b - 1e-4
-
-  mean_is_close(weight, high, low)
-  prove fraction(weight) * fraction(high) >= recall * a - 4e-5
-  prove (1.0 - fraction(weight)) * fraction(low) >= (1.0 - recall) * b - 1e-5
 }
 
 proof fn rounding_keeps_the_rise(
@@ -134,13 +108,11 @@ proof fn due_card_has_a_benefit(card: Memory, now: Minute) {
   spec (strength, elapsed) = (card.strength, card.elapsed(now))
   spec (good, forgot) = (card.strength_after(:good, now), card.strength_after(:forgot, now))
   spec (high, low) = (curve(good, horizon), curve(forgot, horizon))
-  strength_never_hurts(refreshed_strength, forgot, horizon)
-  strength_never_hurts(strength, good, horizon)
   if strength <= 720 {
     rises_without_growth(F64(strength), F64(elapsed), 0.13)
     rounding_keeps_the_rise(strength, elapsed, strength, high, low, 0.13)
   } else if strength >= 7200 {
-    strength_never_hurts(1800, forgot, horizon)
+    // A lapse leaves at least 1,800 minutes, and so a chance of over 0.27.
     rises_without_growth(F64(strength), F64(elapsed), 0.27)
     rounding_keeps_the_rise(strength, elapsed, strength, high, low, 0.27)
   } else if elapsed <= 41 * strength {

@@ -17,8 +17,8 @@ proof fn byte_is_next(mask: u64, part: Int) {
 
   spec byte = u8.wrap(mask >> (8 * part))
 
-  claim ones_before(mask, part + 1) == ones_before(mask, part) + byte.count_ones() by { cases part }
-  claim every bit in 0..8 { has_bit(byte, bit) == has_bit(mask, 8 * part + bit) } by { cases part }
+  claim ones_before(mask, part + 1) == ones_before(mask, part) + byte.count_ones()
+  claim every bit in 0..8 { has_bit(byte, bit) == has_bit(mask, 8 * part + bit) }
 }
 
 proof fn lists_join(
@@ -39,6 +39,4 @@ proof fn lists_join(
   require every bit in 0..8 { has_bit(byte, bit) == has_bit(mask, end + bit) }
 
   claim lists_bits(found, from, to, mask, end + 8, base)
-
-  prove every bit in end..end + 8 { has_bit(mask, bit) == has_bit(byte, bit - end) }
 }

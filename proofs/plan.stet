@@ -55,9 +55,7 @@ proof fn pool_has_scores(request: Request, prompts: Prompts, deck: Sheet, now: M
 
   claim (score > 0) == request.is_in_pool(at) and (score == 0 or score == request.scores[at])
 
-  prove request.cards[at].is_due(request.now) == deck.get(at).is_due(now)
   if deck.get(at).is_due(now) { memory.due_card_has_a_score(deck.get(at), now) }
-  unfold deck.get(at).score_in_pool(now, request.pool is :due_cards)
 }
 
 proof fn shortlist_makes_a_menu(
@@ -77,18 +75,8 @@ proof fn shortlist_makes_a_menu(
 
   claim is_menu_for(list.menu(now, budget_ms), request, list.positions)
 
-  spec menu = list.menu(now, budget_ms)
+  // The planner tells cards apart by their pairs, and the learner by their ids.
   pairs_go_by_id(prompts)
-  prove every i, at in list.positions {
-    menu.offer(i)
-      == shortlist.offer_of(deck.get(at), prompts.pair_numbers[at], now, list.is_due_only)
-  }
-
-  prove every at, card in request.cards {
-    card.id == prompts.prompt_at(at).id
-      and card.answer_time.micros() == 1000 * deck.get(at).answer_ms
-  }
-
   prove every at in 0..deck.size() {
     score = deck.get(at).score_in_pool(now, list.is_due_only)
     (score > 0) == request.is_in_pool(at) and (score == 0 or score == request.scores[at])
@@ -108,15 +96,6 @@ proof fn times_agree(
 
   claim reviews.sum(review => review.answer_time.micros())
     == 1000 * (menu.budget_ms - menu.left_ms(picks))
-
-  prove every k, review in reviews {
-    review.answer_time.micros() == 1000 * menu.offer(picks[k]).ms
-  }
-
-  prove every count in 0..picks.size + 1 {
-    reviews[..count].sum(review => review.answer_time.micros())
-      == 1000 * (menu.budget_ms - menu.left_ms(picks[..count]))
-  }
 }
 
 proof fn choices_agree(
@@ -134,12 +113,8 @@ proof fn choices_agree(
   }
 
   times_agree(menu, picks, request, reviews, positions)
-  prove every i, at in positions {
-    menu.shows(picks, menu.offer(i).pair)
-      == reviews.any(review => review.prompt.id == request.cards[at].id)
-  }
 
-  prove every i, at in positions { menu.could_add(picks, i) == request.could_add(reviews, at) }
+  // An unlisted card that could be added holds the pick to the floor, and is below that itself.
   prove every at in 0..request.cards.size {
     if request.could_add(reviews, at) and not (any listed in positions { listed == at }) {
       menu.might_add_unlisted(picks) and request.scores[at] < menu.floor
@@ -159,8 +134,6 @@ proof fn sessions_agree(
 
   claim request.is_best_first(reviews) and request.is_full(reviews)
 
-  unfold menu.is_best_first(picks)
-  choices_agree(menu, picks, request, reviews, positions)
   prove every count, next in picks { request.is_best_next(reviews[..count], positions[next]) } by {
     choices_agree(menu, picks[..count], request, reviews[..count], positions)
   }

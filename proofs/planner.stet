@@ -50,13 +50,6 @@ proof fn next_key_is_best(
   require menu.could_add(chosen, ranking.position_of(keys[done]))
 
   claim menu.is_best_next(chosen, ranking.position_of(keys[done]))
-
-  spec next = ranking.position_of(keys[done])
-  prove every at in 0..menu.offers.size {
-    if menu.could_add(chosen, at) { not ranking.ranks_before(ranked, at, next) }
-  }
-
-  unfold menu.is_best_next(chosen, next)
 }
 
 proof fn nothing_is_shown(shown: [u64]) {

@@ -15,15 +15,8 @@ proof fn sorting_ranks(unsorted: [u64], keys: [u64], found: [u32], scores: [u32]
   claim are_best(keys, scores, floor)
 
   prove every key in keys { is_key(key, scores) and found.has(position_of(key)) }
-  prove every key in unsorted { keys.has(key) }
   prove every k in 0..found.size {
     any i in 0..keys.size { position_of(keys[i]) == found[k] }
-  } by {
-    prove keys.has(unsorted[k])
-  }
-
-  prove every j in 0..keys.size {
-    every i in 0..j { keys[i] <= keys[j] }
   }
 
   prove every j in 0..keys.size {

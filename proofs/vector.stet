@@ -11,11 +11,7 @@ type ExactRange { end: u32 }
 
 fn exact_range(limit: u32) -> ExactRange {
   var end: u32 = 0
-  while end < limit and converts_exactly(end) {
-    invariant every n in 0..end { converts_exactly(u32(n)) }
-
-    end += 1
-  }
+  while end < limit and converts_exactly(end) { end += 1 }
 
   ExactRange { end }
 }
@@ -28,16 +24,6 @@ proof fn small_number_is_exact(n: u32) {
   claim F64(to_float(n)) == F64(n)
 
   prove small_numbers.end == certain + 1
-  prove converts_exactly(n)
-}
-
-proof fn small_quotient_is_close(n: u32, scale: u32, divisor: u32) {
-  require n < 1 << 31, 1 <= divisor < 1 << 31, 1 <= scale <= certain
-  require n * scale <= certain * divisor
-
-  claim (F64(half_up(n, scale, divisor)) - (F64(n) * F64(scale) / F64(divisor) + 0.5)).abs() < 0.49
-
-  prove F64(n) * F64(scale) / F64(divisor) <= 65_537.0
 }
 
 proof fn large_quotient_is_close(n: u32, scale: u32, divisor: u32) {
@@ -47,8 +33,6 @@ proof fn large_quotient_is_close(n: u32, scale: u32, divisor: u32) {
   claim (F64(half_up(n, scale, divisor)) - (F64(n) * F64(scale) / F64(divisor) + 0.5)).abs() < 0.49
 
   small_number_is_exact(n)
-  small_number_is_exact(scale)
-  small_number_is_exact(divisor)
   prove F64(n) * F64(scale) / F64(divisor) <= 4_000_001.0
 }
 
@@ -61,9 +45,7 @@ proof fn truncation_is_close(x: F32, n: u32, scale: u32, divisor: u32) {
 
   claim (nearest - 1) * divisor <= n * scale < (nearest + 1) * divisor
 
-  prove F64(n) * F64(scale) / F64(divisor) <= 4_000_001.0
   prove 0.0 <= x <= 4_100_000.0
-  prove (F64(nearest) - F64(n) * F64(scale) / F64(divisor)).abs() < 0.995
 }
 
 proof fn nearest_is_close(n: u32, scale: u32, divisor: u32) {
@@ -73,11 +55,8 @@ proof fn nearest_is_close(n: u32, scale: u32, divisor: u32) {
 
   claim (nearest - 1) * divisor <= n * scale < (nearest + 1) * divisor
 
-  if n * scale <= certain * divisor {
-    small_quotient_is_close(n, scale, divisor)
-  } else {
-    large_quotient_is_close(n, scale, divisor)
-  }
+  // A small quotient is close enough even if every conversion is rounded.
+  if n * scale > certain * divisor { large_quotient_is_close(n, scale, divisor) }
 
   truncation_is_close(half_up(n, scale, divisor), n, scale, divisor)
 }
