@@ -13,6 +13,8 @@
 5. A session starts with the reviews that help most per minute, and leaves out no due card that it had time for, unless it has that card's other direction.
 6. Remembering a card never weakens it, and a better answer never leaves it weaker than a worse one would.
 7. An answer changes only the card that I answered, and a refused call changes nothing.
+8. A session only shows me cards that are in my deck, and counts each at that card's answering time.
+9. Putting a card stores it, removing one takes it out, and neither changes any other card.
 
 ## Other rules
 - Times and strengths are rounded down to a minute. Answering times are rounded up to a millisecond.

@@ -65,17 +65,38 @@ A session doesn't score the whole deck. One cheap pass finds a ceiling on each c
 Two kinds of input are slower. `put` takes about twice as long if a card's two directions don't come one after the other. And if most of a deck's cards have the same score, they're all on the shortlist, so a session takes about four times as long as usual and a forecast six.
 
 ## What's proved
-- A session's reviews are of the deck's cards, and are charged those cards' answering times.
-- The answering times of a session's reviews add up to no more than its budget, and no session has two reviews of one card, in the same direction or in both. Each review is checked against these rules as it's added, whatever the fast planner proposes. Planning is refused only for a negative budget or a time that's out of range.
-- `estimates`, which uses SIMD, gives exactly the numbers that `plain_estimates` does.
-- The recall from `estimates` is that of `card.recall`, and neither ever rises as time passes.
-- Every due card has a score above 0.
+**Sessions from `plan`**
+- Every review is of one of the deck's cards, and is charged that card's answering time. Those times add up to no more than the budget.
+- No session has two reviews of one card, in the same direction or in both.
+- Each review is of the card with the highest score that still fits and isn't in the session in either direction, with ties going to the earlier one in `cards()`. So the reviews are in order of score. They're all due, unless you ask for `:all_cards`.
+- No due card that fits in the time left is left out, unless the session has its other direction. With `:all_cards`, nor is any card whose score is above 0.
+- Planning is refused only for a negative budget or a time that's out of range.
+
+request.stet says this in terms of `cards()` and `plain_estimates`. The proof covers the whole fast path, including that no score is above a session's ceiling, and that every due card scores above 0.
+
+**Recall and scores**
+- `estimates`, which uses SIMD, gives exactly the numbers that `plain_estimates` does, for any time that's in range.
+- Its recall is that of `card.recall`, and neither ever rises as time passes.
 - Remembering a card never weakens it, and a better answer never leaves it weaker than a worse one would.
-- `put` stores its card, `remove` takes its card out, and those and `record` leave every other card alone.
-- `put` and `record` change nothing if they're refused. `put` accepts every valid card, and a card that the deck returns has nothing to lose by being rounded again. After `record`, `get` returns the updated card.
+
+**The deck**
+- `put` accepts just the cards that are within the limits above, and `get` then returns that card, rounded. A card that the deck returns loses nothing by being rounded again.
+- `record` accepts an answer just if the deck has the card, and the time is in range and isn't before its last review. It changes only that card's strength and last review, and `get` then returns the updated card.
+- After `remove`, the deck doesn't have the card, and the result says whether it did.
+- All three leave every other card alone, and change nothing if they're refused. `cards()` has just the cards that `get` finds.
+
+**Forecasts**
+- A forecast is refused only for a negative budget or a day that's out of range. It has the days that you asked for, and no day's `review_time` is over the budget.
+
+**Where the proofs stop**
+- They're about calls that return. `get`, `record` and `remove` are proved not to panic. That `put`, `plan` and `forecast` always finish without a panic is only tested, and `put` does panic once a deck has 2^32 - 1 cards.
+- They take the formulas in memory.stet as the meaning of recall, strength and score.
+- They're about the source code, and rely on the claims of Stet's own libraries, such as its sort. test/million.sh checks the built code on a million cards, with real vector instructions.
 
 ## What's only tested
-- That a session takes the best cards first and leaves out none that it had room for, and that a forecast's numbers are exactly those of playing out each day. Both are compared with tests/plain.stet, which sorts the whole deck, on generated decks and on a million cards with real vector instructions.
-- That no score is above a ceiling that covers several days. That's proved of a session's ceilings, which cover one moment. The margin for the days in between comes from a numerical search, and is tested at every scale of strength and time.
+- **That a forecast's numbers are exactly those of playing out each day.** They're compared with tests/plain.stet, which sorts the whole deck, on generated decks and on a million cards. Two parts of that rest on margins that aren't proved:
+  - That no score is above a ceiling that covers several days. `bulge` in ceilings.stet comes from a numerical search. It's tested at every scale of strength and time, and at the sharpest peak that was found.
+  - That totals.stet's bounds on the sum of many cards' recall hold.
+- The order of `cards()`, which is tested against a Map, and that ids which collide don't make the hash table's chains long.
 - That the fixed-point benefit is within half a percentage point of the real-valued one.
 - The forecast's counts, against a simulated learner. She also remembers more with these sessions than by taking the most overdue cards first. She follows the same curve, so none of this shows that it fits real people.
