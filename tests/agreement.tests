@@ -2,7 +2,7 @@
 
 import flashcast { Card, Deck, Direction, Pool }
 import random
-import ./decks { monday, sample }
+import ./decks { deck_of, monday, sample }
 import ./plain
 
 // `usual` is like a real learner's. `any_scale` has numbers from the smallest to the largest, and
@@ -59,20 +59,26 @@ fn any_deck(edit rng: random.Rng, shape: Shape, puts: Int) -> Deck {
   deck
 }
 
-fn expect_plain_answers(deck: Deck, days: Size, budget: Duration) {
+fn expect_plain_answers(deck: Deck, days: Size, budget: Duration, now: Moment = monday) {
   for pool in Pool.all {
-    expect deck.plan(monday, budget, pool).reviews
-        .map(review => (review.prompt, review.answer_time))
-      == plain.session(deck, monday, budget, pool).map(card => (card.prompt(), card.answer_time))
+    expect deck.plan(now, budget, pool).reviews.map(review => (review.prompt, review.answer_time))
+      == plain.session(deck, now, budget, pool).map(card => (card.prompt(), card.answer_time))
   }
 
-  expect deck.forecast(monday, days, budget) == plain.forecast(deck, monday, days, budget)
+  expect deck.forecast(now, days, budget) == plain.forecast(deck, now, days, budget)
 }
 
 test "generated decks get the plain sessions and forecasts" (seed: u32, shape: Shape, puts: u8) {
   var rng = random.new(seed)
   deck = any_deck(edit rng, shape, puts)
   expect_plain_answers(deck, Size(rng.below(14)), 1ms * any_scale(edit rng, 1_000_000))
+}
+
+test "so they do at any time" (seed: u32, shape: Shape, puts: u8) {
+  var rng = random.new(seed)
+  deck = any_deck(edit rng, shape, puts)
+  now = monday + 1us * (any_scale(edit rng, 1 << 55) - any_scale(edit rng, 1 << 50))
+  expect_plain_answers(deck, 12, 1us * any_scale(edit rng, 1 << 34), now)
 }
 
 test "so do large decks, for a month" {
@@ -88,4 +94,27 @@ test "so does every short budget" (seed: u32) {
   for seconds in 3..=12 {
     expect_plain_answers(deck, 2, 1s * seconds - 1ms * rng.below(2))
   }
+}
+
+// Only one card fits, and all the others score more. So the shortlist has to grow to a thousand
+// times its usual length, and to remember that card whichever run of the deck it was in.
+test "so does a deck whose only card that fits is its worst" {
+  var cards = List.filled_by(2500, id => Card {
+    ..sample(id),
+    strength: 24h * 3,
+    last_review: monday - 24h * 14,
+    answer_time: 11m + 10ms * id,
+  })
+
+  at = each(0, 1250, 2499)
+  cards[at] = Card {
+    ..sample(at),
+    strength: 24h * 300,
+    last_review: monday - 24h * 301,
+    answer_time: 10m,
+  }
+
+  deck = deck_of(cards)
+  expect deck.forecast(monday, 3, 10m).map(day => day.reviews) == [1, 0, 0]
+  expect_plain_answers(deck, 3, 10m)
 }
