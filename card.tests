@@ -26,21 +26,36 @@ test "numbers at their limits are accepted" {
 
 test "a difficulty that's out of range is refused" {
   difficulty = each(-1, 0, 11, 257)
-  expect to_memory(Card { ..sample, difficulty }) fails :bad_difficulty(_)
+  expect to_memory(Card { ..sample, difficulty }) fails :bad_difficulty(difficulty)
 }
 
 test "a strength that's out of range is refused" {
   strength = each(-24h, 0s, 59s, 24h * 36_525 + 1m)
-  expect to_memory(Card { ..sample, strength }) fails :bad_strength(_)
+  expect to_memory(Card { ..sample, strength }) fails :bad_strength(strength)
 }
 
 test "an answering time that's out of range is refused" {
   answer_time = each(-1us, 0s, 1h + 1us)
-  expect to_memory(Card { ..sample, answer_time }) fails :bad_answer_time(_)
+  expect to_memory(Card { ..sample, answer_time }) fails :bad_answer_time(answer_time)
 }
 
 test "a time that's out of range is refused" {
   time = Moment.epoch() + each(-1us, 1m * (1 << 30))
-  expect to_memory(Card { ..sample, last_review: time }) fails :bad_time(_)
-  expect sample.recall(time) fails :bad_time(_)
+  expect to_memory(Card { ..sample, last_review: time }) fails :bad_time(time)
+  expect sample.recall(time) fails :bad_time(time)
+}
+
+test "a problem's message says what was wrong" {
+  expect "{Problem.bad_difficulty(0)}" == "a difficulty has to be from 1 to 10, but is 0"
+  expect "{Problem.bad_strength(59s)}"
+    == "a strength has to be from a minute to 100 years, but is 59s"
+  expect "{Problem.bad_answer_time(-1s)}"
+    == "an answering time has to be above 0 and at most an hour, but is -1s"
+  expect "{Problem.bad_time(Moment.epoch() - 1s)}"
+    == "a time has to be from 1970 to early 4011, but is 1969-12-31T23:59:59.000Z"
+  expect "{Problem.negative_budget(-1s)}" == "a time budget can't be negative, but is -1s"
+  expect "{Problem.unknown_card(sample.prompt())}"
+    == "the deck has no card 7 in the direction forward"
+  expect "{Problem.before_last_review(monday)}"
+    == "an answer at 2027-01-04T00:00:00.000Z is older than its card's last review"
 }

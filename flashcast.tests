@@ -11,8 +11,9 @@ test "an answer updates one direction of one card" {
 test "a refused call changes nothing" {
   var deck = deck_of([sample(1)])
   expect deck.put(Card { ..sample(each(1, 2)), difficulty: 0 }) fails :bad_difficulty(0)
-  expect deck.record(Prompt { id: 1, direction: :backward }, :good, monday) fails :unknown_card(_)
-  expect deck.record(Prompt { id: 1 }, :good, monday - 241h) fails :before_last_review(_)
+  (missing, stale) = (Prompt { id: 1, direction: :backward }, monday - 241h)
+  expect deck.record(missing, :good, monday) fails :unknown_card(missing)
+  expect deck.record(Prompt { id: 1 }, :good, stale) fails :before_last_review(stale)
   expect deck.record(Prompt { id: 1 }, :good, Moment.epoch() - 1s) fails :bad_time(_)
   expect deck.cards() == [sample(1)]
 }

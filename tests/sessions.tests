@@ -40,7 +40,7 @@ test "cards that aren't due are only shown on request, and never if they were ju
 test "no cards or no time gives an empty session, and less than no time is refused" {
   expect Deck.new().plan(monday, 1h).reviews.is_empty()
   expect deck_of([sample(1)]).plan(monday, 0s).reviews.is_empty()
-  expect deck_of([sample(1)]).plan(monday, -1us) fails :negative_budget(_)
+  expect deck_of([sample(1)]).plan(monday, -1us) fails :negative_budget(-1us)
 }
 
 test "a budget of thousands of years is as good as any other" {
