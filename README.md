@@ -84,12 +84,14 @@ request.stet says this in terms of `cards()` and `plain_estimates`. The proof co
 - `record` accepts an answer just if the deck has the card, and the time is in range and isn't before its last review. It changes only that card's strength and last review, and `get` then returns the updated card.
 - After `remove`, the deck doesn't have the card, and the result says whether it did.
 - All three leave every other card alone, and change nothing if they're refused. `cards()` has just the cards that `get` finds.
+- `cards()` is in the order that they were added, except that `remove` moves the last card into the gap.
+- `get`, `put`, `record` and `remove` always finish without a panic, unless `put` is given a deck that already has 2^32 - 1 cards.
 
 **Forecasts**
 - A forecast is refused only for a negative budget or a day that's out of range. It has the days that you asked for, and no day's `review_time` is over the budget.
 
 **Where the proofs stop**
-- They're about calls that return. `get`, `record` and `remove` are proved not to panic. That `put`, `plan` and `forecast` always finish without a panic is only tested, and `put` does panic once a deck has 2^32 - 1 cards.
+- That `plan` and `forecast` always finish without a panic is only tested.
 - They take the formulas in memory.stet as the meaning of recall, strength and score.
 - They're about the source code, and rely on the claims of Stet's own libraries, such as its sort. test/million.sh checks the built code on a million cards, with real vector instructions.
 
@@ -97,6 +99,6 @@ request.stet says this in terms of `cards()` and `plain_estimates`. The proof co
 - **That a forecast's numbers are exactly those of playing out each day.** They're compared with tests/plain.stet, which sorts the whole deck, on generated decks and on a million cards. Two parts of that rest on margins that aren't proved:
   - That no score is above a ceiling that covers several days. `bulge` in ceilings.stet comes from a numerical search. It's tested at every scale of strength and time, and at the sharpest peak that was found.
   - That totals.stet's bounds on the sum of many cards' recall hold.
-- The order of `cards()`, which is tested against a Map, and that ids which collide don't make the hash table's chains long.
+- That ids which collide don't make the hash table's chains long.
 - That the fixed-point benefit is within half a percentage point of the real-valued one.
 - The forecast's counts, against a simulated learner. She also remembers more with these sessions than by taking the most overdue cards first. She follows the same curve, so none of this shows that it fits real people.

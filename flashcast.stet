@@ -9,6 +9,7 @@ import ./card { is_in_range, to_card, to_memory, to_minute }
 import ./columns { Columns }
 import ./forecast
 import ./memory
+import ./pairs
 import ./planner
 import ./prompts { Prompts }
 import ./request as requests { Request }
@@ -77,6 +78,12 @@ pub fn Deck.put(edit self, given: Card) fails Problem {
     @size() == old @size() + Int((old self).get(given.prompt()) is none)
   }
 
+  // The cards keep their places, so a new one is last.
+  claim every at, before in (old self).cards() { @cards()[at].prompt() == before.prompt() }
+
+  claim never panics except [pairs.deck_is_full]
+  claim terminates
+
   state = to_memory(given)
   @memories.put(@prompts.position_or_add(given.prompt()), state)
 }
@@ -86,6 +93,13 @@ pub fn Deck.remove(edit self, prompt: Prompt) -> Bool {
   claim result == ((old self).get(prompt) is not none) and @get(prompt) is none
   claim every other: Prompt { other == prompt or @get(other) == (old self).get(other) }
   claim if result { @size() == old @size() - 1 } else { identical(self, old self) }
+
+  // The last card moves into the gap, and the others keep their places.
+  claim every at, found in @cards() {
+    before = (old self).cards()
+    found == before[if before[at].prompt() == prompt { @size() } else { at }]
+  }
+
   claim never panics
   claim terminates
 
@@ -114,6 +128,7 @@ pub fn Deck.remove(edit self, prompt: Prompt) -> Bool {
 // Updates a card's strength and last review from an answer, and returns it for the app to save.
 pub fn Deck.record(edit self, prompt: Prompt, answer: Answer, time: Moment) -> Card fails Problem {
   claim never panics
+  claim terminates
   claim succeeds
     == (is_in_range(time) and (old self).get(prompt) is some(before) and before.last_review <= time)
   claim if succeeds { @get(prompt) == result } else { identical(self, old self) }
@@ -128,6 +143,8 @@ pub fn Deck.record(edit self, prompt: Prompt, answer: Answer, time: Moment) -> C
   claim if succeeds and answer is not :forgot {
     (old self).get(prompt) is some(before) and result.strength >= before.strength
   }
+
+  claim every at, before in (old self).cards() { @cards()[at].prompt() == before.prompt() }
 
   now = to_minute(time)
   at = @prompts.position(prompt) else fail Problem.unknown_card(prompt)

@@ -106,6 +106,13 @@ pub inline fn Pairs.find(self, id: Int) -> u32? {
   @table.spilled.get(id)
 }
 
+// This is the only panic that `put` can reach.
+pub fn deck_is_full(size: Size) -> never {
+  proved require size >= (1 << 32) - 1
+
+  panic("a deck has fewer than 2^32 cards")
+}
+
 // Adds an entry for an id that has none, and returns its number.
 pub inline fn Pairs.add(edit self, id: Int) -> u32 {
   proved require every pair in @entries { pair.id != id }
@@ -114,7 +121,7 @@ pub inline fn Pairs.add(edit self, id: Int) -> u32 {
   claim @entries[result].id == id and @entries[result].positions == [absent; 2]
   claim every number, pair in old @entries { @entries[number].is_like(pair) }
 
-  if @entries.size >= absent { panic("a deck has fewer than 2^32 cards") }
+  if @entries.size >= absent { deck_is_full(@entries.size) }
   number = u32(@entries.size)
   next = @table.link(@entries, id, number)
   @entries.push(Pair { id, positions: [absent; 2], next })

@@ -4,7 +4,7 @@ must only panic explicitly
 
 import ./card { Prompt }
 import ./chains { absent }
-import ./pairs { Pair, Pairs }
+import ./pairs { Pair, Pairs, deck_is_full }
 
 pub type Prompts { pairs: Pairs, pub readonly pair_numbers: List<u32> }
   where pair_numbers.size <= absent
@@ -57,7 +57,7 @@ pub inline fn Prompts.position_or_add(edit self, prompt: Prompt) -> Size {
   claim every at in 0..old @size() { @prompt_at(at) == (old self).prompt_at(at) }
 
   end = @pair_numbers.size
-  if end >= absent { panic("a deck has fewer than 2^32 cards") }
+  if end >= absent { deck_is_full(end) }
   if @pairs.find(prompt.id) is some(number) {
     at = @pairs.entry(number).positions[Int(prompt.direction)]
     prove points_back(@pair_numbers, at, number)
