@@ -91,7 +91,7 @@ request.stet says this in terms of `cards()` and `plain_estimates`. The proof co
 - A forecast is refused only for a negative budget or a day that's out of range. It has the days that you asked for, and no day's `review_time` is over the budget.
 
 **Where the proofs stop**
-- That `plan` and `forecast` always finish without a panic is only tested.
+- `plan` and `forecast` are proved not to panic, but that they always finish is only tested.
 - They take the formulas in memory.stet as the meaning of recall, strength and score.
 - They're about the source code, and rely on the claims of Stet's own libraries, such as its sort. test/million.sh checks the built code on a million cards, with real vector instructions.
 

@@ -160,6 +160,8 @@ pub fn Deck.record(edit self, prompt: Prompt, answer: Answer, time: Moment) -> C
 
 // The recall and the score of every card, in the same order as `cards`.
 pub fn Deck.estimates(self, now: Moment) -> Estimates fails Problem {
+  claim never panics
+  claim terminates
   claim if succeeds { result == @plain_estimates(now) }
   claim succeeds == is_in_range(now)
   claim if succeeds {
@@ -187,6 +189,7 @@ pub proof fn estimated_recall_never_rises(deck: Deck, earlier: Moment, later: Mo
 // for the time that's left, or whose other direction it already has, and carries on with the next.
 pub fn Deck.plan(self, now: Moment, budget: Duration, pool: Pool = :due_cards) -> Session
     fails Problem {
+  claim never panics
   claim succeeds == (budget >= 0s and is_in_range(now))
   claim if succeeds {
     result.budget == budget
@@ -229,6 +232,7 @@ pub fn Deck.plan(self, now: Moment, budget: Duration, pool: Pool = :due_cards) -
 // forgets as many as the curve expects. The deck itself isn't changed.
 pub fn Deck.forecast(self, now: Moment, days: Size, daily_budget: Duration) -> List<Day>
     fails Problem {
+  claim never panics
   claim succeeds
     == (daily_budget >= 0s and is_in_range(now) and is_in_range(now + 24h * max(days - 1, 0)))
   claim if succeeds {

@@ -59,3 +59,14 @@ pub proof fn picking(menu: Menu, picks: [u32], next: u32) {
     if menu.could_add(picks + [next], at) { menu.could_add(picks, at) and at != next }
   }
 }
+
+pub proof fn picks_are_offered(menu: Menu, picks: [u32]) {
+  require menu.is_best_first(picks)
+
+  claim every at in picks { at < menu.offers.size }
+
+  unfold menu.is_best_first(picks)
+  prove every count, next in picks { next < menu.offers.size } by {
+    unfold menu.is_best_next(picks[..count], next)
+  }
+}

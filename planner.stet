@@ -112,9 +112,15 @@ pub type Planner {
   found: List<u32> = [],
   keys: List<u64> = [],
 } where left_ms <= budget_ms, budget_ms <= 1 << 54
+  claim every pair in @shortlist.pairs { pair / 64 < @shown.size }
+
+pub spec fn Planner.has_bits_for(self, pair_numbers: [u32]) -> Bool {
+  every pair in pair_numbers { pair / 64 < @shown.size }
+}
 
 pub fn Planner.new(pair_count: Size, budget: Budget) -> Planner {
   claim 1ms * result.budget_ms <= budget and budget.micros() - 1000 * result.budget_ms < 1000
+  claim result.shown.size * 64 >= pair_count
 
   Planner { budget_ms: budget.ms(), shown: List.filled(pair_count.ceil_div(64), u64(0)) }
 }
@@ -122,6 +128,7 @@ pub fn Planner.new(pair_count: Size, budget: Budget) -> Planner {
 // Makes a shortlist for a session at the start of the span, and one every 24 hours to its end.
 pub fn Planner.prepare(edit self, deck: Sheet, pair_numbers: [u32], span: Span) {
   require pair_numbers.size == deck.size()
+  proved require @has_bits_for(pair_numbers)
 
   claim @shortlist.is_from(deck, pair_numbers) and shortlist.is_rising(@shortlist.positions)
   claim @shortlist.is_due_only == span.is_due_only
@@ -144,7 +151,12 @@ pub fn Planner.choose(edit self, now: Minute) -> Bool {
     menu.is_best_first(@chosen) and menu.is_full(@chosen) and @left_ms == menu.left_ms(@chosen)
   }
 
+  claim if result {
+    every index in @chosen { index < @shortlist.positions.size }
+  }
+
   if @try_to_fill(now) {
+    proof menus.picks_are_offered(menu, @chosen)
     @reach = max(0.98 * @reach, usual_reach)
     @is_shortlist_used = true
     return true
@@ -170,7 +182,7 @@ fn Planner.try_to_fill(edit self, now: Minute) -> Bool {
   // One batch usually holds the session, and a second fills its end from the cards that still fit.
   var spare_ms = 15_000
   loop {
-    invariant describes(menu, @shortlist)
+    invariant describes(menu, @shortlist) and blanks_are_out(@shortlist)
     invariant is_partway(menu, @chosen, @left_ms, @shown, @shortlist.scores)
 
     // A card below the floor has to wait behind any that was left out and might still fit.
@@ -194,6 +206,7 @@ fn Planner.offer_keys(edit self, menu: ProofOnly<Menu>, floor: ProofOnly<u32>) {
   spec ranked = (old @shortlist.scores)[..old @shortlist.cards.size]
 
   proved require describes(menu, @shortlist), ranking.are_best(@keys, ranked, floor)
+  proved require blanks_are_out(@shortlist)
   proved require floor > 0, floor == menu.floor or not menu.might_add_unlisted(@chosen)
   proved require is_partway(menu, @chosen, @left_ms, @shown, @shortlist.scores)
 
@@ -226,6 +239,8 @@ fn Planner.offer_keys(edit self, menu: ProofOnly<Menu>, floor: ProofOnly<u32>) {
 
 // Sets a pair's bit, and returns false if it was set already.
 inline fn try_to_show(edit shown: [u64], pair: u32) -> Bool {
+  proved require pair / 64 < shown.size
+
   claim result == not is_shown(old shown, pair)
   claim every other: u32 {
     is_shown(shown, other) == (other == pair or is_shown(old shown, other))
@@ -258,7 +273,7 @@ pub inline fn Planner.answer_all(
     // A lapse never leaves the higher strength. This picks one without a branch to mispredict.
     forgotten = vector.lapsed(list.cards.get(index).strength)
     after = Strength(max(forgotten, list.grown[index] * u32(Int(not forgets(list.recall[index])))))
-    list.cards.review(index, after, now)
+    list.review(index, after, now)
     strength[list.positions[index]] = after
     last_review[list.positions[index]] = now
   }

@@ -16,7 +16,7 @@ import ./vector
 
 // The cards are in the deck's order, and are followed by enough blank ones to fill whole vectors.
 pub type Shortlist {
-  pub cards: Columns = Columns.new(),
+  pub readonly cards: Columns = Columns.new(),
   pub readonly positions: List<u32> = [],  // Where each card is in the deck.
   pub readonly pairs: List<u32> = [],      // The number that it shares with its other direction.
 
@@ -36,6 +36,7 @@ pub type Shortlist {
     recall.size >= cards.size,
     grown.size == recall.size,
     scores.size == recall.size
+  claim every at in @positions.size..@cards.size { @cards.get(at) == blank }
 
 // This is never due, and has a score of 0.
 const blank = Memory {
@@ -189,8 +190,15 @@ inline fn push_from(edit pairs: List<u32>, pair_numbers: [u32], positions: [u32]
 inline fn fill_last_vector(edit cards: Columns) {
   claim cards.size >= old cards.size
   claim every at in 0..old cards.size { cards.get(at) == (old cards).get(at) }
+  claim every at in old cards.size..cards.size { cards.get(at) == blank }
 
   while cards.size % 64 != 0 { cards.put(cards.size, blank) }
+}
+
+pub inline fn Shortlist.review(edit self, index: Size, strength: Strength, now: Minute) {
+  require index < @positions.size
+
+  @cards.review(index, strength, now)
 }
 
 // Whether a card that was left out might fit in this time.
@@ -209,7 +217,10 @@ pub simd fn Shortlist.estimate(edit self, now: Minute) {
       and @grown[at] == @cards.get(at).strength_after(:good, now)
   }
 
+  claim every at in @positions.size..@cards.size { @scores[at] == 0 }
+
   simd512.enable()
+  proof blank_has_no_score(now, @is_due_only)
   cards = @cards.sheet()
   edit recall = @recall[..cards.size()]
   edit grown = @grown[..cards.size()]

@@ -12,14 +12,19 @@ pub data Totals { least_recall: Int = 0, most_recall: Int = 0, due: Int = 0, due
 
 spec fn Totals.allows(self, recall: Int) -> Bool { @least_recall <= recall <= @most_recall }
 
-// A deck's totals are below 2^54.
-fn sum(a: Int, b: Int) -> Int { a.checked_add(b) else panic("a deck's totals fit in an Int") }
-
-fn difference(a: Int, b: Int) -> Int {
-  a.checked_sub(b) else panic("a deck's totals fit in an Int")
+spec fn Totals.is_near(self, other: Totals, limit: Int) -> Bool {
+  (@least_recall - other.least_recall).abs() <= limit
+    and (@most_recall - other.most_recall).abs() <= limit
+    and (@due - other.due).abs() <= limit
+    and (@due_ms - other.due_ms).abs() <= limit
 }
 
+// Two such totals can be added without overflow.
+spec fn Totals.is_small(self) -> Bool { @is_near(Totals {}, (1 << 62) - 1) }
+
 pub fn Totals.plus(self, other: Totals) -> Totals {
+  proved require @is_small(), other.is_small()
+
   claim result.due == @due + other.due and result.due_ms == @due_ms + other.due_ms
   claim every a: Int {
     every b: Int {
@@ -28,14 +33,16 @@ pub fn Totals.plus(self, other: Totals) -> Totals {
   }
 
   Totals {
-    least_recall: sum(@least_recall, other.least_recall),
-    most_recall: sum(@most_recall, other.most_recall),
-    due: sum(@due, other.due),
-    due_ms: sum(@due_ms, other.due_ms),
+    least_recall: @least_recall + other.least_recall,
+    most_recall: @most_recall + other.most_recall,
+    due: @due + other.due,
+    due_ms: @due_ms + other.due_ms,
   }
 }
 
 pub fn Totals.minus(self, other: Totals) -> Totals {
+  proved require @is_small(), other.is_small()
+
   claim result.due == @due - other.due and result.due_ms == @due_ms - other.due_ms
   claim every a: Int {
     every b: Int {
@@ -44,10 +51,10 @@ pub fn Totals.minus(self, other: Totals) -> Totals {
   }
 
   Totals {
-    least_recall: difference(@least_recall, other.most_recall),
-    most_recall: difference(@most_recall, other.least_recall),
-    due: difference(@due, other.due),
-    due_ms: difference(@due_ms, other.due_ms),
+    least_recall: @least_recall - other.most_recall,
+    most_recall: @most_recall - other.least_recall,
+    due: @due - other.due,
+    due_ms: @due_ms - other.due_ms,
   }
 }
 
@@ -87,10 +94,20 @@ const rows_in_run = 120
 // Adds the cards' totals to `days`, which are 24 hours apart.
 pub fn add(edit days: [Totals], cards: Sheet, first: Minute) {
   require first + (days.size - 1) * memory.day <= memory.last_minute
+  proved require every found in days { found.is_near(Totals {}, 1 << 61) }
 
-  for start in 0..cards.size() by rows_in_run * lanes {
+  claim every i, found in old days { days[i].is_near(found, 1 << 60) }
+
+  for number in 0..cards.size().ceil_div(rows_in_run * lanes) {
+    invariant every j, found in old days { days[j].is_near(found, number * (1 << 37)) }
+
+    start = number * rows_in_run * lanes
     run = cards.part(start, min(start + rows_in_run * lanes, cards.size()))
     for i in 0..days.size {
+      invariant every j, found in old days {
+        days[j].is_near(found, (number + Int(j < i)) * (1 << 37))
+      }
+
       days[i] = days[i].plus(of_run(run, Minute(first + i * memory.day)))
     }
   }
@@ -106,6 +123,8 @@ const margin: F32 = 0.02
 // below and from just above, and the two only differ if it's close to a whole number.
 simd fn of_run(cards: Sheet, now: Minute) -> Totals {
   require cards.size() <= rows_in_run * lanes
+
+  claim result.is_near(Totals {}, 1 << 37)
 
   // A chance of 0 may be counted as -1, so the sums start with room to fall.
   start = whole_numbers + F32(rows_in_run)

@@ -12,6 +12,10 @@ spec fn describes(menu: Menu, list: Shortlist) -> Bool {
     }
 }
 
+spec fn blanks_are_out(list: Shortlist) -> Bool {
+  every at in list.pairs.size..list.cards.size { list.scores[at] == 0 }
+}
+
 spec fn is_shown(shown: [u64], pair: u32) -> Bool {
   opaque
   pair / 64 < shown.size and has_bit(shown[pair / 64], pair % 64)

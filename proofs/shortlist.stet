@@ -36,3 +36,9 @@ proof fn low_ceiling_may_be_left_out(
   unfold ceilings.covers(ceiling, card, span)
   unfold card.score_in_pool(span.last, span.is_due_only)
 }
+
+proof fn blank_has_no_score(now: Minute, is_due_only: Bool) {
+  claim blank.score_in_pool(now, is_due_only) == 0
+
+  unfold blank.score_in_pool(now, is_due_only)
+}
