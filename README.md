@@ -85,13 +85,14 @@ request.stet says this in terms of `cards()` and `plain_estimates`. The proof co
 - After `remove`, the deck doesn't have the card, and the result says whether it did.
 - All three leave every other card alone, and change nothing if they're refused. `cards()` has just the cards that `get` finds.
 - `cards()` is in the order that they were added, except that `remove` moves the last card into the gap.
-- `get`, `put`, `record` and `remove` always finish without a panic, unless `put` is given a deck that already has 2^32 - 1 cards.
 
 **Forecasts**
 - A forecast is refused only for a negative budget or a day that's out of range. It has the days that you asked for, and no day's `review_time` is over the budget.
 
+**No panics or hangs**
+- `get`, `put`, `record`, `remove`, `estimates`, `plan` and `forecast` always finish without a panic, unless memory runs out, or `put` is called on a deck that already has 2^32 - 1 cards.
+
 **Where the proofs stop**
-- `plan` and `forecast` are proved not to panic, but that they always finish is only tested.
 - They take the formulas in memory.stet as the meaning of recall, strength and score.
 - They're about the source code, and rely on the claims of Stet's own libraries, such as its sort. test/million.sh checks the built code on a million cards, with real vector instructions.
 

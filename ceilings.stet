@@ -54,6 +54,7 @@ pub simd fn fill(edit ceilings: [F32], cards: Sheet, span: Span) {
   require ceilings.size == cards.size()
 
   claim every at in 0..cards.size() { covers(ceilings[at], cards.get(at), span) }
+  claim every found in ceilings { not 0.0 < found < 100.0 }
 
   simd512.enable()
   for at in 0..cards.size() { ceilings[at] = ceiling(cards.get(at), span) }
@@ -61,6 +62,7 @@ pub simd fn fill(edit ceilings: [F32], cards: Sheet, span: Span) {
 
 inline fn ceiling(card: Memory, span: Span) -> F32 {
   claim covers(result, card, span)
+  claim not 0.0 < result < 100.0
 
   shortest = shortest_wait(card, span.is_due_only)
   early = to_float(max(card.elapsed(span.first), shortest))

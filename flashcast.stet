@@ -190,6 +190,7 @@ pub proof fn estimated_recall_never_rises(deck: Deck, earlier: Moment, later: Mo
 pub fn Deck.plan(self, now: Moment, budget: Duration, pool: Pool = :due_cards) -> Session
     fails Problem {
   claim never panics
+  claim terminates
   claim succeeds == (budget >= 0s and is_in_range(now))
   claim if succeeds {
     result.budget == budget
@@ -233,6 +234,7 @@ pub fn Deck.plan(self, now: Moment, budget: Duration, pool: Pool = :due_cards) -
 pub fn Deck.forecast(self, now: Moment, days: Size, daily_budget: Duration) -> List<Day>
     fails Problem {
   claim never panics
+  claim terminates
   claim succeeds
     == (daily_budget >= 0s and is_in_range(now) and is_in_range(now + 24h * max(days - 1, 0)))
   claim if succeeds {

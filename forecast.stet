@@ -48,6 +48,9 @@ pub fn play_out(prompts: Prompts, deck: Sheet, now: Moment, days: Size, budget: 
   var planner = Planner.new(prompts.pair_count(), budget)
   var learner = ExpectedLearner {}
   while forecast.size < days {
+    decreases (days - forecast.size, planner.room_to_grow())
+
+    spec (days_done, room) = (forecast.size, planner.room_to_grow())
     length = min(shortlist_days(deck.size(), budget), days - forecast.size)
     span = Span {
       first: to_minute(now + 24h * forecast.size),
@@ -63,6 +66,9 @@ pub fn play_out(prompts: Prompts, deck: Sheet, now: Moment, days: Size, budget: 
     totals.add(edit listed[..length], planner.shortlist.cards.sheet(), span.first)
 
     for i in 0..length {
+      invariant forecast.size == days_done + i and planner.can_grow_if_short()
+      invariant if i == 0 { planner.room_to_grow() == room }
+
       minute = Minute(span.first + i * day)
       if not planner.choose(minute) { break }
 

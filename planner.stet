@@ -38,6 +38,8 @@ pub fn plan(
 
   var planner = Planner.new(prompts.pair_count(), budget)
   loop {
+    decreases planner.room_to_grow()
+
     planner.prepare(deck, prompts.pair_numbers, Span {
       first: now,
       last: now,
@@ -113,6 +115,16 @@ pub type Planner {
   keys: List<u64> = [],
 } where left_ms <= budget_ms, budget_ms <= 1 << 54
   claim every pair in @shortlist.pairs { pair / 64 < @shown.size }
+  claim usual_reach <= @reach <= 1e15
+
+// Each shortlist that's too short uses up some of this.
+pub spec fn Planner.room_to_grow(self) -> Int {
+  (1 << 50) - (8.0 * @reach).to_int_clamped(0, 1 << 50)
+}
+
+pub spec fn Planner.can_grow_if_short(self) -> Bool {
+  @shortlist.quickest_left_out is none or @room_to_grow() > 0
+}
 
 pub spec fn Planner.has_bits_for(self, pair_numbers: [u32]) -> Bool {
   every pair in pair_numbers { pair / 64 < @shown.size }
@@ -133,6 +145,7 @@ pub fn Planner.prepare(edit self, deck: Sheet, pair_numbers: [u32], span: Span) 
   claim @shortlist.is_from(deck, pair_numbers) and shortlist.is_rising(@shortlist.positions)
   claim @shortlist.is_due_only == span.is_due_only
   claim if span.first == span.last { @shortlist.bounds_the_rest(deck, span.last) }
+  claim @can_grow_if_short()
 
   // A card whose other direction is taken has to wait a day, so even one day may need two days'
   // cards. The two minutes are for a short session, which may have to pass over most of them.
@@ -147,6 +160,8 @@ pub fn Planner.prepare(edit self, deck: Sheet, pair_numbers: [u32], span: Span) 
 pub fn Planner.choose(edit self, now: Minute) -> Bool {
   spec menu = (old @shortlist).menu(now, old @budget_ms)
 
+  proved require @can_grow_if_short()
+
   claim if result {
     menu.is_best_first(@chosen) and menu.is_full(@chosen) and @left_ms == menu.left_ms(@chosen)
   }
@@ -154,6 +169,8 @@ pub fn Planner.choose(edit self, now: Minute) -> Bool {
   claim if result {
     every index in @chosen { index < @shortlist.positions.size }
   }
+
+  claim if result { @can_grow_if_short() } else { @room_to_grow() < (old self).room_to_grow() }
 
   if @try_to_fill(now) {
     proof menus.picks_are_offered(menu, @chosen)
@@ -173,6 +190,8 @@ fn Planner.try_to_fill(edit self, now: Minute) -> Bool {
     menu.is_best_first(@chosen) and menu.is_full(@chosen) and @left_ms == menu.left_ms(@chosen)
   }
 
+  claim result or old @shortlist.quickest_left_out is not none
+
   @shortlist.estimate(now)
   @chosen.clear()
   @shown.fill(0)
@@ -184,6 +203,8 @@ fn Planner.try_to_fill(edit self, now: Minute) -> Bool {
   loop {
     invariant describes(menu, @shortlist) and blanks_are_out(@shortlist)
     invariant is_partway(menu, @chosen, @left_ms, @shown, @shortlist.scores)
+    invariant spare_ms > 0
+    decreases in_running(@shortlist.scores[..@shortlist.pairs.size])
 
     // A card below the floor has to wait behind any that was left out and might still fit.
     floor = if @shortlist.left_out_one_within(@left_ms) { @shortlist.floor } else { 1 }
@@ -204,6 +225,7 @@ fn Planner.try_to_fill(edit self, now: Minute) -> Bool {
 
 fn Planner.offer_keys(edit self, menu: ProofOnly<Menu>, floor: ProofOnly<u32>) {
   spec ranked = (old @shortlist.scores)[..old @shortlist.cards.size]
+  spec running = in_running((old @shortlist.scores)[..old @shortlist.pairs.size])
 
   proved require describes(menu, @shortlist), ranking.are_best(@keys, ranked, floor)
   proved require blanks_are_out(@shortlist)
@@ -211,6 +233,11 @@ fn Planner.offer_keys(edit self, menu: ProofOnly<Menu>, floor: ProofOnly<u32>) {
   proved require is_partway(menu, @chosen, @left_ms, @shown, @shortlist.scores)
 
   claim is_partway(menu, @chosen, @left_ms, @shown, @shortlist.scores)
+  claim if @keys.is_empty() {
+    @shortlist.scores == old @shortlist.scores
+  } else {
+    in_running(@shortlist.scores[..@shortlist.pairs.size]) < running
+  }
 
   pairs = @shortlist.pairs
   answer_ms = @shortlist.cards.sheet().answer_ms
@@ -221,6 +248,7 @@ fn Planner.offer_keys(edit self, menu: ProofOnly<Menu>, floor: ProofOnly<u32>) {
 
     // A card that was offered is out of the running, so the next key is the best that's left.
     invariant every i in 0..done { scores.get(ranking.position_of(@keys[i])) == 0 }
+    invariant if done == 0 { scores == ranked[..pairs.size] } else { in_running(scores) < running }
 
     index = ranking.position_of(key)
     if index >= pairs.size { panic("a blank card has no score") }

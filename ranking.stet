@@ -7,7 +7,7 @@ part proofs/ranking
 import cpu/simd512
 import sorted/numbers
 import ./hits { find_from }
-import ./memory { AnswerMs }
+import ./memory { AnswerMs, max_answer_ms }
 
 // Every score is below this.
 pub const score_limit = 1 << 22
@@ -19,12 +19,21 @@ const run = 1024
 simd fn time_from(scores: [u32], answer_ms: [AnswerMs], cutoff: u32) -> Size {
   require answer_ms.size == scores.size, scores.size <= 1 << 33
 
+  claim result <= scores.size * max_answer_ms
+  claim (result > 0) == any score in scores { score >= cutoff }
+
   simd512.enable()
   var total = 0
   for number in 0..scores.size.ceil_div(run) {
+    invariant 0 <= total <= min(number * run, scores.size) * max_answer_ms
+    invariant (total > 0) == any at in 0..min(number * run, scores.size) { scores[at] >= cutoff }
+
     start = number * run
     var part: u32 = 0
     for k in 0..min(run, scores.size - start) {
+      invariant part <= k * max_answer_ms
+      invariant (part > 0) == any at in start..start + k { scores[at] >= cutoff }
+
       part += if scores[start + k] >= cutoff { answer_ms[start + k] } else { 0 }
     }
 
@@ -54,11 +63,14 @@ pub data Cutoff { score: u32, ms: Size }
 pub fn cutoff(scores: [u32], answer_ms: [AnswerMs], floor: u32, least: Size, most: Size) -> Cutoff {
   require answer_ms.size == scores.size, scores.size <= 1 << 33
 
-  claim result.score >= floor
+  claim result.score >= floor and result.ms == time_from(scores, answer_ms, result.score)
+  claim result.score == floor or least <= result.ms <= scores.size * max_answer_ms
 
   var low = Cutoff { score: floor, ms: time_from(scores, answer_ms, floor) }
   var high = Cutoff { score: score_limit, ms: 0 }
   while low.ms > most and Int(low.score) + 1 < high.score {
+    invariant low.ms == time_from(scores, answer_ms, low.score)
+    invariant low.score == floor or least <= low.ms
     decreases high.score - low.score
 
     gap = Int(high.score - low.score)
@@ -140,6 +152,9 @@ pub fn list_best(
   require answer_ms.size == scores.size, scores.size <= 1 << 32, wanted_ms <= 1 << 55
 
   claim are_best(keys, scores, floor)
+  claim if keys.is_empty() and wanted_ms > 0 {
+    result and every score in scores { score < floor }
+  }
 
   enough = wanted_ms + wanted_ms / 8 + 60_000
   best = cutoff(scores, answer_ms, floor, wanted_ms, enough)
@@ -150,6 +165,8 @@ pub fn list_best(
     var ms = 0
     end = 0
     while end < scores.size and ms < wanted_ms {
+      invariant ms == 0 or any at in 0..end { scores[at] >= best.score }
+
       next = min(end + 256, scores.size)
       ms += time_from(scores[end..next], answer_ms[end..next], best.score)
       end = next
@@ -166,6 +183,9 @@ inline fn find_top(edit found: List<u32>, scores: [u32], lowest: u32, end: Size)
   require end <= scores.size <= 1 << 32
 
   claim are_top(found, scores, lowest)
+  claim if found.is_empty() {
+    every at in 0..end { scores[at] < lowest }
+  }
 
   found.clear()
   find_from(edit found, scores[..end], 0, lowest)
@@ -174,6 +194,7 @@ inline fn find_top(edit found: List<u32>, scores: [u32], lowest: u32, end: Size)
 }
 
 inline fn sort_keys(edit keys: List<u64>, found: [u32], scores: [u32]) {
+  claim keys.size == found.size
   claim every floor: u32 {
     if are_top(found, scores, floor) { are_best(keys, scores, floor) }
   }

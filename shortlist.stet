@@ -116,6 +116,7 @@ pub fn Shortlist.refill(edit self, deck: Sheet, pair_numbers: [u32], span: Span,
   claim @is_from(deck, pair_numbers) and is_rising(@positions)
   claim @is_due_only == span.is_due_only
   claim if span.first == span.last { @bounds_the_rest(deck, span.last) }
+  claim if wanted_ms == 1 << 55 { @quickest_left_out is none }
 
   @is_due_only = span.is_due_only
   @floor = floor_for(deck, span, wanted_ms)
@@ -128,6 +129,7 @@ pub fn Shortlist.refill(edit self, deck: Sheet, pair_numbers: [u32], span: Span,
     invariant @cards.size == @positions.size and @positions.size <= min(number * run, deck.size())
     invariant are_copies(@cards, @pairs, @positions, deck, pair_numbers)
     invariant is_sifted(@positions, quickest, deck, min(number * run, deck.size()), span, @floor)
+    invariant @floor > 1 or quickest == u32.max_value()
 
     start = number * run
     end = min(start + run, deck.size())
@@ -161,6 +163,7 @@ inline fn sift(
   claim is_sifted(positions, quickest, deck, start + found.size, span, floor)
   claim old positions.size <= positions.size <= old positions.size + found.size
   claim every i, at in old positions { positions[i] == at }
+  claim floor > 1 or quickest == old quickest
 
   part = deck.part(start, start + found.size)
   ceilings.fill(edit found, part, span)
@@ -192,7 +195,7 @@ inline fn fill_last_vector(edit cards: Columns) {
   claim every at in 0..old cards.size { cards.get(at) == (old cards).get(at) }
   claim every at in old cards.size..cards.size { cards.get(at) == blank }
 
-  while cards.size % 64 != 0 { cards.put(cards.size, blank) }
+  for _ in cards.size..cards.size.round_up(64) { cards.put(cards.size, blank) }
 }
 
 pub inline fn Shortlist.review(edit self, index: Size, strength: Strength, now: Minute) {
@@ -265,6 +268,7 @@ fn floor_for(deck: Sheet, span: Span, wanted_ms: Size) -> u32 {
   require wanted_ms <= 1 << 55
 
   claim result > 0
+  claim if wanted_ms == 1 << 55 { result == 1 }
 
   width = 64
   stride = (deck.size() / run).clamp(1, 8)
@@ -291,6 +295,7 @@ fn floor_for(deck: Sheet, span: Span, wanted_ms: Size) -> u32 {
 simd fn quickest_below(found: [F32], answer_ms: [AnswerMs], floor: F32) -> u32 {
   require answer_ms.size == found.size
 
+  claim result == u32.max_value() or any ceiling in found { 0.0 < ceiling < floor }
   claim every k, ceiling in found {
     if 0.0 < ceiling < floor { result <= answer_ms[k] }
   }

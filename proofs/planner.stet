@@ -16,6 +16,8 @@ spec fn blanks_are_out(list: Shortlist) -> Bool {
   every at in list.pairs.size..list.cards.size { list.scores[at] == 0 }
 }
 
+spec fn in_running(scores: [u32]) -> Int { scores.count(score => score > 0) }
+
 spec fn is_shown(shown: [u64], pair: u32) -> Bool {
   opaque
   pair / 64 < shown.size and has_bit(shown[pair / 64], pair % 64)
