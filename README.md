@@ -88,6 +88,7 @@ request.stet says this in terms of `cards()` and `plain_estimates`. The proof co
 
 **Forecasts**
 - A forecast is refused only for a negative budget or a day that's out of range. It has the days that you asked for, and no day's `review_time` is over the budget.
+- No card's score is above its ceiling at any time in the days that the ceiling covers.
 
 **No panics or hangs**
 - `get`, `put`, `record`, `remove`, `estimates`, `plan` and `forecast` always finish without a panic, unless memory runs out, or `put` is called on a deck that already has 2^32 - 1 cards.
@@ -97,9 +98,7 @@ request.stet says this in terms of `cards()` and `plain_estimates`. The proof co
 - They're about the source code, and rely on the claims of Stet's own libraries, such as its sort. test/million.sh checks the built code on a million cards, with real vector instructions.
 
 ## What's only tested
-- **That a forecast's numbers are exactly those of playing out each day.** They're compared with tests/plain.stet, which sorts the whole deck, on generated decks and on a million cards. Two parts of that rest on margins that aren't proved:
-  - That no score is above a ceiling that covers several days. `bulge` in ceilings.stet comes from a numerical search. It's tested at every scale of strength and time, and at the sharpest peak that was found.
-  - That totals.stet's bounds on the sum of many cards' recall hold.
+- **That a forecast's numbers are exactly those of playing out each day.** They're compared with tests/plain.stet, which sorts the whole deck, on generated decks and on a million cards. That includes totals.stet's bounds on the sum of many cards' recall, which rest on a margin that isn't proved.
 - That ids which collide don't make the hash table's chains long.
 - That the fixed-point benefit is within half a percentage point of the real-valued one.
 - The forecast's counts, against a simulated learner. She also remembers more with these sessions than by taking the most overdue cards first. She follows the same curve, so none of this shows that it fits real people.

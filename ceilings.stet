@@ -3,7 +3,7 @@
 
 must only panic explicitly
 
-part proofs/ceilings
+part proofs/bends, proofs/ceilings, proofs/peaks, proofs/spans
 
 import cpu/simd512
 import ./columns { Sheet }
@@ -16,6 +16,8 @@ import ./vector { to_float }
 // The times that a ceiling covers. With `is_due_only`, it leaves out those when its card isn't due.
 pub data Span { first: Minute, last: Minute, is_due_only: Bool } where first <= last
 
+pub spec fn Span.has(self, now: Minute) -> Bool { @first <= now <= @last }
+
 // How soon after its last review a card may be in a session. A loop that chose between the strength
 // and 0 with an `if` wouldn't be vectorized.
 pub inline fn shortest_wait(card: Memory, is_due_only: Bool) -> u32 {
@@ -25,11 +27,10 @@ pub inline fn shortest_wait(card: Memory, is_due_only: Bool) -> u32 {
 // Rounding makes the fixed-point benefit at most 7 parts in `certain` more than the real one. Six
 // of those come from rounding recall down, which overstates the strength that a review adds. The
 // rest of this covers the rounding of floats.
-const rounding_margin: F32 = 10.0 / 65_536.0
+const rounding_margin: F32 = 12.0 / 65_536.0
 
-// Against the logarithm of the time since a review, the benefit's second derivative is never below
-// -0.14. So between two times, it's less than 0.14 / 8 * ln(late / early)^2 above the higher of its
-// ends, and that logarithm's square is less than (late - early)^2 / (late * early).
+// Between two times, the benefit is at most this much above the higher of its ends, for each unit
+// of `spread_between` them.
 const bulge: F32 = 0.02
 
 // The end of a session is filled by quick cards, even if they have little benefit. Counting on this
@@ -41,11 +42,12 @@ pub spec fn is_above(bound: F32, score: u32) -> Bool {
   bound > 0.0 and F64(bound) >= 1.000_001 * F64(score)
 }
 
-// What's proved of a ceiling. A session's span is one moment, and longer ones are only tested.
 pub spec fn covers(bound: F32, card: Memory, span: Span) -> Bool {
   opaque
-  if span.first == span.last and (card.is_due(span.last) or not span.is_due_only) {
-    is_above(bound, card.score(span.last))
+  every now: Minute {
+    if span.has(now) and (card.is_due(now) or not span.is_due_only) {
+      is_above(bound, card.score(now))
+    }
   }
 }
 
@@ -65,22 +67,27 @@ inline fn ceiling(card: Memory, span: Span) -> F32 {
   claim not 0.0 < result < 100.0
 
   shortest = shortest_wait(card, span.is_due_only)
-  early = to_float(max(card.elapsed(span.first), shortest))
-  late = to_float(card.elapsed(span.last))
+  soonest = max(card.elapsed(span.first), shortest)
+  (early, late) = (to_float(soonest), to_float(card.elapsed(span.last)))
   at_ends = at_least(real_benefit(card, early), real_benefit(card, late))
-  benefit = with_margins(at_ends, early, late)
-  proof if span.first == span.last and card.elapsed(span.last) >= shortest {
-    benefit_is_close(card, span.last)
-    margin_is_enough(card.benefit(span.last), at_ends, card.elapsed(span.last))
-    score_is_covered(card, span.last, benefit)
+  score = per_minute(with_margins(at_ends, spread_between(early, late)), card)
+  prove every now: Minute {
+    if span.has(now) and card.elapsed(now) >= shortest { is_above(score, card.score(now)) }
+  } by {
+    if span.has(now) and card.elapsed(now) >= shortest {
+      span_is_covered(card, Minute(soonest), now, card.elapsed(span.last))
+    }
   }
 
-  score = per_minute(benefit, card)
   if card.elapsed(span.last) >= shortest { score } else { 0.0 }
 }
 
-inline fn with_margins(at_ends: F32, early: F32, late: F32) -> F32 {
-  spread = (late - early) * (late - early) / late.mul_add(early, 1.0)
+// The 0.001 is for a card that has just been reviewed, where this would divide by 0.
+inline fn spread_between(early: F32, late: F32) -> F32 {
+  (late - early) * (late - early) / late.mul_add(early, 0.001)
+}
+
+inline fn with_margins(at_ends: F32, spread: F32) -> F32 {
   at_least(spread.mul_add(bulge, at_ends + rounding_margin), least_benefit)
 }
 

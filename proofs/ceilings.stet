@@ -102,13 +102,12 @@ proof fn one_division_is_close(waited: F32, unreviewed: F32, recall: F32, grown:
   require 0.0 <= recall <= 1.000_001, 49_680.0 <= grown <= 1e11, 49_680.0 <= lapsed <= 140_000.0
 
   spec fall = fall_in_forgetting(waited, unreviewed, recall, grown, lapsed)
+  spec exact = F64(waited) / F64(unreviewed)
+    - F64(recall) * (43_200.0 / F64(grown))
+    - (1.0 - F64(recall)) * (43_200.0 / F64(lapsed))
 
   claim -2.0 <= fall <= 2.0
-  claim F64(fall)
-    >= F64(waited) / F64(unreviewed)
-      - F64(recall) * (43_200.0 / F64(grown))
-      - (1.0 - F64(recall)) * (43_200.0 / F64(lapsed))
-      - 5e-6
+  claim exact - 5e-6 <= F64(fall) <= exact + 5e-6
 }
 
 // `a` and `b` are the real chances of forgetting that go with `high` and `low`.
@@ -208,17 +207,8 @@ proof fn benefit_is_close(card: Memory, now: Minute) {
   }
 }
 
-proof fn margin_is_enough(benefit: u32, real: F32, elapsed: Minute) {
-  require benefit <= certain, -2.0 <= real <= 2.0
-  require benefit == 0 or fraction(benefit) <= F64(real) + 1.4e-4
-
-  spec bound = with_margins(real, to_float(elapsed), to_float(elapsed))
-
-  claim least_benefit <= bound <= 3.0 and fraction(benefit) + 1e-5 <= F64(bound)
-}
-
 proof fn score_is_covered(card: Memory, now: Minute, benefit: F32) {
-  require least_benefit <= benefit <= 3.0, fraction(card.benefit(now)) + 1e-5 <= F64(benefit)
+  require least_benefit <= benefit <= 1e21, fraction(card.benefit(now)) + 1e-5 <= F64(benefit)
 
   claim is_above(per_minute(benefit, card), card.score(now))
 }
