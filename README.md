@@ -87,8 +87,8 @@ request.stet says this in terms of `cards()` and `plain_estimates`. The proof co
 - `cards()` is in the order that they were added, except that `remove` moves the last card into the gap.
 
 **Forecasts**
-- A forecast is refused only for a negative budget or a day that's out of range. It has the days that you asked for, and no day's `review_time` is over the budget.
-- No card's score is above its ceiling at any time in the days that the ceiling covers.
+- A forecast is refused only for a negative budget or a day that's out of range. It has the days that you asked for, 24 hours apart, and no day's `review_time` is over the budget.
+- No card that's left off a shortlist scores as much as its floor, at any time in the days that it's made for.
 
 **No panics or hangs**
 - `get`, `put`, `record`, `remove`, `estimates`, `plan` and `forecast` always finish without a panic, unless memory runs out, or `put` is called on a deck that already has 2^32 - 1 cards.

@@ -238,7 +238,9 @@ pub fn Deck.forecast(self, now: Moment, days: Size, daily_budget: Duration) -> L
   claim succeeds
     == (daily_budget >= 0s and is_in_range(now) and is_in_range(now + 24h * max(days - 1, 0)))
   claim if succeeds {
-    result.size == days and every day in result { day.review_time <= daily_budget }
+    result.size == days and every number, day in result {
+      day.start == now + 24h * number and day.review_time <= daily_budget
+    }
   }
 
   forecast.play_out(@prompts, @memories.sheet(), now, days, to_budget(daily_budget))

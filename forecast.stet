@@ -36,7 +36,9 @@ pub fn play_out(prompts: Prompts, deck: Sheet, now: Moment, days: Size, budget: 
 
   claim succeeds == (is_in_range(now) and is_in_range(now + 24h * max(days - 1, 0)))
   claim if succeeds {
-    result.size == days and every ahead in result { ahead.review_time <= budget }
+    result.size == days and every number, ahead in result {
+      ahead.start == now + 24h * number and ahead.review_time <= budget
+    }
   }
 
   // Both ends are checked first, so that a forecast isn't refused after most of its work.

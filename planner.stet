@@ -144,7 +144,10 @@ pub fn Planner.prepare(edit self, deck: Sheet, pair_numbers: [u32], span: Span) 
 
   claim @shortlist.is_from(deck, pair_numbers) and shortlist.is_rising(@shortlist.positions)
   claim @shortlist.is_due_only == span.is_due_only
-  claim if span.first == span.last { @shortlist.bounds_the_rest(deck, span.last) }
+  claim every now: Minute {
+    if span.has(now) { @shortlist.bounds_the_rest(deck, now) }
+  }
+
   claim @can_grow_if_short()
 
   // A card whose other direction is taken has to wait a day, so even one day may need two days'

@@ -115,7 +115,10 @@ pub fn Shortlist.refill(edit self, deck: Sheet, pair_numbers: [u32], span: Span,
 
   claim @is_from(deck, pair_numbers) and is_rising(@positions)
   claim @is_due_only == span.is_due_only
-  claim if span.first == span.last { @bounds_the_rest(deck, span.last) }
+  claim every now: Minute {
+    if span.has(now) { @bounds_the_rest(deck, now) }
+  }
+
   claim if wanted_ms == 1 << 55 { @quickest_left_out is none }
 
   @is_due_only = span.is_due_only
@@ -170,9 +173,7 @@ inline fn sift(
   quickest = min(quickest, quickest_below(found, part.answer_ms, F32(floor)))
   hits.find_from(edit positions, found, start, F32(floor))
   prove every at in start..start + found.size {
-    span.first < span.last
-      or positions.has(u32(at))
-      or may_leave_out(deck.get(at), span.last, span.is_due_only, floor, quickest)
+    positions.has(u32(at)) or may_stay_out(deck.get(at), span, floor, quickest)
   } by {
     low_ceiling_may_be_left_out(found[at - start], deck.get(at), span, floor, quickest)
   }

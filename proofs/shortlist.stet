@@ -2,6 +2,12 @@
 
 part of shortlist
 
+spec fn may_stay_out(card: Memory, span: Span, floor: u32, quickest: u32) -> Bool {
+  every now: Minute {
+    if span.has(now) { may_leave_out(card, now, span.is_due_only, floor, quickest) }
+  }
+}
+
 // Each of the deck's cards before `end` is either listed, or rightly left out.
 spec fn is_sifted(
   positions: [u32],
@@ -15,9 +21,7 @@ spec fn is_sifted(
     and is_rising(positions)
     and (every at in positions { at < end })
     and every at in 0..end {
-      span.first < span.last
-        or positions.has(u32(at))
-        or may_leave_out(deck.get(at), span.last, span.is_due_only, floor, quickest)
+      positions.has(u32(at)) or may_stay_out(deck.get(at), span, floor, quickest)
     }
 }
 
@@ -28,13 +32,12 @@ proof fn low_ceiling_may_be_left_out(
   floor: u32,
   quickest: u32,
 ) {
-  require ceilings.covers(ceiling, card, span), span.first == span.last
+  require ceilings.covers(ceiling, card, span)
   require not 0.0 < ceiling < F32(floor) or quickest <= card.answer_ms
 
-  claim ceiling >= F32(floor) or may_leave_out(card, span.last, span.is_due_only, floor, quickest)
+  claim ceiling >= F32(floor) or may_stay_out(card, span, floor, quickest)
 
   unfold ceilings.covers(ceiling, card, span)
-  unfold card.score_in_pool(span.last, span.is_due_only)
 }
 
 proof fn blank_has_no_score(now: Minute, is_due_only: Bool) {
