@@ -56,3 +56,9 @@ test "ids that collide don't make a long chain" {
   for id in colliding_ids(300) { _ = pairs.add(id) }
   expect pairs.longest_chain() <= long_chain + 32 and pairs.table.spilled.size > 0
 }
+
+test "the table grows, so that ordinary ids seldom need the Map" {
+  var pairs = Pairs.new()
+  for id in 0..5000 { _ = pairs.add(id) }
+  expect pairs.table.spilled.size < 50
+}
