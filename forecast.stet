@@ -68,6 +68,7 @@ pub fn play_out(prompts: Prompts, deck: Sheet, now: Moment, days: Size, budget: 
     totals.add(edit listed[..length], planner.shortlist.cards.sheet(), span.first)
 
     for i in 0..length {
+      // A pass of the outer loop either adds a day, or makes the next shortlist longer.
       invariant forecast.size == days_done + i and planner.can_grow_if_short()
       invariant if i == 0 { planner.room_to_grow() == room }
 

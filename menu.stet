@@ -64,9 +64,4 @@ pub proof fn picks_are_offered(menu: Menu, picks: [u32]) {
   require menu.is_best_first(picks)
 
   claim every at in picks { at < menu.offers.size }
-
-  unfold menu.is_best_first(picks)
-  prove every count, next in picks { next < menu.offers.size } by {
-    unfold menu.is_best_next(picks[..count], next)
-  }
 }

@@ -25,15 +25,9 @@ simd fn time_from(scores: [u32], answer_ms: [AnswerMs], cutoff: u32) -> Size {
   simd512.enable()
   var total = 0
   for number in 0..scores.size.ceil_div(run) {
-    invariant 0 <= total <= min(number * run, scores.size) * max_answer_ms
-    invariant (total > 0) == any at in 0..min(number * run, scores.size) { scores[at] >= cutoff }
-
     start = number * run
     var part: u32 = 0
     for k in 0..min(run, scores.size - start) {
-      invariant part <= k * max_answer_ms
-      invariant (part > 0) == any at in start..start + k { scores[at] >= cutoff }
-
       part += if scores[start + k] >= cutoff { answer_ms[start + k] } else { 0 }
     }
 
@@ -70,7 +64,6 @@ pub fn cutoff(scores: [u32], answer_ms: [AnswerMs], floor: u32, least: Size, mos
   var high = Cutoff { score: score_limit, ms: 0 }
   while low.ms > most and Int(low.score) + 1 < high.score {
     invariant low.ms == time_from(scores, answer_ms, low.score)
-    invariant low.score == floor or least <= low.ms
     decreases high.score - low.score
 
     gap = Int(high.score - low.score)

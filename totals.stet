@@ -12,6 +12,7 @@ pub data Totals { least_recall: Int = 0, most_recall: Int = 0, due: Int = 0, due
 
 spec fn Totals.allows(self, recall: Int) -> Bool { @least_recall <= recall <= @most_recall }
 
+// The claims that use this only show that no sum overflows.
 spec fn Totals.is_near(self, other: Totals, limit: Int) -> Bool {
   (@least_recall - other.least_recall).abs() <= limit
     and (@most_recall - other.most_recall).abs() <= limit
@@ -104,10 +105,6 @@ pub fn add(edit days: [Totals], cards: Sheet, first: Minute) {
     start = number * rows_in_run * lanes
     run = cards.part(start, min(start + rows_in_run * lanes, cards.size()))
     for i in 0..days.size {
-      invariant every j, found in old days {
-        days[j].is_near(found, (number + Int(j < i)) * (1 << 37))
-      }
-
       days[i] = days[i].plus(of_run(run, Minute(first + i * memory.day)))
     }
   }

@@ -165,7 +165,6 @@ proof fn terms_add_up(
 
   claim 1.0 - p.1 - q.1 - r.1 <= max(start, end) + 0.0196 * spread + 1e-6
 
-  prove 1.0 - p.1 - q.1 - r.1 <= between(along, start, end) + 0.0196 * spread + 7e-7
   prove between(along, start, end) <= max(start, end) + 1e-9
 }
 

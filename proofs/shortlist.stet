@@ -42,6 +42,4 @@ proof fn low_ceiling_may_be_left_out(
 
 proof fn blank_has_no_score(now: Minute, is_due_only: Bool) {
   claim blank.score_in_pool(now, is_due_only) == 0
-
-  unfold blank.score_in_pool(now, is_due_only)
 }

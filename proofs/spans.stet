@@ -212,6 +212,8 @@ proof fn span_is_covered(card: Memory, early: Minute, now: Minute, late: Minute)
   spread_is_close(early, late)
   if 1 <= early < card.elapsed(now) < late and apart < 190.0 {
     peak_is_near_the_ends(card, early, card.elapsed(now), late)
+
+    // `bulge` has room for the code's spread to be 1% short of the real one.
     found_spread_is_enough(real, at_ends, apart, spread_of(F64(early), F64(late)))
   } else if apart < 190.0 {
     prove real <= at_ends
