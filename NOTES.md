@@ -2,8 +2,11 @@
 
 ## Open questions
 - **Which forgetting curve?** SPEC.md names none. The package uses the power curve `9s / (9s + t)`, where t is the time since the last review and s, the strength, is the time that recall takes to fall to 90%. The constants that change a strength after an answer were chosen by hand, and aren't fitted to real learners.
-- **What does "help most" mean?** Here it's the rise in the chance of recalling a card 30 days from now, for each minute of answering. Cards are taken in that order, so a session isn't always the best possible packing of its time.
+- **What does "help most" mean?** Here it's the rise in the chance of recalling a card 30 days from now, for each minute of answering. Cards are taken in that order, so a session isn't always the best possible packing of its time. That matters in a very short one, where a 5 s card can shut out a 12 s card that would help nearly twice as much.
 - **Should spare time go to cards that aren't due?** By default it doesn't, and the session ends early. An app can ask for them.
+- **Should a second `:forgot` in one sitting weaken a card again?** It does: a 10-day card goes to 60 hours, and then to 15. So does an answer that's sent twice, or one that's older than the last but in the same minute. The alternative is to count one lapse a day, which means storing it.
+- **Should a card's two directions take turns?** They don't: the higher score wins. If she forgets one direction every day, a slower one that's due can be left out for months, even with time to spare. The alternative is to prefer the direction that has waited longer, which would change rule 5.
+- **Should a card whose last review is in the future be hidden?** It is, so one answer with the wrong year keeps a card out of sessions until then, unless the app corrects it with `put`. The alternative is for `plan` to report such cards.
 
 ## Rules that must always hold
 1. A session never takes longer, by my usual answering times, than the time I said I have.

@@ -39,7 +39,7 @@ For a longer example, build the demo with `stet build demo/main.stet -o tmp/demo
 | `record(prompt, answer, time)` | Takes `:forgot`, `:hard`, `:good` or `:easy`, and returns the card with its new strength and last review. |
 | `forecast(now, days, daily_budget)` | For each day, says how many cards will be due, reviewed and remembered, and how long they'll take. |
 
-A difficulty is from 1 (easiest) to 10, a strength from a minute to 100 years, an answering time above 0 and up to an hour, and a time from 1970 to early 4011. These keep the arithmetic in 32-bit lanes. Anything else fails with a `Problem`, as does a negative budget, or an answer that's for an unknown card or older than its last review.
+A difficulty is from 1 (easiest) to 10, a strength from a minute to 100 years, an answering time above 0 and up to an hour, and a time from 1970 to early 4011. These keep the arithmetic in 32-bit lanes. Strengths and times are first rounded down to a minute. Anything else fails with a `Problem`, as does a negative budget, or an answer that's for an unknown card or older than its last review.
 
 ## The model
 - **Recall** is `9s / (9s + t)`, at a time t after the last review. The strength s is how long it takes to fall to 90%, and then the card is *due*. A chance is a whole number out of `certain`, which is 65,536.
@@ -58,11 +58,13 @@ These are for a million cards, on one core of an AMD EPYC. To time your own mach
 | A 20-minute session | 0.9 ms | 1.4 ms |
 | A 30-day forecast | 14 ms | 24 ms |
 
-bench/morning.stet serves 1,000 learners in turn, with 24 million cards in all. With AVX-512 its calls take about 0.63 s: 190 ms to put the cards, 21 for estimates, 41 to plan, 21 to record and 360 to forecast. A deck takes about 35 bytes a card, and a forecast about 11 more while it runs.
+bench/morning.stet serves 1,000 learners in turn, with 24 million cards in all. With AVX-512 its calls take about 0.63 s: 190 ms to put the cards, 21 for estimates, 41 to plan, 21 to record and 360 to forecast. A million cards in both directions take about 35 bytes each, and a forecast about 11 more while it runs. With only one direction of each it's about 50, and the peak can be half as much again when the hash table grows.
 
 A session doesn't score the whole deck. One cheap pass finds a ceiling on each card's score (ceilings.stet), and only the cards with the highest ceilings are copied to a shortlist and scored exactly. A forecast uses each shortlist for several days. If a card that was left out could have made a difference, the shortlist is made again, longer, so the answers are those of sorting every card.
 
-Two kinds of input are slower. `put` takes about twice as long if a card's two directions don't come one after the other. And if most of a deck's cards have the same score, they're all on the shortlist, so a session takes about four times as long as usual and a forecast six.
+Some inputs are slower:
+- `put` takes about twice as long if a card's two directions don't come one after the other.
+- The shortlist has most of the deck if most cards have the same score, or if a session's last seconds can only go to a card with a low one. A session then takes about five times as long as usual, and a forecast up to ten times, with about 50 more bytes a card.
 
 ## What's proved
 **Sessions from `plan`**
@@ -99,6 +101,7 @@ request.stet says this in terms of `cards()` and `plain_estimates`. The proof co
 
 ## What's only tested
 - **That a forecast's numbers are exactly those of playing out each day.** They're compared with tests/plain.stet, which sorts the whole deck, on generated decks and on a million cards. That includes totals.stet's bounds on the sum of many cards' recall, which rest on a margin that isn't proved.
-- That ids which collide don't make the hash table's chains long.
+- That the hash table grows, and that ids which collide don't make its chains long.
+- Which `Problem` a refused call fails with.
 - That the fixed-point benefit is within half a percentage point of the real-valued one.
 - The forecast's counts, against a simulated learner. She also remembers more with these sessions than by taking the most overdue cards first. She follows the same curve, so none of this shows that it fits real people.
