@@ -90,7 +90,7 @@ request.stet says this in terms of `cards()` and `plain_estimates`. The proof co
 
 **Forecasts**
 - A forecast is refused only for a negative budget or a day that's out of range. It has the days that you asked for, 24 hours apart, and no day's `review_time` is over the budget.
-- No card that's left off a shortlist scores as much as its floor, at any time in the days that it's made for.
+- A card that's left off a shortlist scores below the shortlist's cutoff at every time in the days that it's made for. How a forecast then uses the shortlist is only tested.
 
 **No panics or hangs**
 - `get`, `put`, `record`, `remove`, `estimates`, `plan` and `forecast` always finish without a panic, unless memory runs out, or `put` is called on a deck that already has 2^32 - 1 cards.

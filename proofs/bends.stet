@@ -44,7 +44,7 @@ proof fn no_growth_is_worse(growth: F64, r: F64, p: F64) {
   prove (growth * p - 1.368) * (growth * p - 1.368) >= 0.0
 }
 
-// Its highest value is 0.0763, at a growth of 5.65 and an x of 0.186. `bulge` has to be a quarter.
+// This peaks at 0.0763, for a growth of 5.65 and an x of 0.186. `bulge` covers a quarter of it.
 proof fn bend_is_small(growth: F64, x: F64) {
   require 0.0 <= growth <= 24.0, 1e-10 <= x <= 1.0
 
