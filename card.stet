@@ -22,6 +22,23 @@ pub data Card {
   answer_time: Duration,
 }
 
+// One direction of a card that has never been shown. Its times are rounded up to a millisecond.
+pub data UnseenCard {
+  id: Int,
+  direction: Direction = :forward,
+  difficulty: Int,
+  answer_time: Duration,
+  learning_time: Duration,  // How long its first showing takes.
+}
+
+// An unseen card as the deck keeps it.
+pub data Waiting {
+  prompt: Prompt,
+  difficulty: Difficulty,
+  answer_ms: AnswerMs,
+  learning_ms: AnswerMs,
+}
+
 pub type Problem =
   | bad_difficulty(Int)
   | bad_strength(Duration)
@@ -30,6 +47,8 @@ pub type Problem =
   | negative_budget(Duration)
   | unknown_card(Prompt)
   | before_last_review(Moment)
+  | bad_learning_time(Duration)
+  | already_studied(Prompt)
 
 Problem is Shown {
   fn text(self) -> Text {
@@ -43,6 +62,10 @@ Problem is Shown {
       :unknown_card(prompt) =>
         "the deck has no card {prompt.id} in the direction {prompt.direction}"
       :before_last_review(given) => "an answer at {given} is older than its card's last review"
+      :bad_learning_time(given) =>
+        "a learning time has to be above 0 and at most an hour, but is {given}"
+      :already_studied(prompt) =>
+        "card {prompt.id} has already been studied in the direction {prompt.direction}"
     }
   }
 }
@@ -51,6 +74,8 @@ const micros_per_ms = 1000
 const micros_per_minute = 60_000_000
 
 pub fn Card.prompt(self) -> Prompt { Prompt { id: @id, direction: @direction } }
+
+pub fn UnseenCard.prompt(self) -> Prompt { Prompt { id: @id, direction: @direction } }
 
 // The chance of recalling the card at a time, if it isn't reviewed before then.
 pub fn Card.recall(self, now: Moment) -> Chance fails Problem {
@@ -77,6 +102,17 @@ pub spec fn Card.is_rounded_from(self, given: Card) -> Bool {
     and 0s <= @answer_time - given.answer_time < 1ms
 }
 
+pub spec fn UnseenCard.is_valid(self) -> Bool {
+  1 <= @difficulty <= 10 and 0s < @answer_time <= 1h and 0s < @learning_time <= 1h
+}
+
+pub spec fn UnseenCard.is_rounded_from(self, given: UnseenCard) -> Bool {
+  @prompt() == given.prompt()
+    and @difficulty == given.difficulty
+    and 0s <= @answer_time - given.answer_time < 1ms
+    and 0s <= @learning_time - given.learning_time < 1ms
+}
+
 // These test a number's range before they divide it, since an unsigned division is much quicker.
 pub fn to_minute(time: Moment) -> Minute {
   micros = time.micros()
@@ -84,26 +120,28 @@ pub fn to_minute(time: Moment) -> Minute {
   Minute(micros / micros_per_minute)
 }
 
+inline fn to_answer_ms(time: Duration) -> AnswerMs? {
+  micros = time.micros()
+  if not 0 < micros <= max_answer_ms * micros_per_ms { return none }
+  AnswerMs((micros + (micros_per_ms - 1)) / micros_per_ms)
+}
+
 pub fn to_memory(card: Card) -> Memory {
   claim succeeds == card.is_valid()
   claim if succeeds { to_card(card.prompt(), result).is_rounded_from(card) }
 
   strength = card.strength.micros()
-  answer_time = card.answer_time.micros()
   if not 1 <= card.difficulty <= 10 { fail Problem.bad_difficulty(card.difficulty) }
   if not micros_per_minute <= strength < (max_strength + 1) * micros_per_minute {
     fail Problem.bad_strength(card.strength)
   }
 
-  if not 0 < answer_time <= max_answer_ms * micros_per_ms {
-    fail Problem.bad_answer_time(card.answer_time)
-  }
-
+  answer_ms = to_answer_ms(card.answer_time) else fail Problem.bad_answer_time(card.answer_time)
   Memory {
     difficulty: Difficulty(card.difficulty),
     strength: Strength(strength / micros_per_minute),
     last_review: to_minute(card.last_review),
-    answer_ms: AnswerMs((answer_time + (micros_per_ms - 1)) / micros_per_ms),
+    answer_ms,
   }
 }
 
@@ -115,6 +153,27 @@ pub fn to_card(prompt: Prompt, memory: Memory) -> Card {
     strength: 1m * memory.strength,
     last_review: Moment.epoch() + 1m * memory.last_review,
     answer_time: memory.answer_time(),
+  }
+}
+
+pub fn to_waiting(card: UnseenCard) -> Waiting {
+  claim succeeds == card.is_valid()
+  claim if succeeds { to_unseen(result).is_rounded_from(card) }
+
+  if not 1 <= card.difficulty <= 10 { fail Problem.bad_difficulty(card.difficulty) }
+  answer_ms = to_answer_ms(card.answer_time) else fail Problem.bad_answer_time(card.answer_time)
+  learning_ms =
+    to_answer_ms(card.learning_time) else fail Problem.bad_learning_time(card.learning_time)
+  Waiting { prompt: card.prompt(), difficulty: Difficulty(card.difficulty), answer_ms, learning_ms }
+}
+
+pub fn to_unseen(card: Waiting) -> UnseenCard {
+  UnseenCard {
+    id: card.prompt.id,
+    direction: card.prompt.direction,
+    difficulty: card.difficulty,
+    answer_time: 1ms * card.answer_ms,
+    learning_time: 1ms * card.learning_ms,
   }
 }
 
@@ -134,3 +193,5 @@ pub proof fn recall_never_rises(card: Card, earlier: Moment, later: Moment) {
 pub proof fn cards_read_back(prompt: Prompt, state: Memory) {
   claim to_memory(to_card(prompt, state)) == state
 }
+
+pub proof fn unseen_cards_read_back(card: Waiting) { claim to_waiting(to_unseen(card)) == card }

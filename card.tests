@@ -58,4 +58,8 @@ test "a problem's message says what was wrong" {
     == "the deck has no card 7 in the direction forward"
   expect "{Problem.before_last_review(monday)}"
     == "an answer at 2027-01-04T00:00:00.000Z is older than its card's last review"
+  expect "{Problem.bad_learning_time(0s)}"
+    == "a learning time has to be above 0 and at most an hour, but is 0s"
+  expect "{Problem.already_studied(sample.prompt())}"
+    == "card 7 has already been studied in the direction forward"
 }

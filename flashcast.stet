@@ -5,9 +5,10 @@ pub module
 
 must only panic explicitly
 
-import ./card { is_in_range, to_card, to_memory, to_minute }
+import ./card { is_in_range, to_card, to_memory, to_minute, to_unseen, to_waiting }
 import ./columns { Columns }
 import ./forecast
+import ./line { Line }
 import ./memory
 import ./pairs
 import ./planner
@@ -26,20 +27,24 @@ pub type Problem = card.Problem
 pub type Prompt = card.Prompt
 pub type Review = session.Review
 pub type Session = session.Session
+pub type UnseenCard = card.UnseenCard
 
 // A chance, from 0 to `certain`.
 pub type Chance = memory.Chance
 pub const certain = memory.certain
 
-// A learner's cards. The prompt at each position has its memory at the same position.
-pub type Deck { prompts: Prompts, memories: Columns } where prompts.size() == memories.size
+// A learner's cards. A studied card has its prompt and its memory at one position, and the unseen
+// ones wait in line.
+pub type Deck { prompts: Prompts, memories: Columns, line: Line }
+  where prompts.size() == memories.size
 
 pub fn Deck.new() -> Deck {
   claim result.size() == 0 and every prompt: Prompt { result.get(prompt) is none }
 
-  Deck { prompts: Prompts.new(), memories: Columns.new() }
+  Deck { prompts: Prompts.new(), memories: Columns.new(), line: Line.new() }
 }
 
+// Like `get`, `cards` and `estimates`, this only covers studied cards.
 pub fn Deck.size(self) -> Size { @memories.size }
 
 pub fn Deck.get(self, prompt: Prompt) -> Card? {
@@ -59,7 +64,17 @@ pub fn Deck.cards(self) -> List<Card> {
   List.filled_by(@size(), at => to_card(@prompts.prompt_at(at), @memories.get(at)))
 }
 
-// Adds a card, or replaces the one that has the same id and direction.
+// The unseen cards, from the front of the line to the back.
+pub fn Deck.unseen_cards(self) -> List<UnseenCard> { @line.cards().map(to_unseen) }
+
+// Adds a card at the back of the line. If it's already waiting, it keeps its place.
+pub fn Deck.add_unseen(edit self, given: UnseenCard) fails Problem {
+  waiting = to_waiting(given)
+  if @prompts.position(given.prompt()) is not none { fail Problem.already_studied(given.prompt()) }
+  @line.put(waiting)
+}
+
+// Adds a studied card, or replaces the studied or unseen one that has the same id and direction.
 pub fn Deck.put(edit self, given: Card) fails Problem {
   claim if given.is_valid() { succeeds } else { fails and identical(self, old self) }
   claim if succeeds {
@@ -85,10 +100,11 @@ pub fn Deck.put(edit self, given: Card) fails Problem {
   claim terminates
 
   state = to_memory(given)
+  if @line.size() > 0 { _ = @line.remove(given.prompt()) }
   @memories.put(@prompts.position_or_add(given.prompt()), state)
 }
 
-// Removes one direction of a card, and returns false if the deck didn't have it.
+// Removes one direction of a card, studied or unseen, and returns false if the deck didn't have it.
 pub fn Deck.remove(edit self, prompt: Prompt) -> Bool {
   claim result == ((old self).get(prompt) is not none) and @get(prompt) is none
   claim every other: Prompt { other == prompt or @get(other) == (old self).get(other) }
@@ -103,7 +119,7 @@ pub fn Deck.remove(edit self, prompt: Prompt) -> Bool {
   claim never panics
   claim terminates
 
-  at = @prompts.position(prompt) else return false
+  at = @prompts.position(prompt) else return @line.remove(prompt) is not none
   @prompts.swap_remove(at)
   @memories.swap_remove(at)
   prove every other: Prompt {

@@ -1,6 +1,6 @@
 // Decks and a learner for the other tests.
 
-import flashcast { Answer, Card, Deck, Direction, Prompt, certain }
+import flashcast { Answer, Card, Deck, Direction, Prompt, UnseenCard, certain }
 import random
 
 pub const monday = Moment.from_seconds(1_799_020_800)
@@ -10,9 +10,18 @@ pub fn sample(id: Int, direction: Direction = :forward) -> Card {
   Card { id, direction, difficulty: 5, strength: 240h, last_review: monday - 240h, answer_time: 6s }
 }
 
-pub fn deck_of(cards: [Card]) -> Deck {
+pub fn unseen(
+  id: Int,
+  learning_time: Duration = 20s,
+  direction: Direction = :forward,
+) -> UnseenCard {
+  UnseenCard { id, direction, difficulty: 5, answer_time: 5s, learning_time }
+}
+
+pub fn deck_of(cards: [Card], line: [UnseenCard] = []) -> Deck {
   var deck = Deck.new()
   for card in cards { deck.put(card) }
+  for card in line { deck.add_unseen(card) }
   deck
 }
 
