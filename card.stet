@@ -3,7 +3,8 @@
 must not panic
 
 import ./memory {
-  AnswerMs, Chance, Difficulty, Memory, Minute, Strength, last_minute, max_answer_ms, max_strength,
+  Answer, AnswerMs, Chance, Difficulty, Memory, Minute, Strength, last_minute, max_answer_ms,
+  max_strength,
 }
 
 pub type Direction = forward | backward
@@ -174,6 +175,15 @@ pub fn to_unseen(card: Waiting) -> UnseenCard {
     difficulty: card.difficulty,
     answer_time: 1ms * card.answer_ms,
     learning_time: 1ms * card.learning_ms,
+  }
+}
+
+pub fn Waiting.answered(self, answer: Answer, now: Minute) -> Memory {
+  Memory {
+    difficulty: @difficulty,
+    strength: memory.first_strength(answer),
+    last_review: now,
+    answer_ms: @answer_ms,
   }
 }
 

@@ -9,7 +9,7 @@ import ./card { is_in_range, to_card, to_memory, to_minute, to_unseen, to_waitin
 import ./columns { Columns }
 import ./forecast
 import ./line { Line }
-import ./memory
+import ./memory { Minute }
 import ./pairs
 import ./planner
 import ./prompts { Prompts }
@@ -142,6 +142,7 @@ pub fn Deck.remove(edit self, prompt: Prompt) -> Bool {
 }
 
 // Updates a card's strength and last review from an answer, and returns it for the app to save.
+// An unseen card leaves the line, and becomes the last studied one.
 pub fn Deck.record(edit self, prompt: Prompt, answer: Answer, time: Moment) -> Card fails Problem {
   claim never panics
   claim terminates
@@ -163,7 +164,7 @@ pub fn Deck.record(edit self, prompt: Prompt, answer: Answer, time: Moment) -> C
   claim every at, before in (old self).cards() { @cards()[at].prompt() == before.prompt() }
 
   now = to_minute(time)
-  at = @prompts.position(prompt) else fail Problem.unknown_card(prompt)
+  at = @prompts.position(prompt) else return @record_first(prompt, answer, now)
   before = @memories.get(at)
 
   // Such an answer would undo a newer one, as when a device that was offline catches up.
@@ -172,6 +173,13 @@ pub fn Deck.record(edit self, prompt: Prompt, answer: Answer, time: Moment) -> C
   after = before.reviewed(answer, now)
   @memories.put(at, after)
   to_card(prompt, after)
+}
+
+fn Deck.record_first(edit self, prompt: Prompt, answer: Answer, now: Minute) -> Card {
+  waiting = @line.remove(prompt) else fail Problem.unknown_card(prompt)
+  state = waiting.answered(answer, now)
+  @memories.put(@prompts.position_or_add(prompt), state)
+  to_card(prompt, state)
 }
 
 // The recall and the score of every card, in the same order as `cards`.

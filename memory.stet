@@ -45,6 +45,14 @@ pub type AnswerMs = u32 where 1 <= it <= max_answer_ms
 // How well the learner did, from worst to best.
 pub type Answer = forgot | hard | good | easy
 
+// The strength that a card starts with after its first showing, whatever its difficulty.
+pub table first_strength(answer: Answer) -> Strength {
+  :forgot => day / 2
+  :hard   => day
+  :good   => 2 * day
+  :easy   => 5 * day
+}
+
 pub data Memory {
   difficulty: Difficulty,
   strength: Strength,

@@ -1,4 +1,4 @@
-import flashcast { Card, Deck, Direction, Prompt, UnseenCard }
+import flashcast { Answer, Card, Deck, Direction, Prompt, UnseenCard }
 import random
 import ./decks { deck_of, monday, sample, unseen }
 
@@ -51,7 +51,39 @@ test "an unseen card's times are rounded up to a millisecond" {
   expect deck.unseen_cards() == [unseen(1, listed), UnseenCard { ..unseen(2), answer_time: listed }]
 }
 
-type Action = add | put | remove
+test "a first answer makes a card the last studied one" {
+  var deck = deck_of([], [unseen(1), unseen(2), unseen(3), unseen(4), unseen(1, 30s)])
+  _ = deck.remove(Prompt { id: 2 })
+  third = deck.record(Prompt { id: 3 }, :good, monday + 9h + 30s)
+  expect third
+    == Card { id: 3, difficulty: 5, strength: 48h, last_review: monday + 9h, answer_time: 5s }
+
+  expect deck.add_unseen(unseen(3)) fails :already_studied(_)
+  expect deck.cards() == [third] and deck.unseen_cards() == [unseen(1, 30s), unseen(4)]
+
+  deck.add_unseen(unseen(3, 20s, :backward))
+  deck.put(sample(1))
+  expect deck.cards() == [third, sample(1)]
+  expect deck.unseen_cards() == [unseen(4), unseen(3, 20s, :backward)]
+}
+
+test "a first strength depends on the answer alone" {
+  difficulty = each(1, 5, 10)
+  time = Moment.epoch() + each(0s, 1m * ((1 << 30) - 1))
+  var deck = deck_of([], List.filled_by(4, id => UnseenCard { ..unseen(id), difficulty }))
+  for id, answer in Answer.all { _ = deck.record(Prompt { id }, answer, time) }
+  expect deck.cards().map(card => card.strength) == [12h, 24h, 48h, 120h]
+  expect deck.cards().all(card => card.difficulty == difficulty and card.last_review == time)
+}
+
+test "a first answer that's refused leaves its card in its place" {
+  var deck = deck_of([], [unseen(1), unseen(2)])
+  expect deck.record(Prompt { id: 1 }, :good, Moment.epoch() - 24h) fails :bad_time(_)
+  expect deck.record(Prompt { id: 1, direction: :backward }, :good, monday) fails :unknown_card(_)
+  expect deck.size() == 0 and deck.unseen_cards() == [unseen(1), unseen(2)]
+}
+
+type Action = add | put | remove | record
 
 // A deck, and plain lists of what it should have.
 type Model {
@@ -77,6 +109,11 @@ fn Model.act(edit self, action: Action, given: UnseenCard) {
     :remove => {
       was_studied = @studied.swap_remove(prompt) is not none
       expect @deck.remove(prompt) == (was_studied or place is not none)
+    }
+    :record => if @studied.has(prompt) or place is not none {
+      @studied[prompt] = @deck.record(prompt, :good, monday)
+    } else {
+      expect @deck.record(prompt, :good, monday) fails :unknown_card(_)
     }
   }
 
