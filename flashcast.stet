@@ -15,6 +15,7 @@ import ./planner
 import ./prompts { Prompts }
 import ./request as requests { Request }
 import ./session { Budget }
+import ./showings
 import ./vector
 
 pub type Answer = memory.Answer
@@ -211,8 +212,14 @@ pub proof fn estimated_recall_never_rises(deck: Deck, earlier: Moment, later: Mo
 
 // Fills a session with the reviews that help most per minute. It passes over a card that's too slow
 // for the time that's left, or whose other direction it already has, and carries on with the next.
-pub fn Deck.plan(self, now: Moment, budget: Duration, pool: Pool = :due_cards) -> Session
-    fails Problem {
+// Unless that leaves her behind, up to `unseen_limit` unseen cards follow in the same way.
+pub fn Deck.plan(
+  self,
+  now: Moment,
+  budget: Duration,
+  pool: Pool = :due_cards,
+  unseen_limit: Size = 0,
+) -> Session fails Problem {
   claim never panics
   claim terminates
   claim succeeds == (budget >= 0s and is_in_range(now))
@@ -248,8 +255,13 @@ pub fn Deck.plan(self, now: Moment, budget: Duration, pool: Pool = :due_cards) -
   limit = to_budget(budget)
   spec scores = vector.plain_estimates(@memories, minute).score
   spec request = Request { cards: @cards(), scores, now, budget, pool }
-  planned = planner.plan(@prompts, @memories.sheet(), minute, limit, pool, proof_only(request))
+  var planned = planner.plan(@prompts, @memories.sheet(), minute, limit, pool, proof_only(request))
   proof requests.best_first_is_in_order(request, planned.reviews)
+  if min(unseen_limit, @line.size()) > 0
+      and not showings.is_behind(planned, @prompts, @memories.sheet(), minute) {
+    _ = showings.introduce(edit planned, @line, unseen_limit)
+  }
+
   planned
 }
 

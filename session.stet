@@ -6,11 +6,14 @@ import ./card { Prompt }
 
 pub type Budget = Duration where it >= 0s
 
-pub data Review { prompt: Prompt, answer_time: Duration } where answer_time > 0s
+// A first showing is of an unseen card, and its `answer_time` is that card's learning time.
+pub data Review { prompt: Prompt, answer_time: Duration, is_first_showing: Bool = false }
+  where answer_time > 0s
 
 pub type Session {
-  pub readonly reviews: List<Review>,  // The most helpful per minute comes first.
-  pub readonly time: Duration,         // The estimated time for all of them.
+  // The most helpful per minute first, and first showings last.
+  pub readonly reviews: List<Review>,
+  pub readonly time: Duration,  // The estimated time for all of them.
   pub readonly budget: Duration,
   ids: Set<Int>,
 }
@@ -33,6 +36,8 @@ pub fn empty(budget: Budget, room: Size) -> Session {
 }
 
 pub fn Session.time_left(self) -> Duration { @budget - @time }
+
+pub fn has_card(session: Session, id: Int) -> Bool { session.ids.has(id) }
 
 // Adds the review, unless there's no time for it or the session already has its card.
 pub fn offer(edit session: Session, review: Review) {

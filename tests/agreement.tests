@@ -1,6 +1,6 @@
 // Compares sessions and forecasts with the plain versions, on decks of many shapes.
 
-import flashcast { Card, Deck, Direction, Pool }
+import flashcast { Card, Deck, Direction, Pool, UnseenCard }
 import random
 import ./decks { deck_of, monday, sample }
 import ./plain
@@ -117,4 +117,41 @@ test "so does a deck whose only card that fits is its worst" {
   deck = deck_of(cards)
   expect deck.forecast(monday, 3, 10m).map(day => day.reviews) == [1, 0, 0]
   expect_plain_answers(deck, 3, 10m)
+}
+
+// Many of its unseen cards are the other direction of a studied or an unseen one.
+fn any_course(edit rng: random.Rng, shape: Shape, puts: Int, adds: Int) -> Deck {
+  var deck = any_deck(edit rng, shape, puts)
+  for _ in 0..adds {
+    like =
+      any_card(edit rng, shape, rng.below(puts + adds) * 1_000_000_007, Direction.all[rng.below(2)])
+    if rng.below(10) == 0 {
+      _ = deck.remove(like.prompt())
+    } else if deck.get(like.prompt()) is none {
+      deck.add_unseen(UnseenCard {
+        id: like.id,
+        direction: like.direction,
+        difficulty: like.difficulty,
+        answer_time: like.answer_time,
+        learning_time: if rng.below(2) == 0 { 20s } else { 1ms * any_scale(edit rng, 3_600_000) },
+      })
+    }
+  }
+
+  deck
+}
+
+fn expect_plain_course(deck: Deck, budget: Duration, limit: Size, now: Moment = monday) {
+  for pool in Pool.all {
+    expect deck.plan(now, budget, pool, limit).reviews
+      == plain.whole_session(deck, now, budget, pool, limit)
+  }
+}
+
+test "decks with unseen cards get the plain answers" (seed: u32, shape: Shape, puts: u8, adds: u8) {
+  var rng = random.new(seed)
+  deck = any_course(edit rng, shape, puts / 4, adds)
+  budget = 1us * any_scale(edit rng, 1 << 20) * (1 + rng.below(4000))
+  now = monday + 1us * any_scale(edit rng, 1 << 42)
+  expect_plain_course(deck, budget, Size(any_scale(edit rng, 300) - rng.below(2)), now)
 }

@@ -1,7 +1,7 @@
 // Sessions and forecasts as README.md describes them, by scoring and sorting the whole deck. The
 // tests and bench/check.stet compare the package with these, so they use none of its fast code.
 
-import flashcast { Card, Day, Deck, Pool, certain }
+import flashcast { Card, Day, Deck, Pool, Review, UnseenCard, certain }
 
 fn is_due(card: Card, now: Moment) -> Bool { card.last_review + card.strength <= now }
 
@@ -22,6 +22,45 @@ pub fn session(deck: Deck, now: Moment, budget: Duration, pool: Pool) -> List<Ca
   }
 
   chosen
+}
+
+// The unseen cards that follow these reviews.
+pub fn introduced(
+  deck: Deck,
+  now: Moment,
+  budget: Duration,
+  reviews: [Card],
+  limit: Size,
+) -> List<UnseenCard> {
+  var shown = Set.of(reviews.map(card => card.id))
+  left_out = deck.cards().filter(card => is_due(card, now) and not shown.has(card.id))
+  if left_out.any(card => card.answer_time <= budget) { return [] }
+
+  var left = budget - 1ms * reviews.sum(card => card.answer_time.ms()), chosen = List<UnseenCard>()
+  for card in deck.unseen_cards() {
+    if chosen.size < limit and card.learning_time <= left and shown.add(card.id) {
+      left -= card.learning_time
+      chosen.push(card)
+    }
+  }
+
+  chosen
+}
+
+pub fn whole_session(
+  deck: Deck,
+  now: Moment,
+  budget: Duration,
+  pool: Pool,
+  limit: Size,
+) -> List<Review> {
+  reviews = session(deck, now, budget, pool)
+  reviews.map(card => Review { prompt: card.prompt(), answer_time: card.answer_time })
+    + introduced(deck, now, budget, reviews, limit).map(card => Review {
+      prompt: card.prompt(),
+      answer_time: card.learning_time,
+      is_first_showing: true,
+    })
 }
 
 pub fn forecast(take deck: Deck, now: Moment, days: Size, budget: Duration) -> List<Day> {

@@ -1,0 +1,86 @@
+import flashcast { Card, Deck, Direction, Pool, Prompt, Review, Session }
+import ./decks { deck_of, monday, sample, unseen }
+
+fn due(id: Int, answer_time: Duration, direction: Direction = :forward) -> Card {
+  Card { ..sample(id, direction), strength: 24h * 3, last_review: monday - 24h * 14, answer_time }
+}
+
+// "1f" is id 1 forward, and a star marks a first showing.
+fn shown(session: Session) -> Text {
+  session.reviews
+    .map(review => {
+      side = if review.prompt.direction is :forward { "f" } else { "b" }
+      "{review.prompt.id}{side}{if review.is_first_showing { "*" } else { "" }}"
+    })
+    .join(" ")
+}
+
+fn mixed_deck() -> Deck {
+  deck_of(
+    [due(1, 6s)],
+    [
+      unseen(1, 20s, :backward),
+      unseen(2),
+      unseen(2, 20s, :backward),
+      unseen(3, 40s),
+      unseen(4),
+      unseen(5, 10s),
+    ],
+  )
+}
+
+test "unseen cards follow the reviews, and one that's passed over uses none of the limit" {
+  session = mixed_deck().plan(monday, each(60s, 56s), unseen_limit: each(Size(10), 3))
+  expect shown(session) == "1f 2f* 4f* 5f*" and session.time == 56s
+  expect session.reviews.map(review => review.answer_time) == [6s, 20s, 20s, 10s]
+}
+
+test "first showings stop at the budget and at the limit, which is 0 unless it's given" {
+  deck = mixed_deck()
+  short = deck.plan(monday, each(56s - 1ms, 56s - 1us), unseen_limit: 10)
+  expect shown(short) == "1f 2f* 4f*" and short.time == 46s
+  expect shown(deck.plan(monday, 60s, unseen_limit: 1)) == "1f 2f*"
+  expect shown(deck.plan(monday, 60s)) == "1f"
+  expect deck.unseen_cards() == mixed_deck().unseen_cards() and deck.cards() == [due(1, 6s)]
+}
+
+test "nothing is introduced while she's behind, unless no session could fit the card" {
+  deck = deck_of([due(1, 6s), due(2, 10s)], [unseen(3, 2s)])
+  (budget, expected) = each(
+    (18s, "1f 2f 3f*"),
+    (16s, "1f 2f"),
+    (15s, "1f"),
+    (10s, "1f"),
+    (10s - 1us, "1f 3f*"),
+    (9s, "1f 3f*"),
+  )
+  expect shown(deck.plan(monday, budget, unseen_limit: 5)) == expected
+}
+
+test "a due card whose other direction is in the session doesn't put her behind" {
+  deck = deck_of([due(1, 6s), due(1, 10s, :backward)], [unseen(3, 2s)])
+  session = deck.plan(monday, 15s, unseen_limit: 5)
+  expect shown(session) == "1f 3f*" and session.time == 8s
+}
+
+test "cards that aren't due come before unseen ones, if they're asked for" {
+  deck = deck_of([Card { ..sample(1), last_review: monday - 24h * 5 }], [unseen(2)])
+  expect shown(deck.plan(monday, 20s, unseen_limit: 5)) == "2f*"
+  expect shown(deck.plan(monday, 20s, :all_cards, 5)) == "1f"
+  expect shown(deck.plan(monday, 26s, :all_cards, 5)) == "1f 2f*"
+}
+
+test "she's behind if a card that isn't due crowds out one that is, but not the other way round" {
+  early = Card { ..sample(1), last_review: monday - 24h * 9, answer_time: 2s }
+  deck = deck_of([early, due(2, 60s)], [unseen(3, 1s)])
+  expect shown(deck.plan(monday, 61s, :all_cards, 5)) == "1f"
+  expect shown(deck.plan(monday, 61s, :due_cards, 5)) == "2f 3f*"
+}
+
+// The slow card scores far too little to be on a shortlist.
+test "she's behind even if the card that's left out is the deck's worst" {
+  slow = Card { ..due(-1, 10m), strength: 24h * 300, last_review: monday - 24h * 300 }
+  deck = deck_of(List.filled_by(100, id => due(id, 1s)) + [slow], [unseen(-2, 1s)])
+  expect deck.plan(monday, 10m, unseen_limit: 1).reviews.size == 100
+  expect shown(deck.plan(monday, 10m - 1us, unseen_limit: 1)).ends_with(" 99f -2f*")
+}
