@@ -9,7 +9,7 @@ import ./card { is_in_range, to_card, to_memory, to_minute, to_unseen, to_waitin
 import ./columns { Columns }
 import ./forecast
 import ./line { Line }
-import ./memory { Minute }
+import ./memory
 import ./pairs
 import ./planner
 import ./prompts { Prompts }
@@ -165,7 +165,11 @@ pub fn Deck.record(edit self, prompt: Prompt, answer: Answer, time: Moment) -> C
   claim every at, before in (old self).cards() { @cards()[at].prompt() == before.prompt() }
 
   now = to_minute(time)
-  at = @prompts.position(prompt) else return @record_first(prompt, answer, now)
+  at = @prompts.position(prompt) else {
+    first = showings.answer_first(edit @line, edit @prompts, edit @memories, prompt, answer, now)
+    return to_card(prompt, first else fail Problem.unknown_card(prompt))
+  }
+
   before = @memories.get(at)
 
   // Such an answer would undo a newer one, as when a device that was offline catches up.
@@ -174,13 +178,6 @@ pub fn Deck.record(edit self, prompt: Prompt, answer: Answer, time: Moment) -> C
   after = before.reviewed(answer, now)
   @memories.put(at, after)
   to_card(prompt, after)
-}
-
-fn Deck.record_first(edit self, prompt: Prompt, answer: Answer, now: Minute) -> Card {
-  waiting = @line.remove(prompt) else fail Problem.unknown_card(prompt)
-  state = waiting.answered(answer, now)
-  @memories.put(@prompts.position_or_add(prompt), state)
-  to_card(prompt, state)
 }
 
 // The recall and the score of every card, in the same order as `cards`.
@@ -257,18 +254,20 @@ pub fn Deck.plan(
   spec request = Request { cards: @cards(), scores, now, budget, pool }
   var planned = planner.plan(@prompts, @memories.sheet(), minute, limit, pool, proof_only(request))
   proof requests.best_first_is_in_order(request, planned.reviews)
-  if min(unseen_limit, @line.size()) > 0
-      and not showings.is_behind(planned, @prompts, @memories.sheet(), minute) {
-    _ = showings.introduce(edit planned, @line, unseen_limit)
-  }
-
+  showings.introduce(edit planned, @line, unseen_limit, @prompts, @memories.sheet(), minute)
   planned
 }
 
 // Forecasts the coming days, if the learner does a session of due cards now and every 24 hours, and
-// forgets as many as the curve expects. The deck itself isn't changed.
-pub fn Deck.forecast(self, now: Moment, days: Size, daily_budget: Duration) -> List<Day>
-    fails Problem {
+// forgets as many as the curve expects. Each session may introduce `unseen_limit` cards, which she
+// answers `:good`. The deck itself isn't changed.
+pub fn Deck.forecast(
+  self,
+  now: Moment,
+  days: Size,
+  daily_budget: Duration,
+  unseen_limit: Size = 0,
+) -> List<Day> fails Problem {
   claim never panics
   claim terminates
   claim succeeds
@@ -279,7 +278,7 @@ pub fn Deck.forecast(self, now: Moment, days: Size, daily_budget: Duration) -> L
     }
   }
 
-  forecast.play_out(@prompts, @memories.sheet(), now, days, to_budget(daily_budget))
+  forecast.play_out(@prompts, @memories, @line, now, days, to_budget(daily_budget), unseen_limit)
 }
 
 fn to_budget(time: Duration) -> Budget { Budget.of(time) else fail Problem.negative_budget(time) }

@@ -4,15 +4,18 @@ must only panic explicitly
 
 import ./card { Problem, is_in_range, to_minute }
 import ./ceilings { Span }
-import ./columns { Sheet }
+import ./columns { Columns, Sheet }
+import ./line { Line }
 import ./memory { Minute, Strength, certain, day }
-import ./planner { Planner }
+import ./planner { Planner, session_of }
 import ./prompts { Prompts }
-import ./session { Budget }
+import ./session { Budget, Review }
+import ./showings
 import ./totals { Totals }
 import ./vector
 
-// One day of a forecast. The first four fields describe the deck before that day's session.
+// One day of a forecast. The first four fields describe the studied cards before that day's
+// session.
 pub data Day {
   start: Moment,
   remembered: Int,  // How many cards she's expected to be able to recall.
@@ -20,6 +23,9 @@ pub data Day {
   due_time: Duration,  // How long it would take to answer all that are due.
   reviews: Int,
   review_time: Duration,
+  unseen: Int = 0,  // How many cards are waiting before the session.
+  introduced: Int = 0,
+  learning_time: Duration = 0s,  // How long those first showings take, on top of `review_time`.
 }
 
 const most_shortlist_days = 10
@@ -30,9 +36,26 @@ fn shortlist_days(deck_size: Size, budget: Budget) -> Size {
   if 50ms * deck_size > budget { most_shortlist_days } else { 6 }
 }
 
-pub fn play_out(prompts: Prompts, deck: Sheet, now: Moment, days: Size, budget: Budget) -> List<Day>
-    fails Problem {
-  require prompts.size() == deck.size()
+// A copy of the whole deck, which a forecast only needs once it has introduced a card. Until then
+// it borrows all but the two columns that reviews change, and it goes on keeping those apart.
+type Grown { prompts: Prompts, memories: Columns, line: Line } where prompts.size() == memories.size
+
+fn Grown.learn(edit self, introduced: [Review], now: Minute) {
+  for showing in introduced {
+    _ = showings.answer_first(edit @line, edit @prompts, edit @memories, showing.prompt, :good, now)
+  }
+}
+
+pub fn play_out(
+  given_prompts: Prompts,
+  given_memories: Columns,
+  given_line: Line,
+  now: Moment,
+  days: Size,
+  budget: Budget,
+  limit: Size,
+) -> List<Day> fails Problem {
+  require given_prompts.size() == given_memories.size
 
   claim succeeds == (is_in_range(now) and is_in_range(now + 24h * max(days - 1, 0)))
   claim if succeeds {
@@ -45,15 +68,28 @@ pub fn play_out(prompts: Prompts, deck: Sheet, now: Moment, days: Size, budget: 
   _ = to_minute(now)
   _ = to_minute(now + 24h * max(days - 1, 0))
 
-  var strength = copy deck.strength, last_review = copy deck.last_review
+  var strength = copy given_memories.sheet().strength
+  var last_review = copy given_memories.sheet().last_review
+  var grown: Grown? = none
   var forecast = List<Day>()
-  var planner = Planner.new(prompts.pair_count(), budget)
+  var planner = Planner.new(given_prompts.pair_count(), budget)
   var learner = ExpectedLearner {}
   while forecast.size < days {
     decreases (days - forecast.size, planner.room_to_grow())
 
     spec (days_done, room) = (forecast.size, planner.room_to_grow())
-    length = min(shortlist_days(deck.size(), budget), days - forecast.size)
+    prompts = if grown is some(own) { own.prompts } else { given_prompts }
+    deck = if grown is some(own) { own.memories.sheet() } else { given_memories.sheet() }
+    line = if grown is some(own) { own.line } else { given_line }
+
+    // Introducing a card ends a span, and a day that does is usually followed by another.
+    is_growing = forecast.last() is some(last) and last.introduced > 0
+    length = if is_growing {
+      1
+    } else {
+      min(shortlist_days(deck.size(), budget), days - forecast.size)
+    }
+
     span = Span {
       first: to_minute(now + 24h * forecast.size),
       last: to_minute(now + 24h * (forecast.size + length - 1)),
@@ -67,6 +103,7 @@ pub fn play_out(prompts: Prompts, deck: Sheet, now: Moment, days: Size, budget: 
     totals.add(edit whole[..length], cards, span.first)
     totals.add(edit listed[..length], planner.shortlist.cards.sheet(), span.first)
 
+    var introduced = List<Review>()
     for i in 0..length {
       // A pass of the outer loop either adds a day, or makes the next shortlist longer.
       invariant forecast.size == days_done + i and planner.can_grow_if_short()
@@ -74,6 +111,22 @@ pub fn play_out(prompts: Prompts, deck: Sheet, now: Moment, days: Size, budget: 
 
       minute = Minute(span.first + i * day)
       if not planner.choose(minute) { break }
+
+      var learning_time = 0s
+      if min(limit, line.size()) > 0 {
+        var planned = session_of(planner.reviews(prompts), budget)
+        review_time = planned.time
+        showings.introduce(
+          edit planned,
+          line,
+          limit,
+          prompts,
+          Sheet { ..deck, strength, last_review },
+          minute,
+        )
+        introduced.extend(planned.reviews[planner.chosen.size..])
+        learning_time = planned.time - review_time
+      }
 
       var today = [whole[i].minus(listed[i])]
       totals.add(edit today, planner.shortlist.cards.sheet(), minute)
@@ -85,9 +138,23 @@ pub fn play_out(prompts: Prompts, deck: Sheet, now: Moment, days: Size, budget: 
         due_time: 1ms * today[0].due_ms,
         reviews: planner.chosen.size,
         review_time: 1ms * (planner.budget_ms - planner.left_ms),
+        unseen: line.size(),
+        introduced: introduced.size,
+        learning_time,
       })
 
       planner.answer_all(minute, recall => learner.forgets(recall), edit strength, edit last_review)
+      if not introduced.is_empty() { break }
+    }
+
+    if not introduced.is_empty() {
+      var own = grown.take()
+        else Grown { prompts: given_prompts, memories: given_memories, line: given_line }
+      own.learn(introduced, to_minute(now + 24h * (forecast.size - 1)))
+      strength.extend(own.memories.sheet().strength[strength.size..])
+      last_review.extend(own.memories.sheet().last_review[last_review.size..])
+      planner.make_room(own.prompts.pair_count())
+      grown = own
     }
   }
 

@@ -49,19 +49,8 @@ pub fn plan(
     if planner.choose(now) { break }
   }
 
-  // The prompts are scattered, so they're fetched in a short loop that can wait for many at once.
   list = planner.shortlist
-  reviews = planner.chosen.map(index => {
-    if index >= list.positions.size or list.positions[index] >= deck.size() {
-      panic("a chosen card is one of the deck's")
-    }
-
-    Review {
-      prompt: prompts.prompt_at(list.positions[index]),
-      answer_time: list.cards.get(index).answer_time(),
-    }
-  })
-
+  reviews = planner.reviews(prompts)
   proof shortlist_makes_a_menu(request, prompts, deck, now, list, planner.budget_ms)
   proof sessions_agree(
     list.menu(now, planner.budget_ms),
@@ -70,12 +59,10 @@ pub fn plan(
     reviews,
     list.positions,
   )
-  session_of(reviews, budget, request)
+  session_of(reviews, budget)
 }
 
-fn session_of(reviews: [Review], budget: Budget, request: ProofOnly<Request>) -> Session {
-  proved require request.budget == budget, request.is_best_first(reviews)
-
+pub fn session_of(reviews: [Review], budget: Budget) -> Session {
   claim result.reviews == reviews and result.budget == budget
 
   var planned = session.empty(budget, reviews.size)
@@ -135,6 +122,13 @@ pub fn Planner.new(pair_count: Size, budget: Budget) -> Planner {
   claim result.shown.size * 64 >= pair_count
 
   Planner { budget_ms: budget.ms(), shown: List.filled(pair_count.ceil_div(64), u64(0)) }
+}
+
+// This is for a deck that has grown.
+pub fn Planner.make_room(edit self, pair_count: Size) {
+  claim @shown.size * 64 >= pair_count
+
+  @shown.grow_to(pair_count.ceil_div(64), 0)
 }
 
 // Makes a shortlist for a session at the start of the span, and one every 24 hours to its end.
@@ -282,6 +276,22 @@ inline fn try_to_show(edit shown: [u64], pair: u32) -> Bool {
   if (word & bit) != 0 { return false }
   word |= bit
   true
+}
+
+// The latest session's reviews. The prompts are scattered, so they're fetched in a short loop that
+// can wait for many at once.
+pub fn Planner.reviews(self, prompts: Prompts) -> List<Review> {
+  list = @shortlist
+  @chosen.map(index => {
+    if index >= list.positions.size or list.positions[index] >= prompts.size() {
+      panic("a chosen card is one of the deck's")
+    }
+
+    Review {
+      prompt: prompts.prompt_at(list.positions[index]),
+      answer_time: list.cards.get(index).answer_time(),
+    }
+  })
 }
 
 // Answers the latest session's reviews in order, with `:forgot` or `:good`. It updates the

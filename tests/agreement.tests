@@ -141,11 +141,19 @@ fn any_course(edit rng: random.Rng, shape: Shape, puts: Int, adds: Int) -> Deck 
   deck
 }
 
-fn expect_plain_course(deck: Deck, budget: Duration, limit: Size, now: Moment = monday) {
+fn expect_plain_course(
+  deck: Deck,
+  days: Size,
+  budget: Duration,
+  limit: Size,
+  now: Moment = monday,
+) {
   for pool in Pool.all {
     expect deck.plan(now, budget, pool, limit).reviews
       == plain.whole_session(deck, now, budget, pool, limit)
   }
+
+  expect deck.forecast(now, days, budget, limit) == plain.forecast(deck, now, days, budget, limit)
 }
 
 test "decks with unseen cards get the plain answers" (seed: u32, shape: Shape, puts: u8, adds: u8) {
@@ -153,5 +161,13 @@ test "decks with unseen cards get the plain answers" (seed: u32, shape: Shape, p
   deck = any_course(edit rng, shape, puts / 4, adds)
   budget = 1us * any_scale(edit rng, 1 << 20) * (1 + rng.below(4000))
   now = monday + 1us * any_scale(edit rng, 1 << 42)
-  expect_plain_course(deck, budget, Size(any_scale(edit rng, 300) - rng.below(2)), now)
+  expect_plain_course(deck, 14, budget, Size(any_scale(edit rng, 300) - rng.below(2)), now)
+}
+
+// With ten minutes a day, she falls behind and catches up again.
+test "so does a long course" {
+  set_time_limit(120s)
+  var rng = random.new(1)
+  deck = any_course(edit rng, each(Shape.all), each(0, 300), 600)
+  expect_plain_course(deck, 40, 10m, 40)
 }

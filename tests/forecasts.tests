@@ -1,6 +1,6 @@
-import flashcast { Day, Deck, certain }
+import flashcast { Card, Day, Deck, certain }
 import random
-import ./decks { after_a_break, deck_of, monday, sample, study }
+import ./decks { after_a_break, deck_of, monday, sample, study, unseen }
 
 test "a card comes back at growing intervals" {
   days = deck_of([sample(1)]).forecast(monday, 100, 1h)
@@ -74,4 +74,48 @@ test "the forecast is close to what happens to a learner who forgets at random" 
       edit rng,
     )
   }
+}
+
+fn course() -> Deck {
+  deck_of([], [unseen(1), unseen(1, 20s, :backward)] + List.filled_by(5, n => unseen(n + 2)))
+}
+
+// Unseen, remembered, due, due time, reviews, review time, introduced and their time.
+fn row(day: Day) -> Text {
+  "{day.unseen} {day.remembered} {day.due} {day.due_time} {day.reviews} {day.review_time} {day.introduced} {day.learning_time}"
+}
+
+test "an introduced card is a studied one from the next day" {
+  deck = course()
+  expect deck.forecast(monday, 6, 45s, 2).map(row) == [
+    "7 0 0 0s 0 0s 2 40s",
+    "5 2 0 0s 0 0s 2 40s",
+    "3 4 2 10s 2 10s 1 20s",
+    "2 5 2 10s 2 10s 1 20s",
+    "1 6 1 5s 1 5s 1 20s",
+    "0 6 2 10s 2 10s 0 0s",
+  ]
+
+  expect deck.unseen_cards() == course().unseen_cards() and deck.size() == 0
+}
+
+test "with no limit given, unseen cards are only counted" {
+  expect course().forecast(monday, 6, 45s).map(row) == List<Text>.filled(6, "7 0 0 0s 0 0s 0 0s")
+}
+
+test "no card is introduced until the backlog is gone" {
+  deck = deck_of(List.filled_by(5, id => sample(id)), [unseen(-1, 1s)])
+  expect deck.forecast(monday, 4, 13s, 5).map(day => (day.reviews, day.introduced))
+    == [(2, 0), (2, 0), (1, 1), (0, 0)]
+}
+
+test "an introduced card never shares a day with its other direction" {
+  later = Card { ..sample(1), last_review: monday - 24h * 8 }
+  days = deck_of([later], [unseen(1, 20s, :backward)]).forecast(monday, 4, 1h, 5)
+  expect days.map(day => (day.due, day.reviews, day.introduced))
+    == [(0, 0, 1), (0, 0, 0), (2, 1, 0), (1, 1, 0)]
+  expect deck_of([sample(1)], [unseen(1, 20s, :backward)])
+      .forecast(monday, 2, 1h, 5)
+      .map(day => day.introduced)
+    == [0, 1]
 }

@@ -63,13 +63,20 @@ pub fn whole_session(
     })
 }
 
-pub fn forecast(take deck: Deck, now: Moment, days: Size, budget: Duration) -> List<Day> {
+pub fn forecast(
+  take deck: Deck,
+  now: Moment,
+  days: Size,
+  budget: Duration,
+  limit: Size = 0,
+) -> List<Day> {
   var ahead = List<Day>(), owed = certain / 2
   for number in 0..days {
     start = now + 24h * number
     cards = deck.cards()
     due = cards.filter(card => is_due(card, start))
     chosen = session(deck, start, budget, :due_cards)
+    first_showings = introduced(deck, start, budget, chosen, limit)
     ahead.push(Day {
       start,
       remembered: (cards.sum(card => Int(card.recall(start))) + certain / 2) / certain,
@@ -77,6 +84,9 @@ pub fn forecast(take deck: Deck, now: Moment, days: Size, budget: Duration) -> L
       due_time: 1ms * due.sum(card => card.answer_time.ms()),
       reviews: chosen.size,
       review_time: 1ms * chosen.sum(card => card.answer_time.ms()),
+      unseen: deck.unseen_cards().size,
+      introduced: first_showings.size,
+      learning_time: 1ms * first_showings.sum(card => card.learning_time.ms()),
     })
 
     // The learner forgets a card each time that her chances of forgetting add up to a whole one.
@@ -85,6 +95,8 @@ pub fn forecast(take deck: Deck, now: Moment, days: Size, budget: Duration) -> L
       _ = deck.record(card.prompt(), if owed >= certain { :forgot } else { :good }, start)
       owed %= certain
     }
+
+    for card in first_showings { _ = deck.record(card.prompt(), :good, start) }
   }
 
   ahead
