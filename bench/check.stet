@@ -1,7 +1,7 @@
 // Runs a million cards of every scale through the built package, on this processor's own vector
 // instructions.
 
-import flashcast { Card, Deck, Direction, Pool }
+import flashcast { Card, Deck, Direction, Pool, UnseenCard }
 import random
 import /tests/plain
 
@@ -52,6 +52,65 @@ fn main() {
   check(ahead.all(day => day.reviews > 0), "each day has a session")
   check(ahead == plain.forecast(deck, now, 30, 20m), "the forecast is the plain one")
   Console.print("checked {card_count.with_commas()} cards in {Clock.monotonic() - start}")
+  check_long_line()
+  check_course(edit rng)
+}
+
+// If the cards behind one had to move up when it left, this would take many seconds.
+fn check_long_line() {
+  start = Clock.monotonic()
+  var deck = Deck.new()
+  for id in 0..100_000 {
+    deck.add_unseen(UnseenCard { id, difficulty: 5, answer_time: 5s, learning_time: 20s })
+  }
+
+  for card in deck.unseen_cards() { _ = deck.record(card.prompt(), :good, Moment.epoch()) }
+
+  took = Clock.monotonic() - start
+  check(deck.cards().map(card => card.id) == List.filled_by(100_000, id => id), "all are in order")
+  check(took < 1s, "100,000 unseen cards are added and answered in under a second")
+  Console.print("added and answered 100,000 unseen cards in {took}")
+}
+
+// One card in ten is studied. With four hours a day, she starts behind and catches up.
+fn check_course(edit rng: random.Rng) {
+  now = Moment.from_seconds(1_799_020_800)
+  var deck = Deck.new()
+  for n in 0..card_count {
+    (id, direction, difficulty) = (n / 2, Direction.all[n % 2], 1 + rng.below(10))
+    answer_time = 1ms * (2000 + rng.below(8000))
+    if rng.below(10) == 0 {
+      strength = 24h * (1 + rng.below(3000))
+      deck.put(Card {
+        id,
+        direction,
+        difficulty,
+        strength,
+        last_review: now - 24h * 200,
+        answer_time,
+      })
+    } else {
+      deck.add_unseen(UnseenCard {
+        id,
+        direction,
+        difficulty,
+        answer_time,
+        learning_time: 4 * answer_time,
+      })
+    }
+  }
+
+  for pool in Pool.all {
+    expected = plain.whole_session(deck, now, 24h * 36_525, pool, card_count)
+    check(
+      deck.plan(now, 24h * 36_525, pool, card_count).reviews == expected,
+      "a course's session is the plain one",
+    )
+  }
+
+  ahead = deck.forecast(now, 12, 4h, 500)
+  check(ahead[0].introduced == 0 and ahead[11].introduced > 0, "she catches up")
+  check(ahead == plain.forecast(deck, now, 12, 4h, 500), "a course's forecast is the plain one")
 }
 
 fn check_session(deck: Deck, now: Moment, budget: Duration, pool: Pool) {
