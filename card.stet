@@ -114,6 +114,35 @@ pub spec fn UnseenCard.is_rounded_from(self, given: UnseenCard) -> Bool {
     and 0s <= @learning_time - given.learning_time < 1ms
 }
 
+pub spec fn Card.is_first_answer_to(
+  self,
+  unseen: UnseenCard,
+  answer: Answer,
+  time: Moment,
+) -> Bool {
+  strength = match answer {
+    :forgot => 12h
+    :hard => 24h
+    :good => 48h
+    :easy => 120h
+  }
+
+  @prompt() == unseen.prompt()
+    and @difficulty == unseen.difficulty
+    and @answer_time == unseen.answer_time
+    and @strength == strength
+    and 0s <= time - @last_review < 1m
+}
+
+// The others keep their order.
+pub spec fn without(line: [UnseenCard], prompt: Prompt) -> [UnseenCard] {
+  line.filter(other => other.prompt() != prompt)
+}
+
+pub spec fn replaced(line: [UnseenCard], card: UnseenCard) -> [UnseenCard] {
+  line.map(other => if other.prompt() == card.prompt() { card } else { other })
+}
+
 // These test a number's range before they divide it, since an unsigned division is much quicker.
 pub fn to_minute(time: Moment) -> Minute {
   micros = time.micros()

@@ -5,7 +5,10 @@ pub module
 
 must only panic explicitly
 
-import ./card { is_in_range, to_card, to_memory, to_minute, to_unseen, to_waiting }
+import ./card {
+  is_in_range, replaced, to_card, to_memory, to_minute, to_unseen, to_waiting, without,
+}
+import ./chains { absent }
 import ./columns { Columns }
 import ./forecast
 import ./line { Line }
@@ -13,7 +16,7 @@ import ./memory
 import ./pairs
 import ./planner
 import ./prompts { Prompts }
-import ./request as requests { Request }
+import ./request as requests { Request, with_showings }
 import ./session { Budget }
 import ./showings
 import ./vector
@@ -38,9 +41,17 @@ pub const certain = memory.certain
 // ones wait in line.
 pub type Deck { prompts: Prompts, memories: Columns, line: Line }
   where prompts.size() == memories.size
+  // No card is both studied and unseen.
+  claim every prompt: Prompt {
+    @prompts.position(prompt) is none or @line.get(prompt) is none
+  }
+
+  // Every unseen card has room to become a studied one.
+  claim @prompts.size() + @line.size() <= absent
 
 pub fn Deck.new() -> Deck {
   claim result.size() == 0 and every prompt: Prompt { result.get(prompt) is none }
+  claim result.unseen_cards().is_empty()
 
   Deck { prompts: Prompts.new(), memories: Columns.new(), line: Line.new() }
 }
@@ -66,13 +77,53 @@ pub fn Deck.cards(self) -> List<Card> {
 }
 
 // The unseen cards, from the front of the line to the back.
-pub fn Deck.unseen_cards(self) -> List<UnseenCard> { @line.cards().map(to_unseen) }
+pub fn Deck.unseen_cards(self) -> List<UnseenCard> {
+  claim never panics
+  claim terminates
+  claim every found in result {
+    @get(found.prompt()) is none and @get_unseen(found.prompt()) == found
+  }
+
+  claim every prompt: Prompt {
+    if @get_unseen(prompt) is some(found) { result.has(found) }
+  }
+
+  @line.cards()
+}
+
+pub spec fn Deck.get_unseen(self, prompt: Prompt) -> UnseenCard? {
+  to_unseen(try @line.get(prompt))
+}
 
 // Adds a card at the back of the line. If it's already waiting, it keeps its place.
 pub fn Deck.add_unseen(edit self, given: UnseenCard) fails Problem {
+  claim succeeds == (given.is_valid() and (old self).get(given.prompt()) is none)
+  claim if fails { identical(self, old self) }
+  claim @cards() == (old self).cards()
+    and every prompt: Prompt { @get(prompt) == (old self).get(prompt) }
+  claim if succeeds {
+    before = (old self).unseen_cards()
+    @get_unseen(given.prompt()) is some(stored)
+      and stored.is_rounded_from(given)
+      and @unseen_cards()
+        == if (old self).get_unseen(given.prompt()) is none {
+          before + [stored]
+        } else {
+          replaced(before, stored)
+        }
+  }
+
+  claim never panics except [pairs.deck_is_full]
+  claim terminates
+
   waiting = to_waiting(given)
   if @prompts.position(given.prompt()) is not none { fail Problem.already_studied(given.prompt()) }
+  check_room(@size(), @line.size())
   @line.put(waiting)
+}
+
+inline fn check_room(studied: Size, unseen: Size) {
+  if studied + unseen >= absent { pairs.deck_is_full(studied + unseen) }
 }
 
 // Adds a studied card, or replaces the studied or unseen one that has the same id and direction.
@@ -97,19 +148,26 @@ pub fn Deck.put(edit self, given: Card) fails Problem {
   // The cards keep their places, so a new one is last.
   claim every at, before in (old self).cards() { @cards()[at].prompt() == before.prompt() }
 
+  claim if succeeds {
+    @unseen_cards() == without((old self).unseen_cards(), given.prompt())
+  }
+
   claim never panics except [pairs.deck_is_full]
   claim terminates
 
   state = to_memory(given)
-  if @line.size() > 0 { _ = @line.remove(given.prompt()) }
+  if @line.size() > 0 and @line.remove(given.prompt()) is none { check_room(@size(), @line.size()) }
   @memories.put(@prompts.position_or_add(given.prompt()), state)
 }
 
 // Removes one direction of a card, studied or unseen, and returns false if the deck didn't have it.
 pub fn Deck.remove(edit self, prompt: Prompt) -> Bool {
-  claim result == ((old self).get(prompt) is not none) and @get(prompt) is none
+  spec was_studied = (old self).get(prompt) is not none
+
+  claim result == (was_studied or (old self).get_unseen(prompt) is not none)
+  claim @get(prompt) is none and @unseen_cards() == without((old self).unseen_cards(), prompt)
   claim every other: Prompt { other == prompt or @get(other) == (old self).get(other) }
-  claim if result { @size() == old @size() - 1 } else { identical(self, old self) }
+  claim @size() == old @size() - Int(was_studied) and (result or identical(self, old self))
 
   // The last card moves into the gap, and the others keep their places.
   claim every at, found in @cards() {
@@ -145,20 +203,32 @@ pub fn Deck.remove(edit self, prompt: Prompt) -> Bool {
 // Updates a card's strength and last review from an answer, and returns it for the app to save.
 // An unseen card leaves the line, and becomes the last studied one.
 pub fn Deck.record(edit self, prompt: Prompt, answer: Answer, time: Moment) -> Card fails Problem {
+  spec unseen = (old self).get_unseen(prompt)
+
   claim never panics
   claim terminates
   claim succeeds
-    == (is_in_range(time) and (old self).get(prompt) is some(before) and before.last_review <= time)
+    == (is_in_range(time)
+      and (unseen is not none
+        or ((old self).get(prompt) is some(before) and before.last_review <= time)))
   claim if succeeds { @get(prompt) == result } else { identical(self, old self) }
   claim every other: Prompt { other == prompt or @get(other) == (old self).get(other) }
   claim if succeeds {
+    @unseen_cards() == without((old self).unseen_cards(), prompt)
+  }
+
+  claim if succeeds and unseen is some(waiting) {
+    @cards() == (old self).cards() + [result] and result.is_first_answer_to(waiting, answer, time)
+  }
+
+  claim if succeeds and unseen is none {
     (old self).get(prompt) is some(before)
       and result.strength == 1m * to_memory(before).strength_after(answer, to_minute(time))
       and 0s <= time - result.last_review < 1m
       and Card { ..result, strength: before.strength, last_review: before.last_review } == before
   }
 
-  claim if succeeds and answer is not :forgot {
+  claim if succeeds and unseen is none and answer is not :forgot {
     (old self).get(prompt) is some(before) and result.strength >= before.strength
   }
 
@@ -227,23 +297,38 @@ pub fn Deck.plan(
 
   claim if succeeds {
     every review in result.reviews {
-      @get(review.prompt) is some(found) and found.answer_time == review.answer_time
+      if review.is_first_showing {
+        @get_unseen(review.prompt) is some(found) and found.learning_time == review.answer_time
+      } else {
+        @get(review.prompt) is some(found) and found.answer_time == review.answer_time
+      }
     }
   }
 
-  // It takes the best card that it can each time, and only stops when it can take no more.
+  // It takes the best studied card that it can each time, and only stops when it can take no more.
+  // Then come the unseen ones.
   claim if succeeds {
     asked = Request { cards: @cards(), scores: @plain_estimates(now).score, now, budget, pool }
-    asked.is_best_first(result.reviews)
-      and asked.is_full(result.reviews)
-      and asked.is_in_order(result.reviews)
+    reviews = result.studied()
+    asked.is_best_first(reviews)
+      and asked.is_full(reviews)
+      and asked.is_in_order(reviews)
+      and result.reviews
+        == if asked.is_behind(reviews) {
+          reviews
+        } else {
+          with_showings(reviews, @unseen_cards(), budget, unseen_limit)
+        }
   }
 
-  // She's never sent away with time to spare for a card that's due.
+  // She's never sent away with time to spare for a card that's due, and never shown an unseen card
+  // in place of one.
   claim if succeeds {
-    every found in @cards() {
-      if found.is_due(now) and found.answer_time <= result.time_left() {
-        result.reviews.any(review => review.prompt.id == found.id)
+    introduced = result.reviews.count(review => review.is_first_showing)
+    introduced <= unseen_limit and every found in @cards() {
+      if found.is_due(now)
+          and found.answer_time <= (if introduced > 0 { budget } else { result.time_left() }) {
+        result.studied().any(review => review.prompt.id == found.id)
       }
     }
   }
@@ -254,8 +339,39 @@ pub fn Deck.plan(
   spec request = Request { cards: @cards(), scores, now, budget, pool }
   var planned = planner.plan(@prompts, @memories.sheet(), minute, limit, pool, proof_only(request))
   proof requests.best_first_is_in_order(request, planned.reviews)
+  proof requests.showings_only_follow(planned.reviews, @unseen_cards(), budget, unseen_limit)
   showings.introduce(edit planned, @line, unseen_limit, @prompts, @memories.sheet(), minute)
   planned
+}
+
+// The reviews are the same whatever is waiting in line, and whatever the limit.
+pub proof fn unseen_cards_cost_no_review(
+  deck: Deck,
+  other: Deck,
+  now: Moment,
+  budget: Duration,
+  pool: Pool,
+  limit: Size,
+) {
+  require identical(deck.prompts, other.prompts), identical(deck.memories, other.memories)
+
+  claim if deck.plan(now, budget, pool, limit) returns planned
+      and other.plan(now, budget, pool) returns plain {
+    planned.studied() == plain.reviews
+  }
+
+  if deck.plan(now, budget, pool, limit) returns planned
+      and other.plan(now, budget, pool) returns plain {
+    asked = Request {
+      cards: deck.cards(),
+      scores: deck.plain_estimates(now).score,
+      now,
+      budget,
+      pool,
+    }
+
+    requests.one_session_is_best(asked, planned.studied(), plain.studied(), 0)
+  }
 }
 
 // Forecasts the coming days, if the learner does a session of due cards now and every 24 hours, and
@@ -274,7 +390,7 @@ pub fn Deck.forecast(
     == (daily_budget >= 0s and is_in_range(now) and is_in_range(now + 24h * max(days - 1, 0)))
   claim if succeeds {
     result.size == days and every number, day in result {
-      day.start == now + 24h * number and day.review_time <= daily_budget
+      day.start == now + 24h * number and day.is_within(daily_budget, unseen_limit)
     }
   }
 

@@ -4,10 +4,11 @@ must only panic explicitly
 
 import ./card { Problem, is_in_range, to_minute }
 import ./ceilings { Span }
+import ./chains { absent }
 import ./columns { Columns, Sheet }
 import ./line { Line }
 import ./memory { Minute, Strength, certain, day }
-import ./planner { Planner, session_of }
+import ./planner { Planner }
 import ./prompts { Prompts }
 import ./session { Budget, Review }
 import ./showings
@@ -28,6 +29,10 @@ pub data Day {
   learning_time: Duration = 0s,  // How long those first showings take, on top of `review_time`.
 }
 
+pub spec fn Day.is_within(self, budget: Duration, limit: Int) -> Bool {
+  0s <= @learning_time and @review_time + @learning_time <= budget and @introduced <= limit
+}
+
 const most_shortlist_days = 10
 
 // How many days a shortlist is made to last. With more, it's longer and slower to score each day.
@@ -39,8 +44,11 @@ fn shortlist_days(deck_size: Size, budget: Budget) -> Size {
 // A copy of the whole deck, which a forecast only needs once it has introduced a card. Until then
 // it borrows all but the two columns that reviews change, and it goes on keeping those apart.
 type Grown { prompts: Prompts, memories: Columns, line: Line } where prompts.size() == memories.size
+  claim @prompts.size() + @line.size() <= absent
 
 fn Grown.learn(edit self, introduced: [Review], now: Minute) {
+  claim @memories.size >= old @memories.size
+
   for showing in introduced {
     _ = showings.answer_first(edit @line, edit @prompts, edit @memories, showing.prompt, :good, now)
   }
@@ -56,11 +64,12 @@ pub fn play_out(
   limit: Size,
 ) -> List<Day> fails Problem {
   require given_prompts.size() == given_memories.size
+  proved require given_prompts.size() + given_line.size() <= absent
 
   claim succeeds == (is_in_range(now) and is_in_range(now + 24h * max(days - 1, 0)))
   claim if succeeds {
     result.size == days and every number, ahead in result {
-      ahead.start == now + 24h * number and ahead.review_time <= budget
+      ahead.start == now + 24h * number and ahead.is_within(budget, limit)
     }
   }
 
@@ -114,7 +123,11 @@ pub fn play_out(
 
       var learning_time = 0s
       if min(limit, line.size()) > 0 {
-        var planned = session_of(planner.reviews(prompts), budget)
+        var planned = planner.session(
+          prompts,
+          budget,
+          proof_only(planner.shortlist.menu(minute, planner.budget_ms)),
+        )
         review_time = planned.time
         showings.introduce(
           edit planned,

@@ -144,6 +144,13 @@ pub proof fn strength_never_hurts(weaker: Strength, stronger: Strength, elapsed:
   claim curve(weaker, elapsed) <= curve(stronger, elapsed)
 }
 
+pub proof fn better_first_answer_never_hurts() {
+  claim first_strength(:forgot)
+    <= first_strength(:hard)
+    <= first_strength(:good)
+    <= first_strength(:easy)
+}
+
 pub proof fn better_answer_never_hurts(memory: Memory, now: Minute) {
   claim memory.strength_after(:forgot, now) <= memory.strength_after(:hard, now)
   claim memory.strength_after(:hard, now) <= memory.strength_after(:good, now)

@@ -50,19 +50,21 @@ pub fn plan(
   }
 
   list = planner.shortlist
-  reviews = planner.reviews(prompts)
+  planned = planner.session(prompts, budget, proof_only(list.menu(now, planner.budget_ms)))
   proof shortlist_makes_a_menu(request, prompts, deck, now, list, planner.budget_ms)
   proof sessions_agree(
     list.menu(now, planner.budget_ms),
     planner.chosen,
     request,
-    reviews,
+    planned.reviews,
     list.positions,
   )
-  session_of(reviews, budget)
+  planned
 }
 
-pub fn session_of(reviews: [Review], budget: Budget) -> Session {
+fn session_of(reviews: [Review], budget: Budget) -> Session {
+  proved require all_fit(reviews, budget)
+
   claim result.reviews == reviews and result.budget == budget
 
   var planned = session.empty(budget, reviews.size)
@@ -76,7 +78,8 @@ pub fn session_of(reviews: [Review], budget: Budget) -> Session {
 }
 
 spec fn is_in_deck(review: Review, prompts: Prompts, deck: Sheet) -> Bool {
-  prompts.position(review.prompt) is some(at)
+  not review.is_first_showing
+    and prompts.position(review.prompt) is some(at)
     and at < deck.size()
     and deck.get(at).answer_time() == review.answer_time
 }
@@ -118,7 +121,7 @@ pub spec fn Planner.has_bits_for(self, pair_numbers: [u32]) -> Bool {
 }
 
 pub fn Planner.new(pair_count: Size, budget: Budget) -> Planner {
-  claim 1ms * result.budget_ms <= budget and budget.micros() - 1000 * result.budget_ms < 1000
+  claim 1ms * result.budget_ms <= budget and 0 <= budget.micros() - 1000 * result.budget_ms < 1000
   claim result.shown.size * 64 >= pair_count
 
   Planner { budget_ms: budget.ms(), shown: List.filled(pair_count.ceil_div(64), u64(0)) }
@@ -278,11 +281,28 @@ inline fn try_to_show(edit shown: [u64], pair: u32) -> Bool {
   true
 }
 
-// The latest session's reviews. The prompts are scattered, so they're fetched in a short loop that
-// can wait for many at once.
-pub fn Planner.reviews(self, prompts: Prompts) -> List<Review> {
+// The latest session, with its cards' prompts.
+pub fn Planner.session(self, prompts: Prompts, budget: Budget, menu: ProofOnly<Menu>) -> Session {
+  proved require describes(menu, @shortlist),
+    menu.budget_ms == @budget_ms,
+    1000 * @budget_ms <= budget.micros()
+  proved require menu.is_best_first(@chosen), @left_ms == menu.left_ms(@chosen)
+  proved require @shortlist.has_pairs_of(prompts.pair_numbers)
+
+  claim never panics
+  claim result.budget == budget and result.time == 1ms * (@budget_ms - @left_ms)
+  claim result.reviews.size == @chosen.size and every k, index in @chosen {
+    index < @shortlist.positions.size
+      and result.reviews[k].prompt == prompts.prompt_at(@shortlist.positions[index])
+      and result.reviews[k].answer_time == @shortlist.cards.get(index).answer_time()
+      and not result.reviews[k].is_first_showing
+  }
+
+  proof menus.picks_are_offered(menu, @chosen)
+
+  // The prompts are scattered, so they're fetched in a short loop that can wait for many at once.
   list = @shortlist
-  @chosen.map(index => {
+  reviews = @chosen.map(index => {
     if index >= list.positions.size or list.positions[index] >= prompts.size() {
       panic("a chosen card is one of the deck's")
     }
@@ -292,6 +312,10 @@ pub fn Planner.reviews(self, prompts: Prompts) -> List<Review> {
       answer_time: list.cards.get(index).answer_time(),
     }
   })
+
+  proof pairs_go_by_id(prompts)
+  proof picks_fit(menu, @chosen, reviews, budget)
+  session_of(reviews, budget)
 }
 
 // Answers the latest session's reviews in order, with `:forgot` or `:good`. It updates the

@@ -116,6 +116,18 @@ fn remove_pair(edit pairs: Pairs, edit numbers: [u32], number: u32) {
   }
 }
 
+// So there's room for another pair whenever there's room for another prompt.
+pub proof fn pairs_are_no_more_than_prompts(prompts: Prompts) {
+  claim prompts.pair_count() <= prompts.size()
+
+  pigeonhole_in_range(
+    prompts.pairs.entries,
+    pair => Int(min(pair.positions[0], pair.positions[1])),
+    0,
+    prompts.size(),
+  )
+}
+
 pub proof fn pairs_go_by_id(prompts: Prompts) {
   claim every a, one in prompts.pair_numbers {
     every b, other in prompts.pair_numbers {

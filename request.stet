@@ -1,6 +1,6 @@
 // What a learner is owed when she asks for a session, in terms of her cards. Only claims use this.
 
-import ./card { Card }
+import ./card { Card, UnseenCard }
 import ./planner { Pool }
 import ./session { Review }
 
@@ -35,6 +35,7 @@ pub spec fn Request.is_review_of(self, review: Review, at: Int) -> Bool {
   0 <= at < @cards.size
     and review.prompt == @cards[at].prompt()
     and review.answer_time == @cards[at].answer_time
+    and not review.is_first_showing
 }
 
 pub spec fn Request.is_best_next(self, reviews: [Review], at: Int) -> Bool {
@@ -66,6 +67,34 @@ pub spec fn Request.is_in_order(self, reviews: [Review]) -> Bool {
   }
 }
 
+// These reviews have neither direction of a due card that's no longer than the whole budget.
+pub spec fn Request.is_behind(self, reviews: [Review]) -> Bool {
+  any card in @cards {
+    card.is_due(@now)
+      and card.answer_time <= @budget
+      and not reviews.any(review => review.prompt.id == card.id)
+  }
+}
+
+// The reviews, and then each card of the line that fits and whose other direction isn't there yet.
+pub spec fn with_showings(
+  reviews: [Review],
+  line: [UnseenCard],
+  budget: Duration,
+  limit: Int,
+) -> [Review] {
+  last = line.last() else return reviews
+  before = with_showings(reviews, line[..line.size - 1], budget, limit)
+  is_shown = before.size - reviews.size < limit
+    and last.learning_time > 0s
+    and before.sum(review => review.answer_time.micros()) + last.learning_time.micros()
+      <= budget.micros()
+    and not before.any(review => review.prompt.id == last.id)
+  if not is_shown { return before }
+  before
+    + [Review { prompt: last.prompt(), answer_time: last.learning_time, is_first_showing: true }]
+}
+
 pub spec fn Request.has_no_repeats(self) -> Bool {
   every a, one in @cards {
     every b, other in @cards { a == b or one.prompt() != other.prompt() }
@@ -77,4 +106,68 @@ pub proof fn best_first_is_in_order(request: Request, reviews: [Review]) {
   require request.has_no_repeats(), request.is_best_first(reviews)
 
   claim request.is_in_order(reviews)
+}
+
+// Two lists of reviews that start alike, and both follow the rule, go on alike.
+pub proof fn one_session_is_best(request: Request, a: [Review], b: [Review], count: Int) {
+  require request.is_best_first(a), request.is_full(a), request.is_best_first(b), request.is_full(b)
+  require 0 <= count <= min(a.size, b.size), a[..count] == b[..count]
+
+  claim a == b
+  decreases a.size - count
+
+  if count < min(a.size, b.size) {
+    prove a[count] == b[count]
+    one_session_is_best(request, a, b, count + 1)
+  }
+}
+
+// Once the limit is reached, the rest of the line makes no difference.
+pub proof fn limit_ends_showings(
+  reviews: [Review],
+  line: [UnseenCard],
+  count: Int,
+  budget: Duration,
+  limit: Int,
+) {
+  require 0 <= count <= line.size
+
+  spec so_far = with_showings(reviews, line[..count], budget, limit)
+
+  claim if so_far.size - reviews.size >= limit {
+    with_showings(reviews, line, budget, limit) == so_far
+  }
+
+  if count < line.size {
+    limit_ends_showings(reviews, line[..line.size - 1], count, budget, limit)
+  }
+}
+
+pub proof fn showings_only_follow(
+  reviews: [Review],
+  line: [UnseenCard],
+  budget: Duration,
+  limit: Int,
+) {
+  require every review in reviews { not review.is_first_showing }
+  require limit >= 0
+
+  spec all = with_showings(reviews, line, budget, limit)
+
+  claim all.filter(review => not review.is_first_showing) == reviews
+  claim all.count(review => review.is_first_showing) == all.size - reviews.size
+    and all.size - reviews.size <= limit
+  claim every review in all {
+    if review.is_first_showing {
+      any card in line {
+        review.prompt == card.prompt() and review.answer_time == card.learning_time
+      }
+    } else {
+      reviews.has(review)
+    }
+  }
+
+  if line.size > 0 {
+    showings_only_follow(reviews, line[..line.size - 1], budget, limit)
+  }
 }

@@ -37,6 +37,10 @@ pub fn empty(budget: Budget, room: Size) -> Session {
 
 pub fn Session.time_left(self) -> Duration { @budget - @time }
 
+pub spec fn Session.studied(self) -> [Review] {
+  @reviews.filter(review => not review.is_first_showing)
+}
+
 pub fn has_card(session: Session, id: Int) -> Bool { session.ids.has(id) }
 
 // Adds the review, unless there's no time for it or the session already has its card.

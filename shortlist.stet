@@ -56,6 +56,11 @@ pub spec fn Shortlist.is_from(self, deck: Sheet, pair_numbers: [u32]) -> Bool {
   are_copies(@cards, @pairs, @positions, deck, pair_numbers)
 }
 
+// This much stays true as the cards are reviewed.
+pub spec fn Shortlist.has_pairs_of(self, pair_numbers: [u32]) -> Bool {
+  every i, at in @positions { pair_numbers.get(at) == @pairs[i] }
+}
+
 spec fn are_copies(
   cards: Columns,
   pairs: [u32],

@@ -4,16 +4,20 @@
 must only panic explicitly
 
 import ./card { Prompt, Waiting }
+import ./chains { absent }
 import ./columns { Columns, Sheet }
-import ./line { Line }
+import ./line { Line, cards_in }
 import ./memory { Answer, Memory, Minute }
-import ./prompts { Prompts }
+import ./prompts { Prompts, pairs_are_no_more_than_prompts }
+import ./request { limit_ends_showings, with_showings }
 import ./session { Review, Session }
 
 // Whether the session has neither direction of a due card that's no longer than its whole budget.
 // This reads the whole deck, since such a card may be on no shortlist.
 fn is_behind(planned: Session, prompts: Prompts, deck: Sheet, now: Minute) -> Bool {
   require prompts.size() == deck.size()
+
+  claim result == leaves_behind(planned.reviews, planned.budget, prompts, deck, now)
 
   for at in 0..deck.size() {
     card = deck.get(at)
@@ -27,6 +31,20 @@ fn is_behind(planned: Session, prompts: Prompts, deck: Sheet, now: Minute) -> Bo
   false
 }
 
+pub spec fn leaves_behind(
+  reviews: [Review],
+  budget: Duration,
+  prompts: Prompts,
+  deck: Sheet,
+  now: Minute,
+) -> Bool {
+  any at in 0..min(deck.size(), prompts.size()) {
+    deck.get(at).is_due(now)
+      and deck.get(at).answer_time() <= budget
+      and not reviews.any(review => review.prompt.id == prompts.prompt_at(at).id)
+  }
+}
+
 // Offers the line's cards to the session in order, until it has taken `limit`.
 pub fn introduce(
   edit planned: Session,
@@ -38,11 +56,42 @@ pub fn introduce(
 ) {
   require prompts.size() == deck.size()
 
-  if min(limit, line.size()) == 0 or is_behind(planned, prompts, deck, now) { return }
+  spec reviews = old planned.reviews
 
-  reviews = planned.reviews.size
-  for slot in line.slots {
-    if planned.reviews.size - reviews == limit { break }
+  claim never panics
+  claim planned.budget == old planned.budget and planned.time >= old planned.time
+  claim reviews.size <= planned.reviews.size <= reviews.size + limit
+  claim planned.reviews
+    == if leaves_behind(reviews, planned.budget, prompts, deck, now) {
+      reviews
+    } else {
+      with_showings(reviews, cards_in(line.slots), planned.budget, limit)
+    }
+
+  end = planned.reviews.size + limit
+  if min(limit, line.size()) == 0 or is_behind(planned, prompts, deck, now) {
+    proof limit_ends_showings(reviews, cards_in(line.slots), 0, planned.budget, limit)
+    return
+  }
+
+  for at, slot in line.slots {
+    invariant planned.budget == old planned.budget and planned.time >= old planned.time
+    invariant reviews.size <= planned.reviews.size <= end
+    invariant planned.reviews
+      == with_showings(reviews, cards_in(line.slots[..at]), planned.budget, limit)
+
+    if planned.reviews.size == end {
+      prove cards_in(line.slots) == cards_in(line.slots[..at]) + cards_in(line.slots[at..])
+      proof limit_ends_showings(
+        reviews,
+        cards_in(line.slots),
+        cards_in(line.slots[..at]).size,
+        planned.budget,
+        limit,
+      )
+      break
+    }
+
     if slot is some(card) { session.offer(edit planned, first_showing(card)) }
   }
 }
@@ -61,7 +110,16 @@ pub fn answer_first(
   now: Minute,
 ) -> Memory? {
   require prompts.size() == memories.size
+  proved require prompts.size() + line.size() <= absent
 
+  claim never panics
+  claim prompts.size() == memories.size and memories.size >= old memories.size
+  claim prompts.size() + line.size() <= absent
+  claim every other: Prompt {
+    other == prompt or prompts.position(other) == (old prompts).position(other)
+  }
+
+  proof pairs_are_no_more_than_prompts(prompts)
   state = (try line.remove(prompt)).answered(answer, now)
   memories.put(prompts.position_or_add(prompt), state)
   state

@@ -63,3 +63,51 @@ proof fn nothing_is_shown(shown: [u64]) {
 
   claim every pair: u32 { not is_shown(shown, pair) }
 }
+
+// A session would turn none of these away.
+spec fn all_fit(reviews: [Review], budget: Budget) -> Bool {
+  every count, review in reviews {
+    reviews[..count].sum(other => other.answer_time.micros()) + review.answer_time.micros()
+        <= budget.micros()
+      and not reviews[..count].any(other => other.prompt.id == review.prompt.id)
+  }
+}
+
+spec fn take_as_long(menu: Menu, picks: [u32], reviews: [Review]) -> Bool {
+  reviews.size == picks.size and every k, pick in picks {
+    reviews[k].answer_time.micros() == 1000 * menu.offer(pick).ms
+  }
+}
+
+proof fn picks_add_up(menu: Menu, picks: [u32], reviews: [Review]) {
+  require take_as_long(menu, picks, reviews)
+
+  claim reviews.sum(review => review.answer_time.micros())
+    == 1000 * (menu.budget_ms - menu.left_ms(picks))
+}
+
+proof fn picks_fit(menu: Menu, picks: [u32], reviews: [Review], budget: Budget) {
+  require menu.is_best_first(picks),
+    take_as_long(menu, picks, reviews),
+    1000 * menu.budget_ms <= budget.micros()
+  require every j, a in picks {
+    every k, b in picks {
+      if reviews[j].prompt.id == reviews[k].prompt.id { menu.offer(a).pair == menu.offer(b).pair }
+    }
+  }
+
+  claim all_fit(reviews, budget)
+  claim reviews.sum(review => review.answer_time.micros())
+    == 1000 * (menu.budget_ms - menu.left_ms(picks))
+
+  picks_add_up(menu, picks, reviews)
+  unfold menu.is_best_first(picks)
+  prove every count, review in reviews {
+    reviews[..count].sum(other => other.answer_time.micros()) + review.answer_time.micros()
+        <= budget.micros()
+      and not reviews[..count].any(other => other.prompt.id == review.prompt.id)
+  } by {
+    picks_add_up(menu, picks[..count], reviews[..count])
+    unfold menu.is_best_next(picks[..count], picks[count])
+  }
+}
