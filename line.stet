@@ -97,6 +97,7 @@ fn Line.close_gaps(edit self) {
   self = packed
 }
 
+// Refilling or emptying a prompt's slot replaces or removes its card, and moves no other.
 proof fn changing_a_slot(before: [Waiting?], after: [Waiting?], prompt: Prompt, now: Waiting?) {
   require after.size == before.size, now is none or now?.prompt == prompt
   require every at, slot in before {

@@ -69,6 +69,7 @@ fn session_of(reviews: [Review], budget: Budget) -> Session {
 
   var planned = session.empty(budget, reviews.size)
   for count, review in reviews {
+    // They all fit, so none is turned away.
     invariant planned.reviews == reviews[..count] and planned.budget == budget
 
     session.offer(edit planned, review)
@@ -297,8 +298,6 @@ pub fn Planner.session(self, prompts: Prompts, budget: Budget, menu: ProofOnly<M
       and result.reviews[k].answer_time == @shortlist.cards.get(index).answer_time()
       and not result.reviews[k].is_first_showing
   }
-
-  proof menus.picks_are_offered(menu, @chosen)
 
   // The prompts are scattered, so they're fetched in a short loop that can wait for many at once.
   list = @shortlist

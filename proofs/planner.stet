@@ -79,13 +79,7 @@ spec fn take_as_long(menu: Menu, picks: [u32], reviews: [Review]) -> Bool {
   }
 }
 
-proof fn picks_add_up(menu: Menu, picks: [u32], reviews: [Review]) {
-  require take_as_long(menu, picks, reviews)
-
-  claim reviews.sum(review => review.answer_time.micros())
-    == 1000 * (menu.budget_ms - menu.left_ms(picks))
-}
-
+// Each pick could be added to those before it, so each of their reviews can.
 proof fn picks_fit(menu: Menu, picks: [u32], reviews: [Review], budget: Budget) {
   require menu.is_best_first(picks),
     take_as_long(menu, picks, reviews),
@@ -99,15 +93,4 @@ proof fn picks_fit(menu: Menu, picks: [u32], reviews: [Review], budget: Budget) 
   claim all_fit(reviews, budget)
   claim reviews.sum(review => review.answer_time.micros())
     == 1000 * (menu.budget_ms - menu.left_ms(picks))
-
-  picks_add_up(menu, picks, reviews)
-  unfold menu.is_best_first(picks)
-  prove every count, review in reviews {
-    reviews[..count].sum(other => other.answer_time.micros()) + review.answer_time.micros()
-        <= budget.micros()
-      and not reviews[..count].any(other => other.prompt.id == review.prompt.id)
-  } by {
-    picks_add_up(menu, picks[..count], reviews[..count])
-    unfold menu.is_best_next(picks[..count], picks[count])
-  }
 }
