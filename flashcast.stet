@@ -156,8 +156,21 @@ pub fn Deck.put(edit self, given: Card) fails Problem {
   claim terminates
 
   state = to_memory(given)
-  if @line.size() > 0 and @line.remove(given.prompt()) is none { check_room(@size(), @line.size()) }
+  if @line.size() > 0 { @make_way(given.prompt()) }
   @memories.put(@prompts.position_or_add(given.prompt()), state)
+
+  // Only this card has become a studied one, and it has left the line.
+  prove every other: Prompt {
+    other == given.prompt() or @prompts.position(other) == (old @prompts).position(other)
+  }
+
+  prove @line.get(given.prompt()) is none
+}
+
+// Takes a card out of the line, or else checks that there's room beside those in it.
+// `simd` keeps this out of the code of `put`, which is then faster.
+simd fn Deck.make_way(edit self, prompt: Prompt) {
+  if @line.remove(prompt) is none { check_room(@size(), @line.size()) }
 }
 
 // Removes one direction of a card, studied or unseen, and returns false if the deck didn't have it.
