@@ -1,5 +1,5 @@
 # flashcast
-A package that estimates the chance of recalling every flashcard today, and fills a limited study session with the reviews that should help most. It also updates strengths from the answers, and forecasts the coming workload. It reads no clock and saves nothing: your app passes the time, and keeps the cards.
+A package that estimates the chance of recalling every flashcard today, and fills a limited study session with the reviews that should help most. It also paces unseen cards, updates strengths from the answers, and forecasts the coming workload. It reads no clock and saves nothing: your app passes the time, and keeps the cards.
 
 Add it to a project with `stet add PATH/TO/THIS/FOLDER study/flashcast`.
 
@@ -32,21 +32,61 @@ For a longer example, build the demo with `stet build demo/main.stet -o tmp/demo
 
 | Call | What it does |
 |-|-|
-| `put(card)` | Adds a card, or replaces the one with that id and direction. |
-| `get(prompt)`, `remove(prompt)`, `cards()`, `size()` | A `Prompt` is an id and a direction. |
+| `put(card)` | Adds a studied card, or replaces the studied or unseen one with that id and direction. |
+| `add_unseen(card)`, `unseen_cards()` | Adds an `UnseenCard` to the line, and lists the line in order. |
+| `get(prompt)`, `remove(prompt)`, `cards()`, `size()` | A `Prompt` is an id and a direction. `remove` works on unseen cards too, but the others, like `estimates`, only cover studied ones. |
 | `estimates(now)` | Returns every card's recall and score by SIMD, in the order of `cards()`. `plain_estimates` does the same without SIMD, and `card.recall(now)` does one card's recall. |
-| `plan(now, budget)` | Returns a session of due cards. Add `:all_cards` to draw on those that aren't due yet too. |
+| `plan(now, budget)` | Returns a session of due cards. Add `:all_cards` to draw on those that aren't due yet too, and an `unseen_limit` to introduce unseen ones. |
 | `record(prompt, answer, time)` | Takes `:forgot`, `:hard`, `:good` or `:easy`, and returns the card with its new strength and last review. |
-| `forecast(now, days, daily_budget)` | For each day, says how many cards will be due, reviewed and remembered, and how long they'll take. |
+| `forecast(now, days, daily_budget)` | For each day, says how many cards will be due, reviewed and remembered, and how long they'll take. It takes an `unseen_limit` too. |
 
-A difficulty is from 1 (easiest) to 10, a strength from a minute to 100 years, an answering time above 0 and up to an hour, and a time from 1970 to early 4011. These keep the arithmetic in 32-bit lanes. Strengths and times are first rounded down to a minute. Anything else fails with a `Problem`, as does a negative budget, or an answer that's for an unknown card or older than its last review.
+A difficulty is from 1 (easiest) to 10, a strength from a minute to 100 years, an answering or learning time above 0 and up to an hour, and a time from 1970 to early 4011. These keep the arithmetic in 32-bit lanes. Strengths and times are first rounded down to a minute. Anything else fails with a `Problem`, as does a negative budget, an unseen card that's already studied, or an answer that's for an unknown card or older than its last review.
+
+## Starting a course
+Add the course's cards in the order that she should meet them, and say how many each session may introduce. Without an `unseen_limit`, none is.
+
+```stet
+import study/flashcast { Deck, UnseenCard }
+
+fn main() {
+  now = Clock.now()
+  var deck = Deck.new()
+  for id in 0..3000 {
+    deck.add_unseen(UnseenCard {
+      id,
+      direction: :forward,
+      difficulty: 5,
+      answer_time: 5s,
+      learning_time: 20s,  // How long its first showing takes.
+    })
+  }
+
+  for review in deck.plan(now, 20m, unseen_limit: 15).reviews {
+    if review.is_first_showing { Console.print("card {review.prompt.id} is new") }
+    _ = deck.record(review.prompt, :good, now)  // Save this card. It's a studied one now.
+  }
+
+  Console.print("{deck.unseen_cards().size} to go")  // Save these too, in this order.
+
+  for day in deck.forecast(now + 24h, 30, 20m, unseen_limit: 15) {
+    Console.print("{day.introduced} of {day.unseen} unseen cards, for {day.learning_time}")
+  }
+}
+```
+- **Reviews come first,** and are the same as with no unseen cards. If they leave out both directions of a due card that's no longer than the whole budget, she's *behind*, and nothing is introduced.
+- **Otherwise first showings follow them** in `reviews`, in line order. Each has `is_first_showing` set, and its learning time as its `answer_time`. A card that doesn't fit, or whose other direction is in the session, keeps its place and uses none of the limit.
+- **The limit is for one session.** Planning changes nothing, and the deck doesn't count what was introduced. For a daily limit over several sessions, pass what's left of it.
+- **A card leaves the line** when it's answered, put or removed. Adding one that's still waiting replaces its details, and keeps its place.
+- **To load a deck,** `put` the studied cards and `add_unseen` the others in their saved order. A card that has been studied since is refused with `:already_studied`, so adding a course again can't wipe out her progress.
+- **A forecast's day** has `unseen`, counted before its session, `introduced` and `learning_time`. Its other numbers only cover studied cards, so the whole session takes `review_time + learning_time`.
 
 ## The model
 - **Recall** is `9s / (9s + t)`, at a time t after the last review. The strength s is how long it takes to fall to 90%, and then the card is *due*. A chance is a whole number out of `certain`, which is 65,536.
 - **A good answer** multiplies s by `1 + (26 - 2 × difficulty) × (1 - recall)`. A hard one gains half as much, and an easy one half as much again. Forgetting leaves a quarter of s, but at most a week. Any answer leaves at least 12 hours.
+- **A first answer** sets s to 12 hours for `:forgot`, 1 day for `:hard`, 2 days for `:good` and 5 days for `:easy`.
 - **The score** is how much a review now is expected to raise recall 30 days from now, for each minute of answering.
 - **A session** takes cards from the highest score down. It skips any that no longer fits, or whose other direction it has.
-- **The forecast** plays out a session every 24 hours, in which the learner forgets as many cards as the curve expects, and answers `:good` to the rest.
+- **The forecast** plays out a session every 24 hours, in which the learner forgets as many cards as the curve expects, and answers `:good` to the rest, and to each card that's introduced.
 
 ## Speed
 These are for a million cards, on one core of an AMD EPYC. To time your own machine, build with `stet build bench/main.stet -o tmp/bench`, and run `tmp/bench`.
@@ -62,16 +102,21 @@ bench/morning.stet serves 1,000 learners in turn, with 24 million cards in all. 
 
 A session doesn't score the whole deck. One cheap pass finds a ceiling on each card's score (ceilings.stet), and only the cards with the highest ceilings are copied to a shortlist and scored exactly. A forecast uses each shortlist for several days. If a card that was left out could have made a difference, the shortlist is made again, longer, so the answers are those of sorting every card.
 
+Adding 100,000 unseen cards and answering each in order takes about 30 ms.
+
 Some inputs are slower:
+- With an `unseen_limit`, a session or a forecast's day may read the whole deck to see if she's behind, and the whole line for a card that fits. Each takes a few milliseconds for a million cards. A forecast that introduces cards also copies the deck, and makes a shortlist each day, so it can take ten times as long.
 - `put` takes about twice as long if a card's two directions don't come one after the other.
 - The shortlist has most of the deck if most cards have the same score, or if a session's last seconds can only go to a card with a low one. A session then takes about five times as long as usual, and a forecast up to ten times, with about 50 more bytes a card.
 
 ## What's proved
 **Sessions from `plan`**
-- Every review is of one of the deck's cards, and is charged that card's answering time. Those times add up to no more than the budget.
-- No session has two reviews of one card, in the same direction or in both.
+- Every review is of one of the deck's studied cards, and is charged that card's answering time. Every first showing is of an unseen card, and is charged its learning time. Together those times add up to no more than the budget.
+- No session shows a card twice, in the same direction or in both, counting first showings too.
 - Each review is of the card with the highest score that still fits and isn't in the session in either direction, with ties going to the earlier one in `cards()`. So the reviews are in order of score. They're all due, unless you ask for `:all_cards`.
-- No due card that fits in the time left is left out, unless the session has its other direction. With `:all_cards`, nor is any card whose score is above 0.
+- No due card that fits in the time that the reviews leave is left out, unless the session has its other direction. With `:all_cards`, nor is any card whose score is above 0.
+- The reviews are the same whatever is in the line, and whatever the limit.
+- There's no first showing while she's behind. Otherwise they follow the reviews, and are just the cards of `unseen_cards()`, in order, that still fit and whose other direction isn't in the session, up to the limit.
 - Planning is refused only for a negative budget or a time that's out of range.
 
 request.stet says this in terms of `cards()` and `plain_estimates`. The proof covers the whole fast path, including that no score is above a session's ceiling, and that every due card scores above 0.
@@ -79,28 +124,32 @@ request.stet says this in terms of `cards()` and `plain_estimates`. The proof co
 **Recall and scores**
 - `estimates`, which uses SIMD, gives exactly the numbers that `plain_estimates` does, for any time that's in range.
 - Its recall is that of `card.recall`, and neither ever rises as time passes.
-- Remembering a card never weakens it, and a better answer never leaves it weaker than a worse one would.
+- Remembering a card never weakens it, and a better answer never leaves it weaker than a worse one would, even if it's the first.
 
 **The deck**
 - `put` accepts just the cards that are within the limits above, and `get` then returns that card, rounded. A card that the deck returns loses nothing by being rounded again.
-- `record` accepts an answer just if the deck has the card, and the time is in range and isn't before its last review. It changes only that card's strength and last review, and `get` then returns the updated card.
+- `add_unseen` accepts just the cards that are within the limits and aren't studied, and changes no studied card. The card, rounded, goes to the back of the line, or keeps its place if it was waiting.
+- No card is both studied and unseen.
+- `record` accepts an answer just if the deck has the card, and the time is in range and isn't before any last review. It changes only a studied card's strength and last review. An unseen card becomes the last studied one, with its difficulty, its answering time and the first strength above. `get` then returns the updated card.
 - After `remove`, the deck doesn't have the card, and the result says whether it did.
-- All three leave every other card alone, and change nothing if they're refused. `cards()` has just the cards that `get` finds.
-- `cards()` is in the order that they were added, except that `remove` moves the last card into the gap.
+- `put`, `record` and `remove` take their card out of the line, and the rest keep their order.
+- All four leave every other card alone, and change nothing if they're refused. `cards()` has just the cards that `get` finds.
+- `cards()` is in the order that they were put or first answered, except that `remove` moves the last card into the gap.
 
 **Forecasts**
-- A forecast is refused only for a negative budget or a day that's out of range. It has the days that you asked for, 24 hours apart, and no day's `review_time` is over the budget.
+- A forecast is refused only for a negative budget or a day that's out of range. It has the days that you asked for, 24 hours apart, and no day's `review_time` and `learning_time` add up to more than the budget, nor is `introduced` over the limit.
 - A card that's left off a shortlist scores below the shortlist's cutoff at every time in the days that it's made for. How a forecast then uses the shortlist is only tested.
 
 **No panics or hangs**
-- `get`, `put`, `record`, `remove`, `estimates`, `plan` and `forecast` always finish without a panic, unless memory runs out, or `put` is called on a deck that already has 2^32 - 1 cards.
+- `get`, `put`, `add_unseen`, `unseen_cards`, `record`, `remove`, `estimates`, `plan` and `forecast` always finish without a panic, unless memory runs out, or `put` or `add_unseen` is called on a deck that already has 2^32 - 1 cards, studied and unseen together.
 
 **Where the proofs stop**
 - They take the formulas in memory.stet as the meaning of recall, strength and score.
 - They're about the source code, and rely on the claims of Stet's own libraries, such as its sort. test/million.sh checks the built code on a million cards, with real vector instructions.
 
 ## What's only tested
-- **That a forecast's numbers are exactly those of playing out each day.** They're compared with tests/plain.stet, which sorts the whole deck, on generated decks and on a million cards. That includes totals.stet's bounds on the sum of many cards' recall, which rest on a margin that isn't proved.
+- **That a forecast's numbers are exactly those of playing out each day.** They're compared with tests/plain.stet, which sorts the whole deck, on generated decks and on a million cards. That includes which cards a day introduces, that none is while she's behind or beside its other direction, and how they're reviewed later. It also includes totals.stet's bounds on the sum of many cards' recall, which rest on a margin that isn't proved.
+- That the line's empty slots don't pile up, and how long a long line takes.
 - That the hash table grows, and that ids which collide don't make its chains long.
 - Which `Problem` a refused call fails with.
 - That the fixed-point benefit is within half a percentage point of the real-valued one.
