@@ -1,14 +1,15 @@
 # Notes
 
 ## Open questions
-None.
+- The ticket for stars doesn't say what happens when they take longer than her time, or name one card twice or in both directions. Rules 1 and 2 outrank it, so such a star is passed over, with no refusal. Should the app be told which were?
+- A star on a direction that isn't due keeps the due direction out of that session, by rule 2. That doesn't put her behind, so she may still get unseen cards. Should it?
 
 ## Rules that must always hold
 1. A session never takes longer, by my usual answering times and the learning times of its first showings, than the time I said I have. Nor does a day of a forecast.
 2. A session never shows me a card twice, in the same direction or in both, counting first showings too. Nor does a day of a forecast.
 3. My chance of recalling a card never rises while I leave it alone.
 4. The SIMD scores are exactly those of the plain fixed-point version.
-5. A session starts with the reviews that help most per minute, and leaves out no due card that it had time for, unless it has that card's other direction.
+5. After my starred cards, a session goes on with the reviews that help most per minute, and leaves out no due card that it still had time for, unless it has that card's other direction.
 6. Remembering a card never weakens it, and a better answer never leaves it weaker than a worse one would.
 7. An answer changes only the card that I answered, and a refused call changes nothing.
 8. A session only shows me cards that are in my deck. It counts a studied card at its answering time, and an unseen one at its learning time.
@@ -17,22 +18,26 @@ None.
 11. No session or forecast day introduces more unseen cards than my limit.
 12. A card is either unseen or studied, never both, and adding an unseen card never wipes out my progress.
 13. Unseen cards wait in the order that they were added. However one leaves the line, the rest keep their order.
+14. The starred reviews in my session come before everything else, in the order that I gave.
+15. Starring a card changes nothing in my deck, and with no stars my session is chosen by the other rules alone.
 
 ## Other rules
 - Recall follows the power curve in README.md. The constants that change a strength after an answer were chosen by hand, and aren't fitted to real learners.
 - "Help most" is the rise in the chance of recalling a card 30 days from now, for each minute of answering. Cards are taken greedily in that order, so a session isn't always the best possible packing of its time: a 5 s card can shut out a 12 s card that would help nearly twice as much.
-- Spare time only goes to studied cards that aren't due if the app asks for them.
+- A studied card that isn't due is only in a session if it's starred, or the app asks for such cards.
 - A second `:forgot` weakens a card again, even in the same minute: a 10-day card goes to 60 hours, and then to 15. So does an answer that's sent twice.
-- A card's two directions don't take turns. The higher score wins, even if that leaves the other out for months.
-- A card whose last review is in the future counts as just reviewed, so it's in no session. It refuses answers until then, unless the app corrects it with `put`.
+- A card's two directions don't take turns. Unless one is starred, the higher score wins, even if that leaves the other out for months.
+- A card whose last review is in the future is scored as just reviewed, and is in no session, even with a star. It refuses answers until then, unless the app corrects it with `put`.
 - Times and strengths are rounded down to a minute. Answering and learning times are rounded up to a millisecond.
 - An answer changes neither the card's difficulty nor its usual answering time. Those are the app's to set.
 - No answer takes a strength above 100 years.
 - A card that's answered in under a second is scored as if it took a second, but a session charges its real time.
 - Of two cards with the same score, the one that's earlier in the deck goes first. Removing a studied card moves the last one into its place.
-- With `:all_cards`, a card that isn't due competes on its score like any other, and is left out if that's 0.
+- With `:all_cards`, an unstarred card that isn't due competes on its score like any other, and is left out if that's 0.
 - Each direction counts as a card in `size()`, in a forecast and against the limit on unseen cards. Answering one direction doesn't change the other, which may be in the very next session.
-- A learner is behind if a session's reviews leave out both directions of a due card that's no longer than the whole budget.
+- A learner is behind if a session's reviews leave out both directions of a due card that's no longer than the whole budget. Starred reviews count among them, so stars that crowd out a due card put her behind.
+- A star is passed over if its card doesn't fit what's left, or an earlier star has put it in the session in either direction. Later stars still get their turn.
+- A star that's ignored or passed over uses no time, and doesn't keep out its card's other direction.
 - An unseen card that doesn't fit what's left, or whose other direction is in the session, is passed over. It keeps its place and uses none of the limit, so one that's longer than every budget waits for good.
 - A first answer gives a strength of 12 hours, 1 day, 2 days or 5 days, from `:forgot` to `:easy`, whatever the difficulty. The card needn't have been in a session.
 - Adding an unseen card that's already waiting keeps its place. One that was removed and is added again goes to the back.
