@@ -16,7 +16,7 @@ import ./memory
 import ./pairs
 import ./planner
 import ./prompts { Prompts }
-import ./request as requests { Request, with_showings }
+import ./request as requests { Request, starred_reviews, with_showings }
 import ./session { Budget }
 import ./showings
 import ./vector
@@ -290,15 +290,18 @@ pub proof fn estimated_recall_never_rises(deck: Deck, earlier: Moment, later: Mo
   }
 }
 
-// Fills a session with the reviews that help most per minute. It passes over a card that's too slow
-// for the time that's left, or whose other direction it already has, and carries on with the next.
-// Unless that leaves her behind, up to `unseen_limit` unseen cards follow in the same way.
+// Fills a session with the cards in `stars`, in that order, and then the reviews that help most per
+// minute. It passes over a card that's too slow for the time that's left, or that it already has in
+// either direction, and carries on with the next. Unless that leaves her behind, up to
+// `unseen_limit` unseen cards follow in the same way. A star is ignored unless it's on a studied
+// card whose last review isn't in the future.
 pub fn Deck.plan(
   self,
   now: Moment,
   budget: Duration,
   pool: Pool = :due_cards,
   unseen_limit: Size = 0,
+  stars: [Prompt] = [],
 ) -> Session fails Problem {
   claim never panics
   claim terminates
@@ -318,14 +321,21 @@ pub fn Deck.plan(
     }
   }
 
-  // It takes the best studied card that it can each time, and only stops when it can take no more.
-  // Then come the unseen ones.
+  // The starred cards come first, then the best of the other studied ones, and then the unseen.
   claim if succeeds {
-    asked = Request { cards: @cards(), scores: @plain_estimates(now).score, now, budget, pool }
+    starred = starred_reviews(@cards(), stars, now, budget)
+    asked = Request {
+      cards: @cards(),
+      scores: @plain_estimates(now).score,
+      now,
+      budget,
+      pool,
+      starred,
+    }
+
     reviews = result.studied()
-    asked.is_best_first(reviews)
-      and asked.is_full(reviews)
-      and asked.is_in_order(reviews)
+    asked.is_met_by(reviews)
+      and asked.is_in_order(reviews[starred.size..])
       and result.reviews
         == if asked.is_behind(reviews) {
           reviews
@@ -347,13 +357,28 @@ pub fn Deck.plan(
   }
 
   minute = to_minute(now)
-  limit = to_budget(budget)
+  var planned = @open_session(stars, now, to_budget(budget))
+  spec starred = planned.reviews
   spec scores = vector.plain_estimates(@memories, minute).score
-  spec request = Request { cards: @cards(), scores, now, budget, pool }
-  var planned = planner.plan(@prompts, @memories.sheet(), minute, limit, pool, proof_only(request))
-  proof requests.best_first_is_in_order(request, planned.reviews)
+  spec request = Request { cards: @cards(), scores, now, budget, pool, starred }
+  planner.fill(edit planned, @prompts, @memories.sheet(), minute, pool, proof_only(request))
+  proof requests.best_first_is_in_order(request, planned.reviews[starred.size..])
   proof requests.showings_only_follow(planned.reviews, @unseen_cards(), budget, unseen_limit)
   showings.introduce(edit planned, @line, unseen_limit, @prompts, @memories.sheet(), minute)
+  planned
+}
+
+fn Deck.open_session(self, stars: [Prompt], now: Moment, budget: Budget) -> Session {
+  claim result.budget == budget and result.reviews == starred_reviews(@cards(), stars, now, budget)
+  claim every review in result.reviews { planner.is_in_deck(review, @prompts, @memories.sheet()) }
+
+  var planned = session.empty(budget)
+  for star in stars {
+    if @get(star) is some(found) and found.last_review <= now {
+      session.offer(edit planned, Review { prompt: star, answer_time: found.answer_time })
+    }
+  }
+
   planned
 }
 
@@ -365,25 +390,28 @@ pub proof fn unseen_cards_cost_no_review(
   budget: Duration,
   pool: Pool,
   limit: Size,
+  stars: [Prompt],
 ) {
   require identical(deck.prompts, other.prompts), identical(deck.memories, other.memories)
 
-  claim if deck.plan(now, budget, pool, limit) returns planned
-      and other.plan(now, budget, pool) returns plain {
+  claim if deck.plan(now, budget, pool, limit, stars) returns planned
+      and other.plan(now, budget, pool, 0, stars) returns plain {
     planned.studied() == plain.reviews
   }
 
-  if deck.plan(now, budget, pool, limit) returns planned
-      and other.plan(now, budget, pool) returns plain {
+  if deck.plan(now, budget, pool, limit, stars) returns planned
+      and other.plan(now, budget, pool, 0, stars) returns plain {
     asked = Request {
       cards: deck.cards(),
       scores: deck.plain_estimates(now).score,
       now,
       budget,
       pool,
+      starred: starred_reviews(deck.cards(), stars, now, budget),
     }
 
-    requests.one_session_is_best(asked, planned.studied(), plain.studied(), 0)
+    count = asked.starred.size
+    requests.one_session_is_best(asked, planned.studied()[count..], plain.studied()[count..], 0)
   }
 }
 

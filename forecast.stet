@@ -123,10 +123,11 @@ pub fn play_out(
 
       var learning_time = 0s
       if min(limit, line.size()) > 0 {
-        var planned = planner.session(
+        var planned = session.empty(budget)
+        planner.add_chosen(
+          edit planned,
           prompts,
-          budget,
-          proof_only(planner.shortlist.menu(minute, planner.budget_ms)),
+          proof_only(planner.shortlist.menu(minute, planner.budget_ms, [])),
         )
         review_time = planned.time
         showings.introduce(

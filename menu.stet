@@ -5,7 +5,14 @@ pub spec data Offer { score: Int, ms: Int, pair: Int } where ms >= 0
 
 // The cards that a session is chosen from. Any that aren't listed score less than `floor`, and
 // take at least `quickest_unlisted`. A session is a list of picks, which are indexes into `offers`.
-pub spec data Menu { offers: List<Offer>, budget_ms: Int, floor: Int, quickest_unlisted: u32? }
+// They follow any starred reviews, which have the pairs in `starred` and leave `budget_ms`.
+pub spec data Menu {
+  offers: List<Offer>,
+  starred: List<u32>,
+  budget_ms: Int,
+  floor: Int,
+  quickest_unlisted: u32?,
+}
 
 pub spec fn Menu.offer(self, at: Int) -> Offer {
   if 0 <= at < @offers.size { @offers[at] } else { Offer { score: 0, ms: 0, pair: -1 } }
@@ -14,7 +21,7 @@ pub spec fn Menu.offer(self, at: Int) -> Offer {
 pub spec fn Menu.left_ms(self, picks: [u32]) -> Int { @budget_ms - picks.sum(at => @offer(at).ms) }
 
 pub spec fn Menu.shows(self, picks: [u32], pair: Int) -> Bool {
-  any at in picks { @offer(at).pair == pair }
+  (any star in @starred { star == pair }) or any at in picks { @offer(at).pair == pair }
 }
 
 pub spec fn Menu.could_add(self, picks: [u32], at: Int) -> Bool {

@@ -20,65 +20,79 @@ import ./vector
 // would help them at all.
 pub type Pool = due_cards | all_cards
 
-pub fn plan(
+// Adds the best reviews to a session that has only its starred ones so far.
+pub fn fill(
+  edit planned: Session,
   prompts: Prompts,
   deck: Sheet,
   now: Minute,
-  budget: Budget,
   pool: Pool,
   request: ProofOnly<Request>,
-) -> Session {
+) {
   require prompts.size() == deck.size()
   proved require is_request_for(request, prompts, deck, now)
-  proved require request.budget == budget, request.pool == pool
+  proved require request.budget == planned.budget, request.pool == pool
+  proved require request.starred == planned.reviews
+  proved require every review in planned.reviews { is_in_deck(review, prompts, deck) }
 
-  claim result.budget == budget
-  claim every review in result.reviews { is_in_deck(review, prompts, deck) }
-  claim request.is_best_first(result.reviews) and request.is_full(result.reviews)
+  claim planned.budget == old planned.budget
+  claim every review in planned.reviews { is_in_deck(review, prompts, deck) }
+  claim request.is_met_by(planned.reviews)
 
-  var planner = Planner.new(prompts.pair_count(), budget)
+  starred = pairs_of(planned.reviews, prompts)
+  span = Span { first: now, last: now, is_due_only: pool is :due_cards }
+  var planner = Planner.new(prompts.pair_count(), planned.time_left())
   loop {
     decreases planner.room_to_grow()
 
-    planner.prepare(deck, prompts.pair_numbers, Span {
-      first: now,
-      last: now,
-      is_due_only: pool is :due_cards,
-    })
-
-    if planner.choose(now) { break }
+    planner.prepare(deck, prompts.pair_numbers, span, planned.time)
+    if planner.choose(now, starred) { break }
   }
 
   list = planner.shortlist
-  planned = planner.session(prompts, budget, proof_only(list.menu(now, planner.budget_ms)))
-  proof shortlist_makes_a_menu(request, prompts, deck, now, list, planner.budget_ms)
+  spec menu = list.menu(now, planner.budget_ms, starred)
+  planner.add_chosen(edit planned, prompts, proof_only(menu))
+  proof shortlist_makes_a_menu(request, prompts, deck, now, list, planner.budget_ms, starred)
   proof sessions_agree(
-    list.menu(now, planner.budget_ms),
+    menu,
     planner.chosen,
     request,
-    planned.reviews,
+    planned.reviews[request.starred.size..],
     list.positions,
   )
-  planned
 }
 
-fn session_of(reviews: [Review], budget: Budget) -> Session {
-  proved require all_fit(reviews, budget)
+fn pairs_of(reviews: [Review], prompts: Prompts) -> List<u32> {
+  proved require every review in reviews { prompts.position(review.prompt) is not none }
 
-  claim result.reviews == reviews and result.budget == budget
+  claim are_pairs_of(result, reviews, prompts)
 
-  var planned = session.empty(budget, reviews.size)
+  reviews.map(review => {
+    at = prompts.position(review.prompt)
+      else panic("a starred review is of one of the deck's cards")
+    prompts.pair_numbers[at]
+  })
+}
+
+fn add_all(edit planned: Session, reviews: [Review]) {
+  proved require all_fit(reviews, planned.time_left())
+  proved require every review in reviews {
+    not planned.reviews.any(other => other.prompt.id == review.prompt.id)
+  }
+
+  claim planned.reviews == old planned.reviews + reviews and planned.budget == old planned.budget
+
+  session.reserve(edit planned, reviews.size)
   for count, review in reviews {
     // They all fit, so none is turned away.
-    invariant planned.reviews == reviews[..count] and planned.budget == budget
+    invariant planned.reviews == old planned.reviews + reviews[..count]
+    invariant planned.budget == old planned.budget
 
     session.offer(edit planned, review)
   }
-
-  planned
 }
 
-spec fn is_in_deck(review: Review, prompts: Prompts, deck: Sheet) -> Bool {
+pub spec fn is_in_deck(review: Review, prompts: Prompts, deck: Sheet) -> Bool {
   not review.is_first_showing
     and prompts.position(review.prompt) is some(at)
     and at < deck.size()
@@ -136,7 +150,13 @@ pub fn Planner.make_room(edit self, pair_count: Size) {
 }
 
 // Makes a shortlist for a session at the start of the span, and one every 24 hours to its end.
-pub fn Planner.prepare(edit self, deck: Sheet, pair_numbers: [u32], span: Span) {
+pub fn Planner.prepare(
+  edit self,
+  deck: Sheet,
+  pair_numbers: [u32],
+  span: Span,
+  starred_time: Budget = 0s,
+) {
   require pair_numbers.size == deck.size()
   proved require @has_bits_for(pair_numbers)
 
@@ -150,18 +170,20 @@ pub fn Planner.prepare(edit self, deck: Sheet, pair_numbers: [u32], span: Span) 
 
   // A card whose other direction is taken has to wait a day, so even one day may need two days'
   // cards. The two minutes are for a short session, which may have to pass over most of them.
+  // Starred cards take up room on the shortlist like any others, though they can't be chosen again.
   days = max((span.last - span.first) / day + 1, 2)
-  wanted_ms = @reach * (F64(days) * F64(@budget_ms) + 120_000.0)
+  wanted_ms = @reach * (F64(days) * F64(@budget_ms + starred_time.ms()) + 120_000.0)
   @shortlist.refill(deck, pair_numbers, span, wanted_ms.to_int_clamped(0, 1 << 55))
   @is_shortlist_used = false
 }
 
 // Chooses a session. It returns false if that might need a card that isn't on the shortlist, and
 // the next `prepare` then makes a longer one. In the end that leaves out no card at all.
-pub fn Planner.choose(edit self, now: Minute) -> Bool {
-  spec menu = (old @shortlist).menu(now, old @budget_ms)
+// It passes over the pairs in `starred`, which the session already has.
+pub fn Planner.choose(edit self, now: Minute, starred: [u32] = []) -> Bool {
+  spec menu = (old @shortlist).menu(now, old @budget_ms, starred)
 
-  proved require @can_grow_if_short()
+  proved require @can_grow_if_short(), @has_bits_for(starred)
 
   claim if result {
     menu.is_best_first(@chosen) and menu.is_full(@chosen) and @left_ms == menu.left_ms(@chosen)
@@ -173,7 +195,7 @@ pub fn Planner.choose(edit self, now: Minute) -> Bool {
 
   claim if result { @can_grow_if_short() } else { @room_to_grow() < (old self).room_to_grow() }
 
-  if @try_to_fill(now) {
+  if @try_to_fill(now, starred) {
     proof menus.picks_are_offered(menu, @chosen)
     @reach = max(0.98 * @reach, usual_reach)
     @is_shortlist_used = true
@@ -184,8 +206,10 @@ pub fn Planner.choose(edit self, now: Minute) -> Bool {
   false
 }
 
-fn Planner.try_to_fill(edit self, now: Minute) -> Bool {
-  spec menu = (old @shortlist).menu(now, old @budget_ms)
+fn Planner.try_to_fill(edit self, now: Minute, starred: [u32]) -> Bool {
+  spec menu = (old @shortlist).menu(now, old @budget_ms, starred)
+
+  proved require @has_bits_for(starred)
 
   claim if result {
     menu.is_best_first(@chosen) and menu.is_full(@chosen) and @left_ms == menu.left_ms(@chosen)
@@ -195,9 +219,8 @@ fn Planner.try_to_fill(edit self, now: Minute) -> Bool {
 
   @shortlist.estimate(now)
   @chosen.clear()
-  @shown.fill(0)
+  show_only(edit @shown, starred)
   @left_ms = @budget_ms
-  proof nothing_is_shown(@shown)
 
   // One batch usually holds the session, and a second fills its end from the cards that still fit.
   var spare_ms = 15_000
@@ -282,21 +305,42 @@ inline fn try_to_show(edit shown: [u64], pair: u32) -> Bool {
   true
 }
 
-// The latest session, with its cards' prompts.
-pub fn Planner.session(self, prompts: Prompts, budget: Budget, menu: ProofOnly<Menu>) -> Session {
+fn show_only(edit shown: [u64], pairs: [u32]) {
+  proved require every pair in pairs { pair / 64 < shown.size }
+
+  claim every other: u32 { is_shown(shown, other) == pairs.has(other) }
+
+  shown.fill(0)
+  proof nothing_is_shown(shown)
+  for count, pair in pairs {
+    invariant every other: u32 { is_shown(shown, other) == pairs[..count].has(other) }
+
+    _ = try_to_show(edit shown, pair)
+  }
+}
+
+// Adds the latest choice of cards to a session, with their prompts.
+pub fn Planner.add_chosen(self, edit planned: Session, prompts: Prompts, menu: ProofOnly<Menu>) {
+  spec start = old planned.reviews.size
+
   proved require describes(menu, @shortlist),
     menu.budget_ms == @budget_ms,
-    1000 * @budget_ms <= budget.micros()
+    1000 * @budget_ms <= planned.time_left().micros()
   proved require menu.is_best_first(@chosen), @left_ms == menu.left_ms(@chosen)
   proved require @shortlist.has_pairs_of(prompts.pair_numbers)
+  proved require are_pairs_of(menu.starred, planned.reviews, prompts)
 
   claim never panics
-  claim result.budget == budget and result.time == 1ms * (@budget_ms - @left_ms)
-  claim result.reviews.size == @chosen.size and every k, index in @chosen {
+  claim planned.budget == old planned.budget
+  claim planned.time == old planned.time + 1ms * (@budget_ms - @left_ms)
+  claim planned.reviews.size == start + @chosen.size
+    and planned.reviews[..start] == old planned.reviews
+  claim every k, index in @chosen {
+    review = planned.reviews[start + k]
     index < @shortlist.positions.size
-      and result.reviews[k].prompt == prompts.prompt_at(@shortlist.positions[index])
-      and result.reviews[k].answer_time == @shortlist.cards.get(index).answer_time()
-      and not result.reviews[k].is_first_showing
+      and review.prompt == prompts.prompt_at(@shortlist.positions[index])
+      and review.answer_time == @shortlist.cards.get(index).answer_time()
+      and not review.is_first_showing
   }
 
   // The prompts are scattered, so they're fetched in a short loop that can wait for many at once.
@@ -313,8 +357,8 @@ pub fn Planner.session(self, prompts: Prompts, budget: Budget, menu: ProofOnly<M
   })
 
   proof pairs_go_by_id(prompts)
-  proof picks_fit(menu, @chosen, reviews, budget)
-  session_of(reviews, budget)
+  proof picks_fit(menu, @chosen, reviews, planned.time_left())
+  add_all(edit planned, reviews)
 }
 
 // Answers the latest session's reviews in order, with `:forgot` or `:good`. It updates the

@@ -1,6 +1,6 @@
 // What a learner is owed when she asks for a session, in terms of her cards. Only claims use this.
 
-import ./card { Card, UnseenCard }
+import ./card { Card, Prompt, UnseenCard }
 import ./planner { Pool }
 import ./session { Review }
 
@@ -10,18 +10,48 @@ pub spec data Request {
   now: Moment,
   budget: Duration,
   pool: Pool,
+  starred: List<Review>,  // The reviews that open the session.
 } where scores.size == cards.size
+
+// A review for each star in turn, if it's on a card that she can answer now, and that card fits and
+// isn't there yet in either direction.
+pub spec fn starred_reviews(
+  cards: [Card],
+  stars: [Prompt],
+  now: Moment,
+  budget: Duration,
+) -> [Review] {
+  last = stars.last() else return []
+  before = starred_reviews(cards, stars[..stars.size - 1], now, budget)
+  card = cards.first_where(other => other.prompt() == last) else return before
+  is_shown = card.last_review <= now
+    and card.answer_time > 0s
+    and before.sum(review => review.answer_time.micros()) + card.answer_time.micros()
+      <= budget.micros()
+    and not before.any(review => review.prompt.id == last.id)
+  if not is_shown { return before }
+  before + [Review { prompt: last, answer_time: card.answer_time }]
+}
+
+pub spec fn Request.micros_after_stars(self) -> Int {
+  @budget.micros() - @starred.sum(review => review.answer_time.micros())
+}
+
+pub spec fn Request.has_starred(self, id: Int) -> Bool {
+  @starred.any(review => review.prompt.id == id)
+}
 
 pub spec fn Request.is_in_pool(self, at: Int) -> Bool {
   0 <= at < @cards.size and (@cards[at].is_due(@now) or (@pool is :all_cards and @scores[at] > 0))
 }
 
-// The card fits in the time that these reviews leave, and none of them is of either direction of
-// it.
+// The card fits in the time that the starred reviews and these leave, and none of them is of either
+// direction of it.
 pub spec fn Request.could_add(self, reviews: [Review], at: Int) -> Bool {
   @is_in_pool(at)
     and reviews.sum(review => review.answer_time.micros()) + @cards[at].answer_time.micros()
-      <= @budget.micros()
+      <= @micros_after_stars()
+    and not @has_starred(@cards[at].id)
     and not reviews.any(review => review.prompt.id == @cards[at].id)
 }
 
@@ -55,6 +85,16 @@ pub spec fn Request.is_best_first(self, reviews: [Review]) -> Bool {
 
 pub spec fn Request.is_full(self, reviews: [Review]) -> Bool {
   every at in 0..@cards.size { not @could_add(reviews, at) }
+}
+
+// After the starred reviews, it takes the best card that it can each time, and only stops when it
+// can take no more.
+pub spec fn Request.is_met_by(self, reviews: [Review]) -> Bool {
+  count = @starred.size
+  count <= reviews.size
+    and reviews[..count] == @starred
+    and @is_best_first(reviews[count..])
+    and @is_full(reviews[count..])
 }
 
 pub spec fn Request.is_in_order(self, reviews: [Review]) -> Bool {

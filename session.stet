@@ -11,7 +11,7 @@ pub data Review { prompt: Prompt, answer_time: Duration, is_first_showing: Bool 
   where answer_time > 0s
 
 pub type Session {
-  // The most helpful per minute first, and first showings last.
+  // Starred cards first, then the most helpful per minute, and first showings last.
   pub readonly reviews: List<Review>,
   pub readonly time: Duration,  // The estimated time for all of them.
   pub readonly budget: Duration,
@@ -28,11 +28,11 @@ pub type Session {
     @ids.has(id) == @reviews.any(review => review.prompt.id == id)
   }
 
-pub fn empty(budget: Budget, room: Size) -> Session {
-  var reviews = List<Review>(), ids = Set<Int>()
-  reviews.reserve_exact(room)
-  ids.reserve(room)
-  Session { reviews, time: 0s, budget, ids }
+pub fn empty(budget: Budget) -> Session { Session { reviews: [], time: 0s, budget, ids: Set() } }
+
+pub fn reserve(edit session: Session, more: Size) {
+  session.reviews.reserve_exact(more)
+  session.ids.reserve(more)
 }
 
 pub fn Session.time_left(self) -> Duration { @budget - @time }

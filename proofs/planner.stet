@@ -64,6 +64,12 @@ proof fn nothing_is_shown(shown: [u64]) {
   claim every pair: u32 { not is_shown(shown, pair) }
 }
 
+spec fn are_pairs_of(pairs: [u32], reviews: [Review], prompts: Prompts) -> Bool {
+  pairs.size == reviews.size and every k, review in reviews {
+    prompts.position(review.prompt) is some(at) and prompts.pair_numbers[at] == pairs[k]
+  }
+}
+
 // A session would turn none of these away.
 spec fn all_fit(reviews: [Review], budget: Budget) -> Bool {
   every count, review in reviews {

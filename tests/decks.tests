@@ -1,6 +1,6 @@
 // Decks and a learner for the other tests.
 
-import flashcast { Answer, Card, Deck, Direction, Prompt, UnseenCard, certain }
+import flashcast { Answer, Card, Deck, Direction, Prompt, Session, UnseenCard, certain }
 import random
 
 pub const monday = Moment.from_seconds(1_799_020_800)
@@ -16,6 +16,20 @@ pub fn unseen(
   direction: Direction = :forward,
 ) -> UnseenCard {
   UnseenCard { id, direction, difficulty: 5, answer_time: 5s, learning_time }
+}
+
+pub fn due(id: Int, answer_time: Duration, direction: Direction = :forward) -> Card {
+  Card { ..sample(id, direction), strength: 24h * 3, last_review: monday - 24h * 14, answer_time }
+}
+
+// "1f" is id 1 forward, and "*" marks a first showing.
+pub fn shown(session: Session) -> Text {
+  session.reviews
+    .map(review => {
+      side = if review.prompt.direction is :forward { "f" } else { "b" }
+      "{review.prompt.id}{side}{if review.is_first_showing { "*" } else { "" }}"
+    })
+    .join(" ")
 }
 
 pub fn deck_of(cards: [Card], line: [UnseenCard] = []) -> Deck {

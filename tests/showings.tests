@@ -1,19 +1,5 @@
-import flashcast { Card, Deck, Direction, Pool, Prompt, Review, Session }
-import ./decks { deck_of, monday, sample, unseen }
-
-fn due(id: Int, answer_time: Duration, direction: Direction = :forward) -> Card {
-  Card { ..sample(id, direction), strength: 24h * 3, last_review: monday - 24h * 14, answer_time }
-}
-
-// "1f" is id 1 forward, and a star marks a first showing.
-fn shown(session: Session) -> Text {
-  session.reviews
-    .map(review => {
-      side = if review.prompt.direction is :forward { "f" } else { "b" }
-      "{review.prompt.id}{side}{if review.is_first_showing { "*" } else { "" }}"
-    })
-    .join(" ")
-}
+import flashcast { Card, Deck }
+import ./decks { deck_of, due, monday, sample, shown, unseen }
 
 fn mixed_deck() -> Deck {
   deck_of(
