@@ -1,7 +1,7 @@
 // Runs a million cards of every scale through the built package, on this processor's own vector
 // instructions.
 
-import flashcast { Card, Deck, Direction, Pool, UnseenCard }
+import flashcast { Card, Deck, Direction, Pool, Prompt, UnseenCard }
 import random
 import /tests/plain
 
@@ -45,7 +45,16 @@ fn main() {
   }
 
   for budget in [20m, 24h * 36_525] {
-    for pool in Pool.all { check_session(deck, now, budget, pool) }
+    for pool in Pool.all {
+      for star_count in [0, 48, card_count] {
+        stars = List.filled_by(star_count, n => Prompt {
+          id: rng.below(card_count),
+          direction: Direction.all[n % 2],
+        })
+
+        check_session(deck, now, budget, pool, stars)
+      }
+    }
   }
 
   ahead = deck.forecast(now, 30, 20m)
@@ -113,8 +122,8 @@ fn check_course(edit rng: random.Rng) {
   check(ahead == plain.forecast(deck, now, 12, 4h, 500), "a course's forecast is the plain one")
 }
 
-fn check_session(deck: Deck, now: Moment, budget: Duration, pool: Pool) {
-  found = deck.plan(now, budget, pool).reviews.map(review => review.prompt)
-  expected = plain.session(deck, now, budget, pool).map(card => card.prompt())
-  check(found == expected, "a session of {budget} is the plain one")
+fn check_session(deck: Deck, now: Moment, budget: Duration, pool: Pool, stars: [Prompt]) {
+  found = deck.plan(now, budget, pool, stars: stars).reviews.map(review => review.prompt)
+  expected = plain.session(deck, now, budget, pool, stars).map(card => card.prompt())
+  check(found == expected, "a session of {budget} with {stars.size} stars is the plain one")
 }

@@ -1,6 +1,6 @@
 // Times the package on a deck of the given size, which is a million unless an argument says so.
 
-import flashcast { Card, Deck, Direction }
+import flashcast { Card, Deck, Direction, Prompt }
 import random
 import extra/timing
 
@@ -32,11 +32,22 @@ fn main() -> u8 {
   var deck = Deck.new()
   for card in overdue_cards(count) { deck.put(card) }
 
+  any_stars = List.filled_by(48, n => Prompt { id: n * count / 96 })
+
+  // These would fill a shortlist that was only made for the time that they leave.
+  best_stars = deck.plan(now, 20m).reviews.first_items(48).map(review => review.prompt)
+
   times = timing.inputs([now, now + 24h])
   report = timing.run(timing.Options { rounds: 10 }, (edit bench) => {
     bench.time("plain estimates", times, time => deck.plain_estimates(time))
     bench.time("SIMD estimates", times, time => deck.estimates(time))
     bench.time("20-minute session", times, time => deck.plan(time, 20m).time)
+    bench.time("with 48 stars", times, time => deck.plan(time, 20m, stars: any_stars).time)
+    bench.time(
+      "2 minutes, mostly stars",
+      times,
+      time => deck.plan(time, 2m, stars: best_stars).time,
+    )
     bench.time("unlimited session", times, time => deck.plan(time, 24h * 36_525).time)
     bench.time("30-day forecast", times, time => deck.forecast(time, 30, 20m))
   })

@@ -1,6 +1,6 @@
 // Compares sessions and forecasts with the plain versions, on decks of many shapes.
 
-import flashcast { Card, Deck, Direction, Pool, UnseenCard }
+import flashcast { Card, Deck, Direction, Pool, Prompt, UnseenCard }
 import random
 import ./decks { deck_of, monday, sample }
 import ./plain
@@ -170,4 +170,42 @@ test "so does a long course" {
   var rng = random.new(1)
   deck = any_course(edit rng, each(Shape.all), each(0, 300), 600)
   expect_plain_course(deck, 40, 10m, 40)
+}
+
+// Half are on either direction of a card that she'd have had anyway. The rest may be on any card,
+// or on none.
+fn any_stars(edit rng: random.Rng, deck: Deck, budget: Duration, count: Size) -> List<Prompt> {
+  usual = deck.plan(monday, budget, unseen_limit: 5).reviews
+  List.filled_by(count, _ => {
+    id = if usual.size > 0 and rng.below(2) == 0 {
+      usual[rng.below(usual.size)].prompt.id
+    } else {
+      rng.below(2 * deck.size() + 1) * 1_000_000_007
+    }
+
+    Prompt { id, direction: Direction.all[rng.below(2)] }
+  })
+}
+
+fn expect_plain_stars(deck: Deck, budget: Duration, stars: [Prompt], now: Moment = monday) {
+  for pool in Pool.all {
+    expect deck.plan(now, budget, pool, 5, stars).reviews
+      == plain.whole_session(deck, now, budget, pool, 5, stars)
+  }
+}
+
+test "stars get the plain sessions" (seed: u32, shape: Shape, puts: u8, count: u8) {
+  var rng = random.new(seed)
+  deck = any_course(edit rng, shape, puts, 20)
+  budget = 1us * any_scale(edit rng, 1 << 20) * (1 + rng.below(4000))
+  now = monday + 1us * any_scale(edit rng, 1 << 42)
+  expect_plain_stars(deck, budget, any_stars(edit rng, deck, budget, count / 4), now)
+}
+
+test "so do stars in large decks" {
+  var rng = random.new(1)
+  deck = any_course(edit rng, each(Shape.all), 3000, 100)
+  for budget in [20s, 5m, 20m, 24h] {
+    expect_plain_stars(deck, budget, any_stars(edit rng, deck, budget, 48))
+  }
 }

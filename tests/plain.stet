@@ -1,17 +1,30 @@
 // Sessions and forecasts as README.md describes them, by scoring and sorting the whole deck. The
 // tests and bench/check.stet compare the package with these, so they use none of its fast code.
 
-import flashcast { Card, Day, Deck, Pool, Review, UnseenCard, certain }
+import flashcast { Card, Day, Deck, Pool, Prompt, Review, UnseenCard, certain }
 
 fn is_due(card: Card, now: Moment) -> Bool { card.last_review + card.strength <= now }
 
-pub fn session(deck: Deck, now: Moment, budget: Duration, pool: Pool) -> List<Card> {
+pub fn session(
+  deck: Deck,
+  now: Moment,
+  budget: Duration,
+  pool: Pool,
+  stars: [Prompt] = [],
+) -> List<Card> {
   cards = deck.cards()
   scores = deck.plain_estimates(now).score
   var order = List.filled_by(cards.size, at => at)
   order.sort_by_int(at => -Int(scores[at]))
 
   var left = budget, shown = Set<Int>(), chosen = List<Card>()
+  for card in stars.filter_map(star => deck.get(star)) {
+    if card.last_review <= now and card.answer_time <= left and shown.add(card.id) {
+      left -= card.answer_time
+      chosen.push(card)
+    }
+  }
+
   for at in order {
     card = cards[at]
     is_wanted = is_due(card, now) or (pool is :all_cards and scores[at] > 0)
@@ -53,8 +66,9 @@ pub fn whole_session(
   budget: Duration,
   pool: Pool,
   limit: Size,
+  stars: [Prompt] = [],
 ) -> List<Review> {
-  reviews = session(deck, now, budget, pool)
+  reviews = session(deck, now, budget, pool, stars)
   reviews.map(card => Review { prompt: card.prompt(), answer_time: card.answer_time })
     + introduced(deck, now, budget, reviews, limit).map(card => Review {
       prompt: card.prompt(),
