@@ -410,8 +410,50 @@ pub proof fn unseen_cards_cost_no_review(
       starred: starred_reviews(deck.cards(), stars, now, budget),
     }
 
-    count = asked.starred.size
-    requests.one_session_is_best(asked, planned.studied()[count..], plain.studied()[count..], 0)
+    prove other.cards() == deck.cards()
+    requests.one_session_meets(asked, planned.studied(), plain.studied())
+  }
+}
+
+// A starred card that she can answer isn't left out with time to spare for it, and only cards that
+// she starred earlier come before it.
+pub proof fn stars_come_first(
+  deck: Deck,
+  now: Moment,
+  budget: Duration,
+  pool: Pool,
+  limit: Size,
+  stars: [Prompt],
+  place: Size,
+) {
+  require place < stars.size
+
+  claim if deck.plan(now, budget, pool, limit, stars) returns planned
+      and deck.get(stars[place]) is some(found)
+      and found.last_review <= now {
+    (found.answer_time > planned.time_left()
+        or planned.studied().any(review => review.prompt.id == found.id))
+      and every at, review in planned.reviews {
+        if review.prompt == stars[place] {
+          every before in 0..at { stars[..place].has(planned.reviews[before].prompt) }
+        }
+      }
+  }
+
+  if deck.plan(now, budget, pool, limit, stars) returns planned
+      and deck.get(stars[place]) is some(found)
+      and found.last_review <= now {
+    starred = starred_reviews(deck.cards(), stars, now, budget)
+    requests.star_has_its_turn(deck.cards(), stars, now, budget, place, found)
+    prove planned.reviews[..starred.size] == starred
+    session.later_reviews_fit_earlier(planned, starred.size)
+    prove every review in planned.reviews {
+      if review.prompt == stars[place] { review.answer_time == found.answer_time }
+    }
+
+    prove every at, review in planned.reviews {
+      if review.prompt == stars[place] { at < starred.size }
+    }
   }
 }
 

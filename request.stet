@@ -21,6 +21,8 @@ pub spec fn starred_reviews(
   now: Moment,
   budget: Duration,
 ) -> [Review] {
+  claim every review in result { stars.has(review.prompt) }
+
   last = stars.last() else return []
   before = starred_reviews(cards, stars[..stars.size - 1], now, budget)
   card = cards.first_where(other => other.prompt() == last) else return before
@@ -123,6 +125,8 @@ pub spec fn with_showings(
   budget: Duration,
   limit: Int,
 ) -> [Review] {
+  claim reviews.size <= result.size and result[..reviews.size] == reviews
+
   last = line.last() else return reviews
   before = with_showings(reviews, line[..line.size - 1], budget, limit)
   is_shown = before.size - reviews.size < limit
@@ -159,6 +163,41 @@ pub proof fn one_session_is_best(request: Request, a: [Review], b: [Review], cou
   if count < min(a.size, b.size) {
     prove a[count] == b[count]
     one_session_is_best(request, a, b, count + 1)
+  }
+}
+
+pub proof fn one_session_meets(request: Request, a: [Review], b: [Review]) {
+  require request.is_met_by(a), request.is_met_by(b)
+
+  claim a == b
+
+  one_session_is_best(request, a[request.starred.size..], b[request.starred.size..], 0)
+}
+
+// Once a star has had its turn, its card can't be added any more.
+pub proof fn star_has_its_turn(
+  cards: [Card],
+  stars: [Prompt],
+  now: Moment,
+  budget: Duration,
+  place: Int,
+  card: Card,
+) {
+  require 0 <= place < stars.size, card.last_review <= now, card.answer_time > 0s
+  require cards.first_where(other => other.prompt() == stars[place]) == card
+
+  spec all = starred_reviews(cards, stars, now, budget)
+
+  claim all.any(review => review.prompt.id == card.id)
+    or all.sum(review => review.answer_time.micros()) + card.answer_time.micros() > budget.micros()
+  claim every at, review in all {
+    if review.prompt == stars[place] {
+      every before in 0..at { stars[..place].has(all[before].prompt) }
+    }
+  }
+
+  if place < stars.size - 1 {
+    star_has_its_turn(cards, stars[..stars.size - 1], now, budget, place, card)
   }
 }
 

@@ -56,3 +56,17 @@ pub fn offer(edit session: Session, review: Review) {
   session.reviews.push(review)
   session.time += review.answer_time
 }
+
+// A later review would have been welcome at any earlier point.
+pub proof fn later_reviews_fit_earlier(session: Session, count: Int) {
+  require 0 <= count <= session.reviews.size
+
+  spec earlier = session.reviews[..count]
+
+  claim every at in count..session.reviews.size {
+    later = session.reviews[at]
+    earlier.sum(review => review.answer_time.micros()) + later.answer_time.micros()
+        <= session.time.micros()
+      and not earlier.any(review => review.prompt.id == later.prompt.id)
+  }
+}
