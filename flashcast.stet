@@ -446,11 +446,9 @@ pub proof fn stars_come_first(
     starred = starred_reviews(deck.cards(), stars, now, budget)
     requests.star_has_its_turn(deck.cards(), stars, now, budget, place, found)
     prove planned.reviews[..starred.size] == starred
-    session.later_reviews_fit_earlier(planned, starred.size)
-    prove every review in planned.reviews {
-      if review.prompt == stars[place] { review.answer_time == found.answer_time }
-    }
 
+    // If the card could come after the starred reviews, its star wouldn't have been passed over.
+    session.later_reviews_fit_earlier(planned, starred.size)
     prove every at, review in planned.reviews {
       if review.prompt == stars[place] { at < starred.size }
     }

@@ -86,7 +86,6 @@ fn add_all(edit planned: Session, reviews: [Review]) {
   for count, review in reviews {
     // They all fit, so none is turned away.
     invariant planned.reviews == old planned.reviews + reviews[..count]
-    invariant planned.budget == old planned.budget
 
     session.offer(edit planned, review)
   }
