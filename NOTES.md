@@ -3,6 +3,7 @@
 ## Open questions
 - The ticket for stars doesn't say what happens when they take longer than her time, or name one card twice or in both directions. Rules 1 and 2 outrank it, so such a star is passed over, with no refusal. Should the app be told which were?
 - A star on a direction that isn't due keeps the due direction out of that session, by rule 2. That doesn't put her behind, so she may still get unseen cards. Should it?
+- With `:all_cards`, a card weaker than 12 hours scores above 0 even if its last review is in the future. So it can be in a session, and then refuse its answer. Should it be left out? That would change the answers of existing calls.
 
 ## Rules that must always hold
 1. A session never takes longer, by my usual answering times and the learning times of its first showings, than the time I said I have. Nor does a day of a forecast.
@@ -27,7 +28,7 @@
 - A studied card that isn't due is only in a session if it's starred, or the app asks for such cards.
 - A second `:forgot` weakens a card again, even in the same minute: a 10-day card goes to 60 hours, and then to 15. So does an answer that's sent twice.
 - A card's two directions don't take turns. Unless one is starred, the higher score wins, even if that leaves the other out for months.
-- A card whose last review is in the future is scored as just reviewed, and is in no session, even with a star. It refuses answers until then, unless the app corrects it with `put`.
+- A card whose last review is in the future is scored as just reviewed, and its star is ignored. So it's in no session, unless it's weaker than 12 hours and the app asks for `:all_cards`. It refuses answers until then, unless the app corrects it with `put`.
 - Times and strengths are rounded down to a minute. Answering and learning times are rounded up to a millisecond.
 - An answer changes neither the card's difficulty nor its usual answering time. Those are the app's to set.
 - No answer takes a strength above 100 years.
