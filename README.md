@@ -36,7 +36,7 @@ For a longer example, build the demo with `stet build demo/main.stet -o tmp/demo
 | `add_unseen(card)`, `unseen_cards()` | Adds an `UnseenCard` to the line, and lists the line in order. |
 | `get(prompt)`, `remove(prompt)`, `cards()`, `size()` | A `Prompt` is an id and a direction. `remove` works on unseen cards too, but the others, like `estimates`, only cover studied ones. |
 | `estimates(now)` | Returns every card's recall and score by SIMD, in the order of `cards()`. `plain_estimates` does the same without SIMD, and `card.recall(now)` does one card's recall. |
-| `plan(now, budget)` | Returns a session of due cards. Add `:all_cards` to draw on those that aren't due yet too, and an `unseen_limit` to introduce unseen ones. |
+| `plan(now, budget)` | Returns a session of due cards. Add `:all_cards` to draw on those that aren't due yet too, an `unseen_limit` to introduce unseen ones, and `stars` to open with cards that she chose. |
 | `record(prompt, answer, time)` | Takes `:forgot`, `:hard`, `:good` or `:easy`, and returns the card with its new strength and last review. |
 | `forecast(now, days, daily_budget)` | For each day, says how many cards will be due, reviewed and remembered, and how long they'll take. It takes an `unseen_limit` too. |
 
@@ -80,6 +80,19 @@ fn main() {
 - **To load a deck,** `put` the studied cards and `add_unseen` the others in their saved order. A card that has been studied since is refused with `:already_studied`, so adding a course again can't wipe out her progress.
 - **A forecast's day** has `unseen`, counted before its session, `introduced` and `learning_time`. Its other numbers only cover studied cards, so the whole session takes `review_time + learning_time`.
 
+## Starring cards
+To go over some cards before a quiz, pass their prompts to `plan` as `stars`.
+
+```stet
+stars = [Prompt { id: 3, direction: :forward }, Prompt { id: 4, direction: :backward }]
+session = deck.plan(now, 20m, stars: stars)
+```
+- **Starred cards open the session,** in the list's order, even if they aren't due or were only just reviewed. Each is an ordinary review, at its usual answering time. The other reviews share the time that's left, and first showings come last.
+- **A session still never runs over, or shows a card twice.** A star is passed over if its card doesn't fit what's left, or is already in the session in either direction. Later stars still get their turn. To see which made it, look in `reviews`.
+- **The list may be out of date.** A star is ignored if the deck has no such studied card, or its last review is in the future. A starred unseen card waits its turn in line.
+- **Stars can put her behind,** if they leave no time for a due card. Then no unseen card is introduced.
+- **Stars are for one session.** The deck doesn't keep them, and `forecast` doesn't take them.
+
 ## The model
 - **Recall** is `9s / (9s + t)`, at a time t after the last review. The strength s is how long it takes to fall to 90%, and then the card is *due*. A chance is a whole number out of `certain`, which is 65,536.
 - **A good answer** multiplies s by `1 + (26 - 2 × difficulty) × (1 - recall)`. A hard one gains half as much, and an easy one half as much again. Forgetting leaves a quarter of s, but at most a week. Any answer leaves at least 12 hours.
@@ -102,6 +115,8 @@ bench/morning.stet serves 1,000 learners in turn, with 24 million cards in all. 
 
 A session doesn't score the whole deck. One cheap pass finds a ceiling on each card's score (ceilings.stet), and only the cards with the highest ceilings are copied to a shortlist and scored exactly. A forecast uses each shortlist for several days. If a card that was left out could have made a difference, the shortlist is made again, longer, so the answers are those of sorting every card.
 
+A star costs one lookup, so a session with a few dozen takes about as long as one with none.
+
 Adding 100,000 unseen cards and answering each in order takes about 30 ms.
 
 Some inputs are slower:
@@ -113,7 +128,9 @@ Some inputs are slower:
 **Sessions from `plan`**
 - Every review is of one of the deck's studied cards, and is charged that card's answering time. Every first showing is of an unseen card, and is charged its learning time. Together those times add up to no more than the budget.
 - No session shows a card twice, in the same direction or in both, counting first showings too.
-- Each review is of the card with the highest score that still fits and isn't in the session in either direction, with ties going to the earlier one in `cards()`. So the reviews are in order of score. They're all due, unless you ask for `:all_cards`.
+- The first reviews are just the starred cards, in order, that are studied, weren't last reviewed in the future, still fit and aren't yet in the session in either direction.
+- So a starred card that she can answer now is never left out with time to spare for it, unless the session has its other direction. Only cards that she starred earlier come before it.
+- Each of the other reviews is of the card with the highest score that still fits and isn't in the session in either direction, with ties going to the earlier one in `cards()`. So those are in order of score. They're all due, unless you ask for `:all_cards`.
 - No due card that fits in the time that the reviews leave is left out, unless the session has its other direction. With `:all_cards`, nor is any card whose score is above 0.
 - The reviews are the same whatever is in the line, and whatever the limit.
 - There's no first showing while she's behind. Otherwise they follow the reviews, and are just the cards of `unseen_cards()`, in order, that still fit and whose other direction isn't in the session, up to the limit.
