@@ -126,46 +126,50 @@ Some inputs are slower:
 
 ## What's proved
 **Sessions from `plan`**
-- Every review is of one of the deck's studied cards, and is charged that card's answering time. Every first showing is of an unseen card, and is charged its learning time. Together those times add up to no more than the budget.
-- No session shows a card twice, in the same direction or in both, counting first showings too.
-- The first reviews are just the starred cards, in order, that are studied, weren't last reviewed in the future, still fit and aren't yet in the session in either direction.
-- So a starred card that she can answer now is never left out with time to spare for it, unless the session has its other direction. Only cards that she starred earlier come before it.
-- Each of the other reviews is of the card with the highest score that still fits and isn't in the session in either direction, with ties going to the earlier one in `cards()`. So those are in order of score. They're all due, unless you ask for `:all_cards`.
-- No due card that fits in the time that the reviews leave is left out, unless the session has its other direction. With `:all_cards`, nor is any card whose score is above 0.
-- The reviews are the same whatever is in the line, and whatever the limit.
-- There's no first showing while she's behind. Otherwise they follow the reviews, and are just the cards of `unseen_cards()`, in order, that still fit and whose other direction isn't in the session, up to the limit.
+
+A session has starred reviews, then other reviews, and then first showings of unseen cards.
+- It never takes longer than the budget, counting each review at its card's answering time, and each first showing at its learning time.
+- It only has cards from the deck, and never has one twice, in the same direction or in both.
+- It opens with the starred cards, in the order given. A star is skipped only if the deck has no such studied card, its last review is in the future, it doesn't fit the time that's left, or the session already has it in either direction.
+- Each of the other reviews is of the due card with the highest score that still fits, and isn't yet in the session in either direction. A tie goes to the earlier one in `cards()`. With `:all_cards`, any card whose score is above 0 competes too.
+- Those reviews go on until no such card is left.
+- Unseen cards never cost her a review: the reviews are the same whatever is in the line, and whatever the `unseen_limit`.
+- She gets no first showing while she's behind. Otherwise she gets the unseen cards in line order, up to the limit. One is skipped only if it doesn't fit, or the session has its other direction.
 - Planning is refused only for a negative budget or a time that's out of range.
 
-request.stet says this in terms of `cards()` and `plain_estimates`. The proof covers the whole fast path, including that no score is above a session's ceiling, and that every due card scores above 0.
+These hold for the fast code that `plan` runs, shortlist and all. request.stet states them exactly.
 
 **Recall and scores**
 - `estimates`, which uses SIMD, gives exactly the numbers that `plain_estimates` does, for any time that's in range.
-- Its recall is that of `card.recall`, and neither ever rises as time passes.
-- Remembering a card never weakens it, and a better answer never leaves it weaker than a worse one would, even if it's the first.
+- A card's recall is the same from `estimates` and `card.recall`, and never rises as time passes without a review.
+- Remembering a card never weakens it. A better answer never leaves it weaker than a worse one would, and that goes for a first answer too.
 
 **The deck**
-- `put` accepts just the cards that are within the limits above, and `get` then returns that card, rounded. A card that the deck returns loses nothing by being rounded again.
-- `add_unseen` accepts just the cards that are within the limits and aren't studied, and changes no studied card. The card, rounded, goes to the back of the line, or keeps its place if it was waiting.
-- No card is both studied and unseen.
-- `record` accepts an answer just if the deck has the card, and the time is in range and isn't before any last review. It changes only a studied card's strength and last review. An unseen card becomes the last studied one, with its difficulty, its answering time and the first strength above. `get` then returns the updated card.
+- `put` accepts a card if it's within the limits above, and refuses any other. `get` then returns that card, rounded. Saving a card and loading it again doesn't change it.
+- `add_unseen` accepts a card if it's within the limits and isn't studied, and refuses any other. The card, rounded, goes to the back of the line, or keeps its place if it was waiting.
+- `record` accepts an answer if the deck has the card, and the time is in range and isn't before that card's last review. It refuses any other.
+- An answer changes only a studied card's strength and last review. It makes an unseen card a studied one, with the same difficulty and answering time, and the first strength above. `get` then returns the updated card.
 - After `remove`, the deck doesn't have the card, and the result says whether it did.
-- `put`, `record` and `remove` take their card out of the line, and the rest keep their order.
-- All four leave every other card alone, and change nothing if they're refused. `cards()` has just the cards that `get` finds.
-- `cards()` is in the order that they were put or first answered, except that `remove` moves the last card into the gap.
+- These four calls leave every other card alone, and change nothing if they're refused.
+- No card is both studied and unseen. `put`, `record` and `remove` take their card out of the line, and the rest keep their order.
+- `cards()` lists the cards that `get` finds, in the order that they were first put or answered, except that `remove` moves the last card into the gap.
 
 **Forecasts**
-- A forecast is refused only for a negative budget or a day that's out of range. It has the days that you asked for, 24 hours apart, and no day's `review_time` and `learning_time` add up to more than the budget, nor is `introduced` over the limit.
-- A card that's left off a shortlist scores below the shortlist's cutoff at every time in the days that it's made for. How a forecast then uses the shortlist is only tested.
+- A forecast is refused only for a negative budget or a day that's out of range. It has the days that you asked for, 24 hours apart.
+- No day reports more study time (`review_time + learning_time`) than the budget, or more cards `introduced` than the limit. That a day's numbers are right is only tested.
 
 **No panics or hangs**
-- `get`, `put`, `add_unseen`, `unseen_cards`, `record`, `remove`, `estimates`, `plan` and `forecast` always finish without a panic, unless memory runs out, or `put` or `add_unseen` is called on a deck that already has 2^32 - 1 cards, studied and unseen together.
+- `get`, `put`, `add_unseen`, `unseen_cards`, `record`, `remove`, `estimates`, `plan` and `forecast` always finish without a panic, unless memory runs out. The one exception is `put` or `add_unseen` on a full deck, which has 2^32 - 1 cards, studied and unseen together.
+- Keeping `unseen_limit` and `days` from being negative is your app's job. Each is a `Size`, so a negative one panics in your code, before the call.
 
 **Where the proofs stop**
-- They take the formulas in memory.stet as the meaning of recall, strength and score.
+- They don't say that every card in a session can be answered. With `:all_cards`, a card weaker than 12 hours can be chosen though its last review is in the future, and `record` refuses its answer until then.
+- They don't say that a session is the best possible use of its time. Taking the best card per minute first can shut out a slower card that would help more.
+- They take recall, strength and score from the formulas in memory.stet. That those are the formulas under "The model" is only tested.
 - They're about the source code, and rely on the claims of Stet's own libraries, such as its sort. test/million.sh checks the built code on a million cards, with real vector instructions.
 
 ## What's only tested
-- **That a forecast's numbers are exactly those of playing out each day.** They're compared with tests/plain.stet, which sorts the whole deck, on generated decks and on a million cards. That includes which cards a day introduces, that none is while she's behind or beside its other direction, and how they're reviewed later. It also includes totals.stet's bounds on the sum of many cards' recall, which rest on a margin that isn't proved.
+- **That a forecast's numbers are exactly those of playing out each day** by the rules for sessions, such as no card twice in a day, and no unseen card while she's behind. They're compared with tests/plain.stet, which sorts the whole deck, on generated decks and on a million cards. That includes `remembered`, whose fast sum in totals.stet rests on a rounding margin that isn't proved.
 - That the line's empty slots don't pile up, and how long a long line takes.
 - That the hash table grows, and that ids which collide don't make its chains long.
 - Which `Problem` a refused call fails with.
