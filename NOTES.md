@@ -1,8 +1,6 @@
 # Notes
 
 ## Open questions
-- The ticket for stars doesn't say what happens when they take longer than her time, or name one card twice or in both directions. Rules 1 and 2 outrank it, so such a star is passed over, with no refusal. Should the app be told which were?
-- A star on a direction that isn't due keeps the due direction out of that session, by rule 2. That doesn't put her behind, so she may still get unseen cards. Should it?
 - With `:all_cards`, a card weaker than 12 hours scores above 0 even if its last review is in the future. So it can be in a session, and then refuse its answer. Should it be left out? That would change the answers of existing calls.
 
 ## Rules that must always hold
@@ -36,8 +34,8 @@
 - Of two cards with the same score, the one that's earlier in the deck goes first. Removing a studied card moves the last one into its place.
 - With `:all_cards`, an unstarred card that isn't due competes on its score like any other, and is left out if that's 0.
 - Each direction counts as a card in `size()`, in a forecast and against the limit on unseen cards. Answering one direction doesn't change the other, which may be in the very next session.
-- A learner is behind if a session's reviews leave out both directions of a due card that's no longer than the whole budget. Starred reviews count among them, so stars that crowd out a due card put her behind.
-- A star is passed over if its card doesn't fit what's left, or an earlier star has put it in the session in either direction. Later stars still get their turn.
+- A learner is behind if a session's reviews leave out both directions of a due card that's no longer than the whole budget. Starred reviews count among them, so stars that crowd out a due card put her behind. A star that only keeps out its own due other direction doesn't.
+- A star is passed over if its card doesn't fit what's left, or an earlier star has put it in the session in either direction. The app isn't told, and later stars still get their turn.
 - A star that's ignored or passed over uses no time, and doesn't keep out its card's other direction.
 - An unseen card that doesn't fit what's left, or whose other direction is in the session, is passed over. It keeps its place and uses none of the limit, so one that's longer than every budget waits for good.
 - A first answer gives a strength of 12 hours, 1 day, 2 days or 5 days, from `:forgot` to `:easy`, whatever the difficulty. The card needn't have been in a session.
