@@ -172,6 +172,7 @@ These hold for the fast code that `plan` runs, shortlist and all. request.stet s
 - **That a forecast's numbers are exactly those of playing out each day** by the rules for sessions, such as no card twice in a day, and no unseen card while she's behind. They're compared with tests/plain.stet, which sorts the whole deck, on generated decks and on a million cards. That includes `remembered`, whose fast sum in totals.stet rests on a rounding margin that isn't proved.
 - That the line's empty slots don't pile up, and how long a long line takes.
 - That the hash table grows, and that ids which collide don't make its chains long.
+- That an app's development builds for WebAssembly and JavaScript run, and print what the native one does (test/builds.sh).
 - Which `Problem` a refused call fails with.
 - That the fixed-point benefit is within half a percentage point of the real-valued one.
 - The forecast's counts, against a simulated learner. She also remembers more with these sessions than by taking the most overdue cards first. She follows the same curve, so none of this shows that it fits real people.

@@ -324,15 +324,7 @@ pub fn Deck.plan(
   // The starred cards come first, then the best of the other studied ones, and then the unseen.
   claim if succeeds {
     starred = starred_reviews(@cards(), stars, now, budget)
-    asked = Request {
-      cards: @cards(),
-      scores: @plain_estimates(now).score,
-      now,
-      budget,
-      pool,
-      starred,
-    }
-
+    asked = Request.new(@cards(), @plain_estimates(now).score, now, budget, pool, starred)
     reviews = result.studied()
     asked.is_met_by(reviews)
       and asked.is_in_order(reviews[starred.size..])
@@ -360,7 +352,7 @@ pub fn Deck.plan(
   var planned = @open_session(stars, now, to_budget(budget))
   spec starred = planned.reviews
   spec scores = vector.plain_estimates(@memories, minute).score
-  spec request = Request { cards: @cards(), scores, now, budget, pool, starred }
+  spec request = Request.new(@cards(), scores, now, budget, pool, starred)
   planner.fill(edit planned, @prompts, @memories.sheet(), minute, pool, proof_only(request))
   proof requests.best_first_is_in_order(request, planned.reviews[starred.size..])
   proof requests.showings_only_follow(planned.reviews, @unseen_cards(), budget, unseen_limit)
@@ -401,15 +393,8 @@ pub proof fn unseen_cards_cost_no_review(
 
   if deck.plan(now, budget, pool, limit, stars) returns planned
       and other.plan(now, budget, pool, 0, stars) returns plain {
-    asked = Request {
-      cards: deck.cards(),
-      scores: deck.plain_estimates(now).score,
-      now,
-      budget,
-      pool,
-      starred: starred_reviews(deck.cards(), stars, now, budget),
-    }
-
+    starred = starred_reviews(deck.cards(), stars, now, budget)
+    asked = Request.new(deck.cards(), deck.plain_estimates(now).score, now, budget, pool, starred)
     prove other.cards() == deck.cards()
     requests.one_session_meets(asked, planned.studied(), plain.studied())
   }

@@ -1,7 +1,7 @@
 // The rule for choosing a session, for proofs. It knows nothing of batches, keys or vectors.
 
 // A card as a session sees it. A score of 0 rules it out, and its two directions share a `pair`.
-pub spec data Offer { score: Int, ms: Int, pair: Int } where ms >= 0
+pub spec data Offer { score: Int, ms: u32, pair: Int }
 
 // The cards that a session is chosen from. Any that aren't listed score less than `floor`, and
 // take at least `quickest_unlisted`. A session is a list of picks, which are indexes into `offers`.

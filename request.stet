@@ -4,14 +4,29 @@ import ./card { Card, Prompt, UnseenCard }
 import ./planner { Pool }
 import ./session { Review }
 
-pub spec data Request {
-  cards: List<Card>,
-  scores: List<u32>,
+pub spec type Request {
+  pub readonly cards: List<Card>,
+  pub readonly scores: List<u32>,
+  pub readonly now: Moment,
+  pub readonly budget: Duration,
+  pub readonly pool: Pool,
+  pub readonly starred: List<Review>,  // The reviews that open the session.
+}
+  // A `where` on a spec type would stop a development build for Wasm.
+  claim @scores.size == @cards.size
+
+pub spec fn Request.new(
+  cards: [Card],
+  scores: [u32],
   now: Moment,
   budget: Duration,
   pool: Pool,
-  starred: List<Review>,  // The reviews that open the session.
-} where scores.size == cards.size
+  starred: [Review],
+) -> Request {
+  require scores.size == cards.size
+
+  Request { cards, scores, now, budget, pool, starred }
+}
 
 // A review for each star in turn, if it's on a card that she can answer now, and that card fits and
 // isn't there yet in either direction.

@@ -47,10 +47,10 @@ fn main() {
   deck.add_unseen(UnseenCard { id: 3, difficulty: 5, answer_time: 5s, learning_time: 20s })
 
   session = deck.plan(now, 1m, :all_cards, 1, [card.prompt()])
-  Console.print("{session.reviews} {session.time_left()}")
-  Console.print("{deck.estimates(now)} {deck.plain_estimates(now)} {card.recall(now)}")
+  Console.print("{session.reviews.map(review => review.prompt.id)} {session.time_left()}")
+  Console.print("{deck.estimates(now).score} {deck.plain_estimates(now).score} {card.recall(now)}")
   Console.print("{deck.remove(card.prompt())}")
-  Console.print("{deck.size()} {deck.cards()} {deck.get(card.prompt()) is none}")
+  Console.print("{deck.size()} {deck.cards()[0].id} {deck.get(card.prompt()) is none}")
 }
 END
 compare_builds
