@@ -1,4 +1,4 @@
-import flashcast { Card, Deck }
+import flashcast { Card, Deck, Pool }
 import ./decks { deck_of, due, monday, sample, shown, unseen }
 
 fn mixed_deck() -> Deck {
@@ -69,4 +69,17 @@ test "she's behind even if the card that's left out is the deck's worst" {
   deck = deck_of(List.filled_by(100, id => due(id, 1s)) + [slow], [unseen(-2, 1s)])
   expect deck.plan(monday, 10m, unseen_limit: 1).reviews.size == 100
   expect shown(deck.plan(monday, 10m - 1us, unseen_limit: 1)).ends_with(" 99f -2f*")
+}
+
+// What an app passes as it follows README.md's advice.
+fn left_of_daily_limit(done: Int) -> Int { 25 - done }
+
+test "once she has gone over her daily limit, nothing is introduced" {
+  deck = deck_of([due(1, 6s)], [unseen(2)])
+  limit = left_of_daily_limit(each(25, 26))
+  expect shown(deck.plan(monday, 60s, each(Pool.all), limit)) == "1f"
+
+  days = deck.forecast(monday, 2, 60s, limit)
+  expect days == deck.forecast(monday, 2, 60s, 0)
+  expect days.map(day => (day.unseen, day.introduced)) == [(1, 0), (1, 0)]
 }
