@@ -141,13 +141,7 @@ fn any_course(edit rng: random.Rng, shape: Shape, puts: Int, adds: Int) -> Deck 
   deck
 }
 
-fn expect_plain_course(
-  deck: Deck,
-  days: Size,
-  budget: Duration,
-  limit: Size,
-  now: Moment = monday,
-) {
+fn expect_plain_course(deck: Deck, days: Size, budget: Duration, limit: Int, now: Moment = monday) {
   for pool in Pool.all {
     expect deck.plan(now, budget, pool, limit).reviews
       == plain.whole_session(deck, now, budget, pool, limit)
@@ -162,6 +156,12 @@ test "decks with unseen cards get the plain answers" (seed: u32, shape: Shape, p
   budget = 1us * any_scale(edit rng, 1 << 20) * (1 + rng.below(4000))
   now = monday + 1us * any_scale(edit rng, 1 << 42)
   expect_plain_course(deck, 14, budget, Size(any_scale(edit rng, 300) - rng.below(2)), now)
+}
+
+test "so they do with any limit at all" (seed: u32, shape: Shape, drawn: Int) {
+  var rng = random.new(seed)
+  deck = any_course(edit rng, shape, 5, 10)
+  for limit in [drawn, Int.min_value(), Int.max_value()] { expect_plain_course(deck, 3, 1h, limit) }
 }
 
 // With ten minutes a day, she falls behind and catches up again.

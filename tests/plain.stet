@@ -43,7 +43,7 @@ pub fn introduced(
   now: Moment,
   budget: Duration,
   reviews: [Card],
-  limit: Size,
+  limit: Int,
 ) -> List<UnseenCard> {
   var shown = Set.of(reviews.map(card => card.id))
   left_out = deck.cards().filter(card => is_due(card, now) and not shown.has(card.id))
@@ -65,7 +65,7 @@ pub fn whole_session(
   now: Moment,
   budget: Duration,
   pool: Pool,
-  limit: Size,
+  limit: Int,
   stars: [Prompt] = [],
 ) -> List<Review> {
   reviews = session(deck, now, budget, pool, stars)
@@ -82,7 +82,7 @@ pub fn forecast(
   now: Moment,
   days: Size,
   budget: Duration,
-  limit: Size = 0,
+  limit: Int = 0,
 ) -> List<Day> {
   var ahead = List<Day>(), owed = certain / 2
   for number in 0..days {
