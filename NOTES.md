@@ -1,6 +1,7 @@
 # Notes
 
 ## Open questions
+- A negative number of `days` for a forecast stops the app with "not a valid Size", as when it counts the days to an exam that has passed. Should that count as 0, as a negative limit does, or be refused?
 - With `:all_cards`, a card weaker than 12 hours scores above 0 even if its last review is in the future. So it can be in a session, and then refuse its answer. Should it be left out? That would change the answers of existing calls.
 
 ## Rules that must always hold
@@ -14,7 +15,7 @@
 8. A session only shows me cards that are in my deck. It counts a studied card at its answering time, and an unseen one at its learning time.
 9. Putting a card stores it, removing one takes it out, and neither changes any other card.
 10. New material never costs me a review: a session's reviews are those that I'd have had without it, and I get none while I'm behind.
-11. No session or forecast day introduces more unseen cards than my limit.
+11. No session or forecast day introduces more unseen cards than my limit. A negative limit counts as 0, and no limit crashes my app.
 12. A card is either unseen or studied, never both, and adding an unseen card never wipes out my progress.
 13. Unseen cards wait in the order that they were added. However one leaves the line, the rest keep their order.
 14. The starred reviews in my session come before everything else, in the order that I gave.

@@ -75,7 +75,7 @@ fn main() {
 ```
 - **Reviews come first,** and are the same as with no unseen cards. If they leave out both directions of a due card that's no longer than the whole budget, she's *behind*, and nothing is introduced.
 - **Otherwise first showings follow them** in `reviews`, in line order. Each has `is_first_showing` set, and its learning time as its `answer_time`. A card that doesn't fit, or whose other direction is in the session, keeps its place and uses none of the limit.
-- **The limit is for one session.** Planning changes nothing, and the deck doesn't count what was introduced. For a daily limit over several sessions, pass what's left of it.
+- **The limit is for one session.** Planning changes nothing, and the deck doesn't count what was introduced. For a daily limit over several sessions, pass what's left of it. A negative limit counts as 0, in forecasts too, so it's no trouble if she has gone over.
 - **A card leaves the line** when it's answered, put or removed. Adding one that's still waiting replaces its details, and keeps its place.
 - **To load a deck,** `put` the studied cards and `add_unseen` the others in their saved order. A card that has been studied since is refused with `:already_studied`, so adding a course again can't wipe out her progress.
 - **A forecast's day** has `unseen`, counted before its session, `introduced` and `learning_time`. Its other numbers only cover studied cards, so the whole session takes `review_time + learning_time`.
@@ -160,7 +160,7 @@ These hold for the fast code that `plan` runs, shortlist and all. request.stet s
 
 **No panics or hangs**
 - `get`, `put`, `add_unseen`, `unseen_cards`, `record`, `remove`, `estimates`, `plan` and `forecast` always finish without a panic, unless memory runs out. The one exception is `put` or `add_unseen` on a full deck, which has 2^32 - 1 cards, studied and unseen together.
-- Keeping `unseen_limit` and `days` from being negative is your app's job. Each is a `Size`, so a negative one panics in your code, before the call.
+- That holds for any `Int` as the `unseen_limit`. Keeping a forecast's `days` from being negative is your app's job. It's a `Size`, so a negative one panics in your code, before the call.
 
 **Where the proofs stop**
 - They don't say that every card in a session can be answered. With `:all_cards`, a card weaker than 12 hours can be chosen though its last review is in the future, and `record` refuses its answer until then.

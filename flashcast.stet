@@ -294,13 +294,13 @@ pub proof fn estimated_recall_never_rises(deck: Deck, earlier: Moment, later: Mo
 // minute. It passes over a card that's too slow for the time that's left, or that it already has in
 // either direction, and carries on with the next. Unless that leaves her behind, up to
 // `unseen_limit` unseen cards follow in the same way. A star is ignored unless it's on a studied
-// card whose last review isn't in the future.
+// card whose last review isn't in the future. A negative `unseen_limit` counts as 0.
 pub fn Deck.plan(
   self,
   now: Moment,
   budget: Duration,
   pool: Pool = :due_cards,
-  unseen_limit: Size = 0,
+  unseen_limit: Int = 0,
   stars: [Prompt] = [],
 ) -> Session fails Problem {
   claim never panics
@@ -340,7 +340,7 @@ pub fn Deck.plan(
   // in place of one.
   claim if succeeds {
     introduced = result.reviews.count(review => review.is_first_showing)
-    introduced <= unseen_limit and every found in @cards() {
+    introduced <= max(unseen_limit, 0) and every found in @cards() {
       if found.is_due(now)
           and found.answer_time <= (if introduced > 0 { budget } else { result.time_left() }) {
         result.studied().any(review => review.prompt.id == found.id)
@@ -381,7 +381,7 @@ pub proof fn unseen_cards_cost_no_review(
   now: Moment,
   budget: Duration,
   pool: Pool,
-  limit: Size,
+  limit: Int,
   stars: [Prompt],
 ) {
   require identical(deck.prompts, other.prompts), identical(deck.memories, other.memories)
@@ -407,7 +407,7 @@ pub proof fn stars_come_first(
   now: Moment,
   budget: Duration,
   pool: Pool,
-  limit: Size,
+  limit: Int,
   stars: [Prompt],
   place: Size,
 ) {
@@ -442,13 +442,13 @@ pub proof fn stars_come_first(
 
 // Forecasts the coming days, if the learner does a session of due cards now and every 24 hours, and
 // forgets as many as the curve expects. Each session may introduce `unseen_limit` cards, which she
-// answers `:good`. The deck itself isn't changed.
+// answers `:good`. A negative limit counts as 0. The deck itself isn't changed.
 pub fn Deck.forecast(
   self,
   now: Moment,
   days: Size,
   daily_budget: Duration,
-  unseen_limit: Size = 0,
+  unseen_limit: Int = 0,
 ) -> List<Day> fails Problem {
   claim never panics
   claim terminates

@@ -30,7 +30,7 @@ pub data Day {
 }
 
 pub spec fn Day.is_within(self, budget: Duration, limit: Int) -> Bool {
-  0s <= @learning_time and @review_time + @learning_time <= budget and @introduced <= limit
+  0s <= @learning_time and @review_time + @learning_time <= budget and @introduced <= max(limit, 0)
 }
 
 const most_shortlist_days = 10
@@ -61,7 +61,7 @@ pub fn play_out(
   now: Moment,
   days: Size,
   budget: Budget,
-  limit: Size,
+  limit: Int,
 ) -> List<Day> fails Problem {
   require given_prompts.size() == given_memories.size
   proved require given_prompts.size() + given_line.size() <= absent

@@ -244,13 +244,12 @@ pub proof fn showings_only_follow(
   limit: Int,
 ) {
   require every review in reviews { not review.is_first_showing }
-  require limit >= 0
 
   spec all = with_showings(reviews, line, budget, limit)
 
   claim all.filter(review => not review.is_first_showing) == reviews
   claim all.count(review => review.is_first_showing) == all.size - reviews.size
-    and all.size - reviews.size <= limit
+    and all.size - reviews.size <= max(limit, 0)
   claim every review in all {
     if review.is_first_showing {
       any card in line {

@@ -49,7 +49,7 @@ pub spec fn leaves_behind(
 pub fn introduce(
   edit planned: Session,
   line: Line,
-  limit: Size,
+  limit: Int,
   prompts: Prompts,
   deck: Sheet,
   now: Minute,
@@ -60,7 +60,7 @@ pub fn introduce(
 
   claim never panics
   claim planned.budget == old planned.budget and planned.time >= old planned.time
-  claim reviews.size <= planned.reviews.size <= reviews.size + limit
+  claim reviews.size <= planned.reviews.size <= reviews.size + max(limit, 0)
   claim planned.reviews
     == if leaves_behind(reviews, planned.budget, prompts, deck, now) {
       reviews
@@ -68,19 +68,19 @@ pub fn introduce(
       with_showings(reviews, cards_in(line.slots), planned.budget, limit)
     }
 
-  end = planned.reviews.size + limit
-  if min(limit, line.size()) == 0 or is_behind(planned, prompts, deck, now) {
+  start = planned.reviews.size
+  if min(limit, line.size()) <= 0 or is_behind(planned, prompts, deck, now) {
     proof limit_ends_showings(reviews, cards_in(line.slots), 0, planned.budget, limit)
     return
   }
 
   for at, slot in line.slots {
     invariant planned.budget == old planned.budget and planned.time >= old planned.time
-    invariant reviews.size <= planned.reviews.size <= end
+    invariant reviews.size <= planned.reviews.size <= start + limit
     invariant planned.reviews
       == with_showings(reviews, cards_in(line.slots[..at]), planned.budget, limit)
 
-    if planned.reviews.size == end {
+    if planned.reviews.size - start == limit {
       prove cards_in(line.slots) == cards_in(line.slots[..at]) + cards_in(line.slots[at..])
       proof limit_ends_showings(
         reviews,
