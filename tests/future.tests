@@ -1,0 +1,40 @@
+// Cards whose last review is in the future, as when a phone's clock was fast.
+
+import flashcast { Card }
+import ./decks { deck_of, monday, sample, shown, unseen }
+
+fn fast_clock_cards() -> List<Card> {
+  [
+    Card { ..sample(1), strength: 10m, last_review: monday + 2m, answer_time: 5s },
+    Card { ..sample(2), strength: 24h * 30, last_review: monday - 24h * 30 },
+  ]
+}
+
+test "a weak card from the future is in no session, and uses none of its time" {
+  deck = deck_of(fast_clock_cards())
+  now = monday + each(0s, 2m - 1us)
+  expect shown(deck.plan(now, each(6s, 60s), :all_cards)) == "2f"
+}
+
+test "it's still estimated as if it had just been reviewed" {
+  deck = deck_of(fast_clock_cards()[..1])
+  expect deck.estimates(monday) == deck.estimates(monday + 2m)
+  expect deck.estimates(monday).score[0] > 0
+}
+
+test "it's shown once its time has come, and can be answered" {
+  var deck = deck_of(fast_clock_cards())
+  now = monday + 2m
+  session = deck.plan(now, 60s, :all_cards)
+  expect shown(session) == "1f 2f"
+  for review in session.reviews {
+    expect deck.record(review.prompt, :good, now).last_review == now
+  }
+}
+
+test "it doesn't keep out its other direction" {
+  var deck = deck_of([Card { ..sample(1), strength: 6h, last_review: monday + 24h }])
+  expect shown(deck.plan(monday, 60s, :all_cards)) == ""
+  deck.add_unseen(unseen(1, 20s, :backward))
+  expect shown(deck.plan(monday, 60s, :all_cards, 1)) == "1b*"
+}
