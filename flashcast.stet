@@ -213,6 +213,12 @@ pub fn Deck.remove(edit self, prompt: Prompt) -> Bool {
   true
 }
 
+pub spec fn Deck.accepts_answer(self, prompt: Prompt, time: Moment) -> Bool {
+  is_in_range(time)
+    and (@get_unseen(prompt) is not none
+      or (@get(prompt) is some(found) and found.last_review <= time))
+}
+
 // Updates a card's strength and last review from an answer, and returns it for the app to save.
 // An unseen card leaves the line, and becomes the last studied one.
 pub fn Deck.record(edit self, prompt: Prompt, answer: Answer, time: Moment) -> Card fails Problem {
@@ -220,10 +226,7 @@ pub fn Deck.record(edit self, prompt: Prompt, answer: Answer, time: Moment) -> C
 
   claim never panics
   claim terminates
-  claim succeeds
-    == (is_in_range(time)
-      and (unseen is not none
-        or ((old self).get(prompt) is some(before) and before.last_review <= time)))
+  claim succeeds == (old self).accepts_answer(prompt, time)
   claim if succeeds { @get(prompt) == result } else { identical(self, old self) }
   claim every other: Prompt { other == prompt or @get(other) == (old self).get(other) }
   claim if succeeds {
@@ -319,6 +322,11 @@ pub fn Deck.plan(
         @get(review.prompt) is some(found) and found.answer_time == review.answer_time
       }
     }
+  }
+
+  // She can answer every card in her session.
+  claim if succeeds {
+    every review in result.reviews { @accepts_answer(review.prompt, now) }
   }
 
   // The starred cards come first, then the best of the other studied ones, and then the unseen.
