@@ -2,7 +2,6 @@
 
 ## Open questions
 - A negative number of `days` for a forecast stops the app with "not a valid Size", as when it counts the days to an exam that has passed. Should that count as 0, as a negative limit does, or be refused?
-- With `:all_cards`, a card weaker than 12 hours scores above 0 even if its last review is in the future. So it can be in a session, and then refuse its answer. Should it be left out? That would change the answers of existing calls.
 
 ## Rules that must always hold
 1. A session never takes longer, by my usual answering times and the learning times of its first showings, than the time I said I have. Nor does a day of a forecast.
@@ -20,6 +19,7 @@
 13. Unseen cards wait in the order that they were added. However one leaves the line, the rest keep their order.
 14. The starred reviews in my session come before everything else, in the order that I gave.
 15. Starring a card changes nothing in my deck, and with no stars my session is chosen by the other rules alone.
+16. I can answer every card in my session, at the time that it was planned for.
 
 ## Other rules
 - Recall follows the power curve in README.md. The constants that change a strength after an answer were chosen by hand, and aren't fitted to real learners.
@@ -27,7 +27,7 @@
 - A studied card that isn't due is only in a session if it's starred, or the app asks for such cards.
 - A second `:forgot` weakens a card again, even in the same minute: a 10-day card goes to 60 hours, and then to 15. So does an answer that's sent twice.
 - A card's two directions don't take turns. Unless one is starred, the higher score wins, even if that leaves the other out for months.
-- A card whose last review is in the future is scored as just reviewed, and its star is ignored. So it's in no session, unless it's weaker than 12 hours and the app asks for `:all_cards`. It refuses answers until then, unless the app corrects it with `put`.
+- A card whose last review is in the future is estimated as just reviewed, but is in no session. It uses no time, and doesn't keep out its other direction. It refuses answers until then, unless the app corrects it with `put`.
 - Times and strengths are rounded down to a minute. Answering and learning times are rounded up to a millisecond.
 - An answer changes neither the card's difficulty nor its usual answering time. Those are the app's to set.
 - No answer takes a strength above 100 years.

@@ -98,7 +98,7 @@ session = deck.plan(now, 20m, stars: stars)
 - **A good answer** multiplies s by `1 + (26 - 2 × difficulty) × (1 - recall)`. A hard one gains half as much, and an easy one half as much again. Forgetting leaves a quarter of s, but at most a week. Any answer leaves at least 12 hours.
 - **A first answer** sets s to 12 hours for `:forgot`, 1 day for `:hard`, 2 days for `:good` and 5 days for `:easy`.
 - **The score** is how much a review now is expected to raise recall 30 days from now, for each minute of answering.
-- **A session** takes cards from the highest score down. It skips any that no longer fits, or whose other direction it has.
+- **A session** takes cards from the highest score down. It skips any that no longer fits, whose other direction it has, or whose last review is in the future.
 - **The forecast** plays out a session every 24 hours, in which the learner forgets as many cards as the curve expects, and answers `:good` to the rest, and to each card that's introduced.
 
 ## Speed
@@ -130,8 +130,9 @@ Some inputs are slower:
 A session has starred reviews, then other reviews, and then first showings of unseen cards.
 - It never takes longer than the budget, counting each review at its card's answering time, and each first showing at its learning time.
 - It only has cards from the deck, and never has one twice, in the same direction or in both.
+- `record` accepts an answer to each of its cards, dated at the time that it was planned for. So it has no card whose last review is in the future.
 - It opens with the starred cards, in the order given. A star is skipped only if the deck has no such studied card, its last review is in the future, it doesn't fit the time that's left, or the session already has it in either direction.
-- Each of the other reviews is of the due card with the highest score that still fits, and isn't yet in the session in either direction. A tie goes to the earlier one in `cards()`. With `:all_cards`, any card whose score is above 0 competes too.
+- Each of the other reviews is of the due card with the highest score that still fits, and isn't yet in the session in either direction. A tie goes to the earlier one in `cards()`. With `:all_cards`, any card whose score is above 0 competes too, unless its last review is in the future.
 - Those reviews go on until no such card is left.
 - Unseen cards never cost her a review: the reviews are the same whatever is in the line, and whatever the `unseen_limit`.
 - She gets no first showing while she's behind. Otherwise she gets the unseen cards in line order, up to the limit. One is skipped only if it doesn't fit, or the session has its other direction.
@@ -163,7 +164,6 @@ These hold for the fast code that `plan` runs, shortlist and all. request.stet s
 - That holds for any `Int` as the `unseen_limit`. Keeping a forecast's `days` from being negative is your app's job. It's a `Size`, so a negative one panics in your code, before the call.
 
 **Where the proofs stop**
-- They don't say that every card in a session can be answered. With `:all_cards`, a card weaker than 12 hours can be chosen though its last review is in the future, and `record` refuses its answer until then.
 - They don't say that a session is the best possible use of its time. Taking the best card per minute first can shut out a slower card that would help more.
 - They take recall, strength and score from the formulas in memory.stet. That those are the formulas under "The model" is only tested.
 - They're about the source code, and rely on the claims of Stet's own libraries, such as its sort. test/million.sh checks the built code on a million cards, with real vector instructions.

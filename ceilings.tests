@@ -2,7 +2,8 @@ import random
 import ./memory { Difficulty, Strength, day, last_minute, max_strength }
 
 fn expect_covered(card: Memory, span: Span, now: Minute) {
-  expect (span.is_due_only and not card.is_due(now)) or F32(card.score(now)) <= ceiling(card, span)
+  is_left_out = now < card.last_review or (span.is_due_only and not card.is_due(now))
+  expect is_left_out or F32(card.score(now)) <= ceiling(card, span)
 }
 
 test "no score in a span is above its ceiling" (
@@ -78,4 +79,11 @@ test "a ceiling is close to the score, and is 0 for a card that won't be due" {
   expect ceiling(card, Span { first: 20 * day, last: 25 * day, is_due_only: true })
     < 1.1 * F32(card.score(20 * day))
   expect ceiling(card, Span { first: 0, last: 10 * day - 1, is_due_only: true }) == 0.0
+}
+
+// Otherwise weak ones would crowd the shortlist, though no session can have them.
+test "a card from the future has a ceiling of 0" {
+  card = Memory { difficulty: 5, strength: 10, last_review: 2, answer_ms: 5000 }
+  expect ceiling(card, Span { first: 1, last: 1, is_due_only: false }) == 0.0
+  expect ceiling(card, Span { first: 2, last: 2, is_due_only: false }) > F32(card.score(2))
 }

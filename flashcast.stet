@@ -296,8 +296,9 @@ pub proof fn estimated_recall_never_rises(deck: Deck, earlier: Moment, later: Mo
 // Fills a session with the cards in `stars`, in that order, and then the reviews that help most per
 // minute. It passes over a card that's too slow for the time that's left, or that it already has in
 // either direction, and carries on with the next. Unless that leaves her behind, up to
-// `unseen_limit` unseen cards follow in the same way. A star is ignored unless it's on a studied
-// card whose last review isn't in the future. A negative `unseen_limit` counts as 0.
+// `unseen_limit` unseen cards follow in the same way. A negative limit counts as 0. A star is
+// ignored unless it's on a studied card, and no session has a card whose last review is in the
+// future.
 pub fn Deck.plan(
   self,
   now: Moment,

@@ -126,10 +126,15 @@ pub fn Memory.score(self, now: Minute) -> u32 {
   u32(Int(@benefit(now)) * ms_per_minute / max(@answer_ms, min_scored_ms))
 }
 
+// Whether a session may draw on the card. One from the future would refuse its answer.
+pub spec fn Memory.is_in_pool(self, now: Minute, is_due_only: Bool) -> Bool {
+  if is_due_only { @is_due(now) } else { @last_review <= now }
+}
+
 // The score that a session goes by. A card that it may not draw on counts as 0.
 pub spec fn Memory.score_in_pool(self, now: Minute, is_due_only: Bool) -> u32 {
   opaque
-  if @is_due(now) or not is_due_only { @score(now) } else { 0 }
+  if @is_in_pool(now, is_due_only) { @score(now) } else { 0 }
 }
 
 pub proof fn recall_never_rises(memory: Memory, earlier: Minute, later: Minute) {

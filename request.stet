@@ -59,7 +59,9 @@ pub spec fn Request.has_starred(self, id: Int) -> Bool {
 }
 
 pub spec fn Request.is_in_pool(self, at: Int) -> Bool {
-  0 <= at < @cards.size and (@cards[at].is_due(@now) or (@pool is :all_cards and @scores[at] > 0))
+  0 <= at < @cards.size
+    and @cards[at].last_review <= @now
+    and (@cards[at].is_due(@now) or (@pool is :all_cards and @scores[at] > 0))
 }
 
 // The card fits in the time that the starred reviews and these leave, and none of them is of either

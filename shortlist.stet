@@ -240,11 +240,7 @@ pub simd fn Shortlist.estimate(edit self, now: Minute) {
     found = vector.estimate(card, now)
     recall[at] = found.recall
     grown[at] = found.grown
-    scores[at] = if card.elapsed(now) >= ceilings.shortest_wait(card, is_due_only) {
-      found.score
-    } else {
-      0
-    }
+    scores[at] = if ceilings.has_waited(card, now, is_due_only) { found.score } else { 0 }
   }
 }
 

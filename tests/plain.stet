@@ -27,7 +27,8 @@ pub fn session(
 
   for at in order {
     card = cards[at]
-    is_wanted = is_due(card, now) or (pool is :all_cards and scores[at] > 0)
+    is_wanted =
+      is_due(card, now) or (pool is :all_cards and scores[at] > 0 and card.last_review <= now)
     if is_wanted and card.answer_time <= left and shown.add(card.id) {
       left -= card.answer_time
       chosen.push(card)
