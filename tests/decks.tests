@@ -22,6 +22,10 @@ pub fn due(id: Int, answer_time: Duration, direction: Direction = :forward) -> C
   Card { ..sample(id, direction), strength: 24h * 3, last_review: monday - 24h * 14, answer_time }
 }
 
+pub fn fresh(id: Int, answer_time: Duration, direction: Direction = :forward) -> Card {
+  Card { ..sample(id, direction), last_review: monday - 24h * 5, answer_time }
+}
+
 // "1f" is id 1 forward, and "*" marks a first showing.
 pub fn shown(session: Session) -> Text {
   session.reviews
@@ -38,6 +42,9 @@ pub fn deck_of(cards: [Card], line: [UnseenCard] = []) -> Deck {
   for card in line { deck.add_unseen(card) }
   deck
 }
+
+// The course in README.md.
+pub fn long_course() -> Deck { deck_of([], List.filled_by(3000, id => unseen(id))) }
 
 pub fn after_a_break(edit rng: random.Rng) -> Deck {
   deck_of(List.filled_by(2000, n => Card {

@@ -1,9 +1,5 @@
 import flashcast { Answer, Card, Deck, Direction, Pool, Prompt }
-import ./decks { deck_of, due, monday, sample, shown, unseen }
-
-fn fresh(id: Int, answer_time: Duration, direction: Direction = :forward) -> Card {
-  Card { ..sample(id, direction), last_review: monday - 24h * 5, answer_time }
-}
+import ./decks { deck_of, due, fresh, monday, sample, shown, unseen }
 
 fn forward(id: Int) -> Prompt { Prompt { id, direction: :forward } }
 
