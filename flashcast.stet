@@ -409,6 +409,22 @@ pub proof fn unseen_cards_cost_no_review(
   }
 }
 
+// Asking for cards that aren't due leaves her with the first showings that she'd have had.
+pub proof fn practice_costs_no_first_showing(
+  deck: Deck,
+  now: Moment,
+  budget: Duration,
+  limit: Int,
+  stars: [Prompt],
+) {
+  claim if deck.plan(now, budget, :due_cards, limit, stars) returns ordinary
+      and deck.plan(now, budget, :all_cards, limit, stars) returns practice {
+    every review in ordinary.reviews {
+      if review.is_first_showing { practice.reviews.has(review) }
+    }
+  }
+}
+
 // A starred card that she can answer isn't left out with time to spare for it, and only cards that
 // she starred earlier come before it.
 pub proof fn stars_come_first(
