@@ -5,10 +5,11 @@ pub spec data Offer { score: Int, ms: u32, pair: Int }
 
 // The cards that a session is chosen from. Any that aren't listed score less than `floor`, and
 // take at least `quickest_unlisted`. A session is a list of picks, which are indexes into `offers`.
-// They follow any starred reviews, which have the pairs in `starred` and leave `budget_ms`.
+// They follow any cards that it already holds, which have the pairs in `held` and leave
+// `budget_ms`.
 pub spec data Menu {
   offers: List<Offer>,
-  starred: List<u32>,
+  held: List<u32>,
   budget_ms: Int,
   floor: Int,
   quickest_unlisted: u32?,
@@ -21,7 +22,7 @@ pub spec fn Menu.offer(self, at: Int) -> Offer {
 pub spec fn Menu.left_ms(self, picks: [u32]) -> Int { @budget_ms - picks.sum(at => @offer(at).ms) }
 
 pub spec fn Menu.shows(self, picks: [u32], pair: Int) -> Bool {
-  (any star in @starred { star == pair }) or any at in picks { @offer(at).pair == pair }
+  (any other in @held { other == pair }) or any at in picks { @offer(at).pair == pair }
 }
 
 pub spec fn Menu.could_add(self, picks: [u32], at: Int) -> Bool {

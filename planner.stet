@@ -20,7 +20,7 @@ import ./vector
 // would help them at all.
 pub type Pool = due_cards | all_cards
 
-// Adds the best reviews to a session that has only its starred ones so far.
+// Adds the best reviews to a session, after whatever it already holds.
 pub fn fill(
   edit planned: Session,
   prompts: Prompts,
@@ -32,46 +32,44 @@ pub fn fill(
   require prompts.size() == deck.size()
   proved require is_request_for(request, prompts, deck, now)
   proved require request.budget == planned.budget, request.pool == pool
-  proved require request.starred == planned.reviews
-  proved require every review in planned.reviews { is_in_deck(review, prompts, deck) }
+  proved require request.held == planned.reviews
 
   claim planned.budget == old planned.budget
-  claim every review in planned.reviews { is_in_deck(review, prompts, deck) }
+  claim every at in request.held.size..planned.reviews.size {
+    is_in_deck(planned.reviews[at], prompts, deck)
+  }
+
   claim request.is_met_by(planned.reviews)
 
-  starred = pairs_of(planned.reviews, prompts)
+  held = pairs_of(planned.reviews, prompts)
   span = Span { first: now, last: now, is_due_only: pool is :due_cards }
   var planner = Planner.new(prompts.pair_count(), planned.time_left())
   loop {
     decreases planner.room_to_grow()
 
     planner.prepare(deck, prompts.pair_numbers, span, planned.time)
-    if planner.choose(now, starred) { break }
+    if planner.choose(now, held) { break }
   }
 
   list = planner.shortlist
-  spec menu = list.menu(now, planner.budget_ms, starred)
+  spec menu = list.menu(now, planner.budget_ms, held)
   planner.add_chosen(edit planned, prompts, proof_only(menu))
-  proof shortlist_makes_a_menu(request, prompts, deck, now, list, planner.budget_ms, starred)
+  proof shortlist_makes_a_menu(request, prompts, deck, now, list, planner.budget_ms, held)
   proof sessions_agree(
     menu,
     planner.chosen,
     request,
-    planned.reviews[request.starred.size..],
+    planned.reviews[request.held.size..],
     list.positions,
   )
 }
 
+// A first showing only has a pair if its other direction has been studied.
 fn pairs_of(reviews: [Review], prompts: Prompts) -> List<u32> {
-  proved require every review in reviews { prompts.position(review.prompt) is not none }
-
   claim are_pairs_of(result, reviews, prompts)
+  claim every pair in result { pair < prompts.pair_count() }
 
-  reviews.map(review => {
-    at = prompts.position(review.prompt)
-      else panic("a starred review is of one of the deck's cards")
-    prompts.pair_numbers[at]
-  })
+  reviews.filter_map(review => prompts.pair_number(review.prompt.id))
 }
 
 fn add_all(edit planned: Session, reviews: [Review]) {
@@ -154,7 +152,7 @@ pub fn Planner.prepare(
   deck: Sheet,
   pair_numbers: [u32],
   span: Span,
-  starred_time: Budget = 0s,
+  held_time: Budget = 0s,
 ) {
   require pair_numbers.size == deck.size()
   proved require @has_bits_for(pair_numbers)
@@ -169,20 +167,20 @@ pub fn Planner.prepare(
 
   // A card whose other direction is taken has to wait a day, so even one day may need two days'
   // cards. The two minutes are for a short session, which may have to pass over most of them.
-  // Starred cards take up room on the shortlist like any others, though they can't be chosen again.
+  // Held cards take up room on the shortlist like any others, though they can't be chosen again.
   days = max((span.last - span.first) / day + 1, 2)
-  wanted_ms = @reach * (F64(days) * F64(@budget_ms + starred_time.ms()) + 120_000.0)
+  wanted_ms = @reach * (F64(days) * F64(@budget_ms + held_time.ms()) + 120_000.0)
   @shortlist.refill(deck, pair_numbers, span, wanted_ms.to_int_clamped(0, 1 << 55))
   @is_shortlist_used = false
 }
 
 // Chooses a session. It returns false if that might need a card that isn't on the shortlist, and
 // the next `prepare` then makes a longer one. In the end that leaves out no card at all.
-// It passes over the pairs in `starred`, which the session already has.
-pub fn Planner.choose(edit self, now: Minute, starred: [u32] = []) -> Bool {
-  spec menu = (old @shortlist).menu(now, old @budget_ms, starred)
+// It passes over the pairs in `held`, which the session already has.
+pub fn Planner.choose(edit self, now: Minute, held: [u32] = []) -> Bool {
+  spec menu = (old @shortlist).menu(now, old @budget_ms, held)
 
-  proved require @can_grow_if_short(), @has_bits_for(starred)
+  proved require @can_grow_if_short(), @has_bits_for(held)
 
   claim if result {
     menu.is_best_first(@chosen) and menu.is_full(@chosen) and @left_ms == menu.left_ms(@chosen)
@@ -194,7 +192,7 @@ pub fn Planner.choose(edit self, now: Minute, starred: [u32] = []) -> Bool {
 
   claim if result { @can_grow_if_short() } else { @room_to_grow() < (old self).room_to_grow() }
 
-  if @try_to_fill(now, starred) {
+  if @try_to_fill(now, held) {
     proof menus.picks_are_offered(menu, @chosen)
     @reach = max(0.98 * @reach, usual_reach)
     @is_shortlist_used = true
@@ -205,10 +203,10 @@ pub fn Planner.choose(edit self, now: Minute, starred: [u32] = []) -> Bool {
   false
 }
 
-fn Planner.try_to_fill(edit self, now: Minute, starred: [u32]) -> Bool {
-  spec menu = (old @shortlist).menu(now, old @budget_ms, starred)
+fn Planner.try_to_fill(edit self, now: Minute, held: [u32]) -> Bool {
+  spec menu = (old @shortlist).menu(now, old @budget_ms, held)
 
-  proved require @has_bits_for(starred)
+  proved require @has_bits_for(held)
 
   claim if result {
     menu.is_best_first(@chosen) and menu.is_full(@chosen) and @left_ms == menu.left_ms(@chosen)
@@ -218,7 +216,7 @@ fn Planner.try_to_fill(edit self, now: Minute, starred: [u32]) -> Bool {
 
   @shortlist.estimate(now)
   @chosen.clear()
-  show_only(edit @shown, starred)
+  show_only(edit @shown, held)
   @left_ms = @budget_ms
 
   // One batch usually holds the session, and a second fills its end from the cards that still fit.
@@ -327,7 +325,7 @@ pub fn Planner.add_chosen(self, edit planned: Session, prompts: Prompts, menu: P
     1000 * @budget_ms <= planned.time_left().micros()
   proved require menu.is_best_first(@chosen), @left_ms == menu.left_ms(@chosen)
   proved require @shortlist.has_pairs_of(prompts.pair_numbers)
-  proved require are_pairs_of(menu.starred, planned.reviews, prompts)
+  proved require are_pairs_of(menu.held, planned.reviews, prompts)
 
   claim never panics
   claim planned.budget == old planned.budget

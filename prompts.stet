@@ -50,6 +50,14 @@ pub fn Prompts.position(self, prompt: Prompt) -> Size? {
   if at < @size() { Size(at) } else { none }
 }
 
+// The number that a card's studied directions share.
+pub fn Prompts.pair_number(self, id: Int) -> u32? {
+  claim if result is some(number) { number < @pair_count() }
+  claim every at, number in @pair_numbers { (@prompt_at(at).id == id) == (result == number) }
+
+  @pairs.find(id)
+}
+
 // Returns the prompt's position, after adding it at the end if it's new.
 pub inline fn Prompts.position_or_add(edit self, prompt: Prompt) -> Size {
   claim result < absent and result <= old @size() and @size() == max(old @size(), result + 1)

@@ -10,7 +10,7 @@ pub spec type Request {
   pub readonly now: Moment,
   pub readonly budget: Duration,
   pub readonly pool: Pool,
-  pub readonly starred: List<Review>,  // The reviews that open the session.
+  pub readonly held: List<Review>,  // What the session has before any is chosen by score.
 }
   // A `where` on a spec type would stop a development build for Wasm.
   claim @scores.size == @cards.size
@@ -21,11 +21,11 @@ pub spec fn Request.new(
   now: Moment,
   budget: Duration,
   pool: Pool,
-  starred: [Review],
+  held: [Review],
 ) -> Request {
   require scores.size == cards.size
 
-  Request { cards, scores, now, budget, pool, starred }
+  Request { cards, scores, now, budget, pool, held }
 }
 
 // A review for each star in turn, if it's on a card that she can answer now, and that card fits and
@@ -50,13 +50,11 @@ pub spec fn starred_reviews(
   before + [Review { prompt: last, answer_time: card.answer_time }]
 }
 
-pub spec fn Request.micros_after_stars(self) -> Int {
-  @budget.micros() - @starred.sum(review => review.answer_time.micros())
+pub spec fn Request.micros_left(self) -> Int {
+  @budget.micros() - @held.sum(review => review.answer_time.micros())
 }
 
-pub spec fn Request.has_starred(self, id: Int) -> Bool {
-  @starred.any(review => review.prompt.id == id)
-}
+pub spec fn Request.holds(self, id: Int) -> Bool { @held.any(review => review.prompt.id == id) }
 
 pub spec fn Request.is_in_pool(self, at: Int) -> Bool {
   0 <= at < @cards.size
@@ -64,13 +62,13 @@ pub spec fn Request.is_in_pool(self, at: Int) -> Bool {
     and (@cards[at].is_due(@now) or (@pool is :all_cards and @scores[at] > 0))
 }
 
-// The card fits in the time that the starred reviews and these leave, and none of them is of either
+// The card fits in the time that the held reviews and these leave, and none of them is of either
 // direction of it.
 pub spec fn Request.could_add(self, reviews: [Review], at: Int) -> Bool {
   @is_in_pool(at)
     and reviews.sum(review => review.answer_time.micros()) + @cards[at].answer_time.micros()
-      <= @micros_after_stars()
-    and not @has_starred(@cards[at].id)
+      <= @micros_left()
+    and not @holds(@cards[at].id)
     and not reviews.any(review => review.prompt.id == @cards[at].id)
 }
 
@@ -106,12 +104,12 @@ pub spec fn Request.is_full(self, reviews: [Review]) -> Bool {
   every at in 0..@cards.size { not @could_add(reviews, at) }
 }
 
-// After the starred reviews, it takes the best card that it can each time, and only stops when it
+// After the held reviews, it takes the best card that it can each time, and only stops when it
 // can take no more.
 pub spec fn Request.is_met_by(self, reviews: [Review]) -> Bool {
-  count = @starred.size
+  count = @held.size
   count <= reviews.size
-    and reviews[..count] == @starred
+    and reviews[..count] == @held
     and @is_best_first(reviews[count..])
     and @is_full(reviews[count..])
 }
@@ -188,7 +186,7 @@ pub proof fn one_session_meets(request: Request, a: [Review], b: [Review]) {
 
   claim a == b
 
-  one_session_is_best(request, a[request.starred.size..], b[request.starred.size..], 0)
+  one_session_is_best(request, a[request.held.size..], b[request.held.size..], 0)
 }
 
 // Once a star has had its turn, its card can't be added any more.

@@ -104,10 +104,10 @@ spec fn may_leave_out(
   score == 0 or (score < floor and quickest <= card.answer_ms)
 }
 
-pub spec fn Shortlist.menu(self, now: Minute, budget_ms: Int, starred: [u32]) -> Menu {
+pub spec fn Shortlist.menu(self, now: Minute, budget_ms: Int, held: [u32]) -> Menu {
   offers =
     range_list(0, @pairs.size).map(at => offer_of(@cards.get(at), @pairs[at], now, @is_due_only))
-  Menu { offers, starred, budget_ms, floor: @floor, quickest_unlisted: @quickest_left_out }
+  Menu { offers, held, budget_ms, floor: @floor, quickest_unlisted: @quickest_left_out }
 }
 
 pub spec fn offer_of(card: Memory, pair: u32, now: Minute, is_due_only: Bool) -> Offer {

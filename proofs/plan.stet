@@ -16,13 +16,13 @@ pub spec fn is_request_for(request: Request, prompts: Prompts, deck: Sheet, now:
 spec fn is_menu_for(menu: Menu, request: Request, positions: [u32]) -> Bool {
   positions.size == menu.offers.size
     and shortlist.is_rising(positions)
-    and 0 <= request.micros_after_stars() - 1000 * menu.budget_ms < 1000
+    and 0 <= request.micros_left() - 1000 * menu.budget_ms < 1000
     and (every i, at in positions {
       at < request.cards.size
         and 1000 * menu.offer(i).ms == request.cards[at].answer_time.micros()
         and (menu.offer(i).score > 0) == request.is_in_pool(at)
         and (menu.offer(i).score <= 0 or menu.offer(i).score == request.scores[at])
-        and menu.shows([], menu.offer(i).pair) == request.has_starred(request.cards[at].id)
+        and menu.shows([], menu.offer(i).pair) == request.holds(request.cards[at].id)
     })
     and (every i, a in positions {
       every j, b in positions {
@@ -66,17 +66,17 @@ proof fn shortlist_makes_a_menu(
   now: Minute,
   list: Shortlist,
   budget_ms: Int,
-  starred: [u32],
+  held: [u32],
 ) {
   require is_request_for(request, prompts, deck, now),
     list.is_due_only == (request.pool is :due_cards)
   require list.is_from(deck, prompts.pair_numbers),
     list.bounds_the_rest(deck, now),
     shortlist.is_rising(list.positions)
-  require 0 <= request.micros_after_stars() - 1000 * budget_ms < 1000
-  require are_pairs_of(starred, request.starred, prompts)
+  require 0 <= request.micros_left() - 1000 * budget_ms < 1000
+  require are_pairs_of(held, request.held, prompts)
 
-  claim is_menu_for(list.menu(now, budget_ms, starred), request, list.positions)
+  claim is_menu_for(list.menu(now, budget_ms, held), request, list.positions)
 
   // The planner tells cards apart by their pairs, and the learner by their ids.
   pairs_go_by_id(prompts)

@@ -65,8 +65,8 @@ proof fn nothing_is_shown(shown: [u64]) {
 }
 
 spec fn are_pairs_of(pairs: [u32], reviews: [Review], prompts: Prompts) -> Bool {
-  pairs.size == reviews.size and every k, review in reviews {
-    prompts.position(review.prompt) is some(at) and prompts.pair_numbers[at] == pairs[k]
+  every at, pair in prompts.pair_numbers {
+    pairs.has(pair) == reviews.any(review => review.prompt.id == prompts.prompt_at(at).id)
   }
 }
 
