@@ -36,7 +36,7 @@ For a longer example, build the demo with `stet build demo/main.stet -o tmp/demo
 | `add_unseen(card)`, `unseen_cards()` | Adds an `UnseenCard` to the line, and lists the line in order. |
 | `get(prompt)`, `remove(prompt)`, `cards()`, `size()` | A `Prompt` is an id and a direction. `remove` works on unseen cards too, but the others, like `estimates`, only cover studied ones. |
 | `estimates(now)` | Returns every card's recall and score by SIMD, in the order of `cards()`. `plain_estimates` does the same without SIMD, and `card.recall(now)` does one card's recall. |
-| `plan(now, budget)` | Returns a session of due cards. Add `:all_cards` to draw on those that aren't due yet too, an `unseen_limit` to introduce unseen ones, and `stars` to open with cards that she chose. |
+| `plan(now, budget)` | Returns a session of due cards. Add `:all_cards` to practice those that aren't due yet too, an `unseen_limit` to introduce unseen ones, and `stars` to open with cards that she chose. |
 | `record(prompt, answer, time)` | Takes `:forgot`, `:hard`, `:good` or `:easy`, and returns the card with its new strength and last review. |
 | `forecast(now, days, daily_budget)` | For each day, says how many cards will be due, reviewed and remembered, and how long they'll take. It takes an `unseen_limit` too. |
 
@@ -73,12 +73,22 @@ fn main() {
   }
 }
 ```
-- **Reviews come first,** and are the same as with no unseen cards. If they leave out both directions of a due card that's no longer than the whole budget, she's *behind*, and nothing is introduced.
+- **Reviews come first,** and in an ordinary session they're the same as with no unseen cards. If they leave out both directions of a due card that's no longer than the whole budget, she's *behind*, and nothing is introduced.
 - **Otherwise first showings follow them** in `reviews`, in line order. Each has `is_first_showing` set, and its learning time as its `answer_time`. A card that doesn't fit, or whose other direction is in the session, keeps its place and uses none of the limit.
 - **The limit is for one session.** Planning changes nothing, and the deck doesn't count what was introduced. For a daily limit over several sessions, pass what's left of it. A negative limit counts as 0, in forecasts too, so it's no trouble if she has gone over.
 - **A card leaves the line** when it's answered, put or removed. Adding one that's still waiting replaces its details, and keeps its place.
 - **To load a deck,** `put` the studied cards and `add_unseen` the others in their saved order. A card that has been studied since is refused with `:already_studied`, so adding a course again can't wipe out her progress.
 - **A forecast's day** has `unseen`, counted before its session, `introduced` and `learning_time`. Its other numbers only cover studied cards, so the whole session takes `review_time + learning_time`.
+
+## Practice
+A *practice* session asks for cards that aren't due too. Its *ordinary* session is the same request without `:all_cards`.
+
+```stet
+session = deck.plan(now, 20m, :all_cards, unseen_limit: 15)
+```
+- **If the ordinary session has a first showing,** the practice session has all of its cards, and extra reviews get only the time that's left. The order is stars, the other due reviews, extra reviews, and first showings.
+- **Extra reviews** are of cards that aren't due and score above 0, highest first. One is passed over if it doesn't fit, or the session has that card in either direction, even as a first showing.
+- **If the ordinary session has no first showing,** cards that score above 0 compete for the time after the stars, whether or not they're due.
 
 ## Starring cards
 To go over some cards before a quiz, pass their prompts to `plan` as `stars`.
@@ -121,6 +131,7 @@ Adding 100,000 unseen cards and answering each in order takes about 30 ms.
 
 Some inputs are slower:
 - With an `unseen_limit`, a session or a forecast's day may read the whole deck to see if she's behind, and the whole line for a card that fits. Each takes a few milliseconds for a million cards. A forecast that introduces cards also copies the deck, and makes a shortlist each day, so it can take ten times as long.
+- A practice session that may introduce cards plans the ordinary session first, so it takes about as long as two sessions.
 - `put` takes about twice as long if a card's two directions don't come one after the other.
 - The shortlist has most of the deck if most cards have the same score, or if a session's last seconds can only go to a card with a low one. A session then takes about five times as long as usual, and a forecast up to ten times, with about 50 more bytes a card.
 
@@ -132,13 +143,19 @@ A session has starred reviews, then other reviews, and then first showings of un
 - It only has cards from the deck, and never has one twice, in the same direction or in both.
 - `record` accepts an answer to each of its cards, dated at the time that it was planned for. So it has no card whose last review is in the future.
 - It opens with the starred cards, in the order given. A star is skipped only if the deck has no such studied card, its last review is in the future, it doesn't fit the time that's left, or the session already has it in either direction.
-- Each of the other reviews is of the due card with the highest score that still fits, and isn't yet in the session in either direction. A tie goes to the earlier one in `cards()`. With `:all_cards`, any card whose score is above 0 competes too, unless its last review is in the future.
-- Those reviews go on until no such card is left.
-- Unseen cards never cost her a review: the reviews are the same whatever is in the line, and whatever the `unseen_limit`.
-- She gets no first showing while she's behind. Otherwise she gets the unseen cards in line order, up to the limit. One is skipped only if it doesn't fit, or the session has its other direction.
+- If it has a first showing, it reviews one direction of every due card that's no longer than the budget. It has no more first showings than the limit.
 - Planning is refused only for a negative budget or a time that's out of range.
 
-These hold for the fast code that `plan` runs, shortlist and all. request.stet states them exactly.
+In an ordinary session, or a practice session whose ordinary session has no first showing:
+- Each of the other reviews is of the due card with the highest score that still fits, and isn't yet in the session in either direction. A tie goes to the earlier one in `cards()`. With `:all_cards`, any card whose score is above 0 competes too, unless its last review is in the future.
+- Those reviews go on until no such card is left.
+- The reviews are the same whatever is in the line, and whatever the `unseen_limit`.
+- She gets no first showing while she's behind. Otherwise she gets the unseen cards in line order, up to the limit. One is skipped only if it doesn't fit, or the session has its other direction.
+
+A practice session whose ordinary session has a first showing is that session, with extra reviews just before the first showings. So asking for practice never costs her a first showing.
+- Each extra review is of the card with the highest score above 0 that still fits, isn't from the future, and isn't in the session in either direction. Ties are as above, and they go on until no such card is left.
+
+These hold for the fast code that `plan` runs, shortlist and all. The claims in flashcast.stet and request.stet state them exactly.
 
 **Recall and scores**
 - `estimates`, which uses SIMD, gives exactly the numbers that `plain_estimates` does, for any time that's in range.

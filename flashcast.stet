@@ -299,6 +299,9 @@ pub proof fn estimated_recall_never_rises(deck: Deck, earlier: Moment, later: Mo
 // `unseen_limit` unseen cards follow in the same way. A negative limit counts as 0. A star is
 // ignored unless it's on a studied card, and no session has a card whose last review is in the
 // future.
+//
+// If `:due_cards` would give a first showing, `:all_cards` gives that whole session. Cards that
+// aren't due get the time that it leaves, and go just before the first showings.
 pub fn Deck.plan(
   self,
   now: Moment,
@@ -316,18 +319,87 @@ pub fn Deck.plan(
   }
 
   claim if succeeds {
-    every review in result.reviews {
-      if review.is_first_showing {
-        @get_unseen(review.prompt) is some(found) and found.learning_time == review.answer_time
-      } else {
-        @get(review.prompt) is some(found) and found.answer_time == review.answer_time
-      }
-    }
+    every review in result.reviews { @has_card_for(review) }
   }
 
   // She can answer every card in her session.
   claim if succeeds {
     every review in result.reviews { @accepts_answer(review.prompt, now) }
+  }
+
+  // Her starred reviews are the same whatever the pool, the limit and the line.
+  claim if succeeds {
+    starred = starred_reviews(@cards(), stars, now, budget)
+    result.reviews.first_items(starred.size) == starred
+  }
+
+  // Practice adds the best extra reviews to an ordinary session that has a first showing.
+  claim if succeeds
+      and @plan_by_score(now, budget, :due_cards, unseen_limit, stars) returns ordinary
+      and @plan_by_score(now, budget, pool, unseen_limit, stars) returns by_score {
+    if pool is :all_cards and ordinary.has_first_showing() {
+      asked =
+        Request.new(@cards(), @plain_estimates(now).score, now, budget, pool, ordinary.reviews)
+      start = ordinary.studied().size
+      extra = result.reviews[start..start + result.reviews.size - ordinary.reviews.size]
+      result.reviews == ordinary.reviews[..start] + extra + ordinary.reviews[start..]
+        and asked.is_best_first(extra)
+        and asked.is_full(extra)
+        and asked.is_in_order(extra)
+    } else {
+      result.reviews == by_score.reviews
+    }
+  }
+
+  // She's never sent away with time to spare for a card that's due, and never shown an unseen card
+  // in place of one.
+  claim if succeeds {
+    introduced = result.reviews.count(review => review.is_first_showing)
+    introduced <= max(unseen_limit, 0) and every found in @cards() {
+      if found.is_due(now)
+          and found.answer_time <= (if introduced > 0 { budget } else { result.time_left() }) {
+        result.studied().any(review => review.prompt.id == found.id)
+      }
+    }
+  }
+
+  // Cards that aren't due would otherwise take all her time, and stop her course.
+  if pool is :all_cards and min(unseen_limit, @line.size()) > 0 {
+    var planned = @plan_by_score(now, budget, :due_cards, unseen_limit, stars)
+    if planned.reviews.find_where(review => review.is_first_showing) is some(start) {
+      end = planned.reviews.size
+      @add_best_reviews(edit planned, now, :all_cards)
+      session.move_to_end(edit planned, start, end)
+      return planned
+    }
+  }
+
+  @plan_by_score(now, budget, pool, unseen_limit, stars)
+}
+
+// The review is of one of the deck's cards, at that card's answering or learning time.
+pub spec fn Deck.has_card_for(self, review: Review) -> Bool {
+  if review.is_first_showing {
+    @get_unseen(review.prompt) is some(found) and found.learning_time == review.answer_time
+  } else {
+    @get(review.prompt) is some(found) and found.answer_time == review.answer_time
+  }
+}
+
+// A session in which the whole pool competes by score, and unseen cards get the time that's left.
+fn Deck.plan_by_score(
+  self,
+  now: Moment,
+  budget: Duration,
+  pool: Pool,
+  unseen_limit: Int,
+  stars: [Prompt],
+) -> Session fails Problem {
+  claim succeeds == (budget >= 0s and is_in_range(now))
+  claim if succeeds {
+    result.budget == budget and every review in result.reviews {
+      @has_card_for(review) and @accepts_answer(review.prompt, now)
+    }
   }
 
   // The starred cards come first, then the best of the other studied ones, and then the unseen.
@@ -345,28 +417,41 @@ pub fn Deck.plan(
         }
   }
 
-  // She's never sent away with time to spare for a card that's due, and never shown an unseen card
-  // in place of one.
   claim if succeeds {
-    introduced = result.reviews.count(review => review.is_first_showing)
-    introduced <= max(unseen_limit, 0) and every found in @cards() {
-      if found.is_due(now)
-          and found.answer_time <= (if introduced > 0 { budget } else { result.time_left() }) {
-        result.studied().any(review => review.prompt.id == found.id)
-      }
-    }
+    start = result.studied().size
+    result.reviews.size - start <= max(unseen_limit, 0)
+      and every at, review in result.reviews { review.is_first_showing == (at >= start) }
   }
 
   minute = to_minute(now)
   var planned = @open_session(stars, now, to_budget(budget))
-  spec starred = planned.reviews
-  spec scores = vector.plain_estimates(@memories, minute).score
-  spec request = Request.new(@cards(), scores, now, budget, pool, starred)
-  planner.fill(edit planned, @prompts, @memories.sheet(), minute, pool, proof_only(request))
-  proof requests.best_first_is_in_order(request, planned.reviews[starred.size..])
+  @add_best_reviews(edit planned, now, pool)
   proof requests.showings_only_follow(planned.reviews, @unseen_cards(), budget, unseen_limit)
   showings.introduce(edit planned, @line, unseen_limit, @prompts, @memories.sheet(), minute)
   planned
+}
+
+fn Deck.add_best_reviews(self, edit planned: Session, now: Moment, pool: Pool) fails Problem {
+  spec held = old planned.reviews
+  spec budget = old planned.budget
+
+  claim succeeds == is_in_range(now) and planned.budget == budget
+  claim if succeeds {
+    asked = Request.new(@cards(), @plain_estimates(now).score, now, budget, pool, held)
+    asked.is_met_by(planned.reviews) and asked.is_in_order(planned.reviews[held.size..])
+  }
+
+  claim if succeeds {
+    every review in planned.reviews[held.size..] {
+      not review.is_first_showing and @has_card_for(review) and @accepts_answer(review.prompt, now)
+    }
+  }
+
+  minute = to_minute(now)
+  spec scores = vector.plain_estimates(@memories, minute).score
+  spec request = Request.new(@cards(), scores, now, budget, pool, held)
+  planner.fill(edit planned, @prompts, @memories.sheet(), minute, pool, proof_only(request))
+  proof requests.best_first_is_in_order(request, planned.reviews[held.size..])
 }
 
 fn Deck.open_session(self, stars: [Prompt], now: Moment, budget: Budget) -> Session {
@@ -383,7 +468,8 @@ fn Deck.open_session(self, stars: [Prompt], now: Moment, budget: Budget) -> Sess
   planned
 }
 
-// The reviews are the same whatever is waiting in line, and whatever the limit.
+// The reviews are the same whatever is waiting in line, and whatever the limit, unless it's a
+// practice session whose ordinary one has a first showing.
 pub proof fn unseen_cards_cost_no_review(
   deck: Deck,
   other: Deck,
@@ -396,12 +482,16 @@ pub proof fn unseen_cards_cost_no_review(
   require identical(deck.prompts, other.prompts), identical(deck.memories, other.memories)
 
   claim if deck.plan(now, budget, pool, limit, stars) returns planned
-      and other.plan(now, budget, pool, 0, stars) returns plain {
+      and other.plan(now, budget, pool, 0, stars) returns plain
+      and deck.plan(now, budget, :due_cards, limit, stars) returns ordinary
+      and (pool is :due_cards or not ordinary.has_first_showing()) {
     planned.studied() == plain.reviews
   }
 
   if deck.plan(now, budget, pool, limit, stars) returns planned
-      and other.plan(now, budget, pool, 0, stars) returns plain {
+      and other.plan(now, budget, pool, 0, stars) returns plain
+      and deck.plan(now, budget, :due_cards, limit, stars) returns ordinary
+      and (pool is :due_cards or not ordinary.has_first_showing()) {
     starred = starred_reviews(deck.cards(), stars, now, budget)
     asked = Request.new(deck.cards(), deck.plain_estimates(now).score, now, budget, pool, starred)
     prove other.cards() == deck.cards()

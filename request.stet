@@ -37,6 +37,9 @@ pub spec fn starred_reviews(
   budget: Duration,
 ) -> [Review] {
   claim every review in result { stars.has(review.prompt) }
+  claim every review in result {
+    any card in cards { card.prompt() == review.prompt and card.last_review <= now }
+  }
 
   last = stars.last() else return []
   before = starred_reviews(cards, stars[..stars.size - 1], now, budget)

@@ -11,7 +11,7 @@ pub data Review { prompt: Prompt, answer_time: Duration, is_first_showing: Bool 
   where answer_time > 0s
 
 pub type Session {
-  // Starred cards first, then the most helpful per minute, and first showings last.
+  // Starred cards first, then the other reviews, and first showings last.
   pub readonly reviews: List<Review>,
   pub readonly time: Duration,  // The estimated time for all of them.
   pub readonly budget: Duration,
@@ -41,6 +41,10 @@ pub spec fn Session.studied(self) -> [Review] {
   @reviews.filter(review => not review.is_first_showing)
 }
 
+pub spec fn Session.has_first_showing(self) -> Bool {
+  @reviews.any(review => review.is_first_showing)
+}
+
 pub fn has_card(session: Session, id: Int) -> Bool { session.ids.has(id) }
 
 // Adds the review, unless there's no time for it or the session already has its card.
@@ -55,6 +59,18 @@ pub fn offer(edit session: Session, review: Review) {
   if review.answer_time > session.time_left() or not session.ids.add(review.prompt.id) { return }
   session.reviews.push(review)
   session.time += review.answer_time
+}
+
+// Moves the reviews in `start..end` behind those that follow them.
+pub fn move_to_end(edit session: Session, start: Size, end: Size) {
+  require start <= end <= session.reviews.size
+
+  spec before = old session.reviews
+
+  claim session.reviews == before[..start] + before[end..] + before[start..end]
+  claim session.budget == old session.budget and session.time == old session.time
+
+  session.reviews[start..].rotate_left(end - start)
 }
 
 // A later review would have been welcome at any earlier point.

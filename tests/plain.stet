@@ -61,6 +61,27 @@ pub fn introduced(
   chosen
 }
 
+// The cards that aren't due, and that share the time that this ordinary session leaves.
+fn extra_reviews(deck: Deck, now: Moment, budget: Duration, ordinary: [Review]) -> List<Review> {
+  cards = deck.cards()
+  scores = deck.plain_estimates(now).score
+  var order = List.filled_by(cards.size, at => at)
+  order.sort_by_int(at => -Int(scores[at]))
+
+  var left = budget - 1ms * ordinary.sum(review => review.answer_time.ms())
+  var shown = Set.of(ordinary.map(review => review.prompt.id)), chosen = List<Review>()
+  for at in order {
+    card = cards[at]
+    is_wanted = not is_due(card, now) and scores[at] > 0 and card.last_review <= now
+    if is_wanted and card.answer_time <= left and shown.add(card.id) {
+      left -= card.answer_time
+      chosen.push(Review { prompt: card.prompt(), answer_time: card.answer_time })
+    }
+  }
+
+  chosen
+}
+
 pub fn whole_session(
   deck: Deck,
   now: Moment,
@@ -68,6 +89,27 @@ pub fn whole_session(
   pool: Pool,
   limit: Int,
   stars: [Prompt] = [],
+) -> List<Review> {
+  ordinary = reviews_and_showings(deck, now, budget, :due_cards, limit, stars)
+  if pool is :due_cards { return ordinary }
+
+  showings = ordinary.filter(review => review.is_first_showing)
+  if showings.is_empty() {
+    return reviews_and_showings(deck, now, budget, pool, limit, stars)
+  }
+
+  ordinary.filter(review => not review.is_first_showing)
+    + extra_reviews(deck, now, budget, ordinary)
+    + showings
+}
+
+fn reviews_and_showings(
+  deck: Deck,
+  now: Moment,
+  budget: Duration,
+  pool: Pool,
+  limit: Int,
+  stars: [Prompt],
 ) -> List<Review> {
   reviews = session(deck, now, budget, pool, stars)
   reviews.map(card => Review { prompt: card.prompt(), answer_time: card.answer_time })
