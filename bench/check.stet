@@ -109,12 +109,15 @@ fn check_course(edit rng: random.Rng) {
     }
   }
 
-  for pool in Pool.all {
-    expected = plain.whole_session(deck, now, 24h * 36_525, pool, card_count)
-    check(
-      deck.plan(now, 24h * 36_525, pool, card_count).reviews == expected,
-      "a course's session is the plain one",
-    )
+  // In turn, she's behind, has time for some extra reviews, and has time for everything.
+  for (budget, limit) in [(4h, 500), (24h, 500), (24h * 36_525, card_count)] {
+    for pool in Pool.all {
+      expected = plain.whole_session(deck, now, budget, pool, limit)
+      check(
+        deck.plan(now, budget, pool, limit).reviews == expected,
+        "a course's session of {budget} is the plain one",
+      )
+    }
   }
 
   ahead = deck.forecast(now, 12, 4h, 500)

@@ -209,3 +209,31 @@ test "so do stars in large decks" {
     expect_plain_stars(deck, budget, any_stars(edit rng, deck, budget, 48))
   }
 }
+
+// She first catches up, since extra reviews only follow an ordinary session with a first showing.
+test "so do days of practice in a large course, and she can answer all their cards" {
+  set_time_limit(120s)
+  var rng = random.new(1), days_with_extras = 0
+  var deck = any_course(edit rng, each(Shape.all), 3000, 300)
+  for card in deck.cards() {
+    if card.last_review + card.strength <= monday + 24h * 3 and rng.below(200) > 0 {
+      deck.put(Card { ..card, strength: monday + 24h * 4 - card.last_review })
+    }
+  }
+
+  for day, budget in [20m, 5m, 2h, 24h] {
+    now = monday + 24h * day
+    stars = any_stars(edit rng, deck, budget, 4)
+    expect_plain_stars(deck, budget, stars, now)
+
+    ordinary = deck.plan(now, budget, :due_cards, 5, stars).reviews
+    reviews = deck.plan(now, budget, :all_cards, 5, stars).reviews
+    if ordinary.any(review => review.is_first_showing) and reviews.size > ordinary.size {
+      days_with_extras += 1
+    }
+
+    for review in reviews { _ = deck.record(review.prompt, :good, now) }
+  }
+
+  expect days_with_extras > 0
+}
