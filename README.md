@@ -111,6 +111,11 @@ session = deck.plan(now, 20m, stars: stars)
 - **A session** takes cards from the highest score down. It skips any that no longer fits, whose other direction it has, or whose last review is in the future.
 - **The forecast** plays out a session every 24 hours, in which the learner forgets as many cards as the curve expects, and answers `:good` to the rest, and to each card that's introduced.
 
+## When to date an answer
+A card counts as due only if it's due by the session's start, since the package can't know when she'll next study. The forecast dates every answer at its session's start. If your app dates each one when she gives it, a card can fall due a few minutes into a later session, and wait for the one after. So the forecast can promise reviews a day before she gets them. In the course above, studied at the same time daily, it says that day 3 has 15 reviews, and she gets 2.
+
+When sessions are 24 hours apart, dating answers at the session's start avoids this. Pass `record` the same time that you passed `plan`, as the examples here do.
+
 ## Speed
 These are for a million cards, on one core of an AMD EPYC. To time your own machine, build with `stet build bench/main.stet -o tmp/bench`, and run `tmp/bench`.
 

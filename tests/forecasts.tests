@@ -1,6 +1,6 @@
 import flashcast { Card, Day, Deck, certain }
 import random
-import ./decks { after_a_break, deck_of, monday, sample, study, unseen }
+import ./decks { after_a_break, deck_of, long_course, monday, sample, study, unseen }
 
 test "a card comes back at growing intervals" {
   days = deck_of([sample(1)]).forecast(monday, 100, 1h)
@@ -118,4 +118,22 @@ test "an introduced card never shares a day with its other direction" {
       .forecast(monday, 2, 1h, 5)
       .map(day => day.introduced)
     == [0, 1]
+}
+
+// README.md gives this limit. Only the two answers in the first minute are due two days later.
+test "a card that falls due after a session's start waits, though the forecast counted it" {
+  var deck = long_course()
+  expect deck.forecast(monday, 3, 20m, 15).map(day => day.reviews) == [0, 0, 15]
+
+  (is_dated_at_start, expected) = each((true, 15), (false, 2))
+  for start in [monday, monday + 24h] {
+    var clock = start
+    for review in deck.plan(start, 20m, unseen_limit: 15).reviews {
+      clock += review.answer_time
+      _ = deck.record(review.prompt, :good, if is_dated_at_start { start } else { clock })
+    }
+  }
+
+  third = deck.plan(monday + 48h, 20m, unseen_limit: 15)
+  expect third.reviews.count(review => not review.is_first_showing) == expected
 }
