@@ -163,8 +163,6 @@ pub fn Deck.put(edit self, given: Card) fails Problem {
   prove every other: Prompt {
     other == given.prompt() or @prompts.position(other) == (old @prompts).position(other)
   }
-
-  prove @line.get(given.prompt()) is none
 }
 
 // Takes a card out of the line, or else checks that there's room beside those in it.
@@ -494,7 +492,6 @@ pub proof fn unseen_cards_cost_no_review(
       and (pool is :due_cards or not ordinary.has_first_showing()) {
     starred = starred_reviews(deck.cards(), stars, now, budget)
     asked = Request.new(deck.cards(), deck.plain_estimates(now).score, now, budget, pool, starred)
-    prove other.cards() == deck.cards()
     requests.one_session_meets(asked, planned.studied(), plain.studied())
   }
 }
@@ -545,7 +542,6 @@ pub proof fn stars_come_first(
       and found.last_review <= now {
     starred = starred_reviews(deck.cards(), stars, now, budget)
     requests.star_has_its_turn(deck.cards(), stars, now, budget, place, found)
-    prove planned.reviews[..starred.size] == starred
 
     // If the card could come after the starred reviews, its star wouldn't have been passed over.
     session.later_reviews_fit_earlier(planned, starred.size)

@@ -93,8 +93,6 @@ inline fn write_bits(edit found: [u32], from: Size, mask: u64, base: Size) {
   claim lists_bits(found, from, from + mask.count_ones(), mask, 64, base)
 
   for part in 0..8 {
-    invariant every i in 0..from { found[i] == (old found)[i] }
-
     // The bytes so far are listed, whatever spare positions were written after them.
     invariant lists_bits(found, from, from + ones_before(mask, part), mask, 8 * part, base)
 

@@ -353,6 +353,7 @@ pub fn Planner.add_chosen(self, edit planned: Session, prompts: Prompts, menu: P
     }
   })
 
+  // The picks have different pairs, so their reviews have different ids.
   proof pairs_go_by_id(prompts)
   proof picks_fit(menu, @chosen, reviews, planned.time_left())
   add_all(edit planned, reviews)

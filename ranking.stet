@@ -63,7 +63,6 @@ pub fn cutoff(scores: [u32], answer_ms: [AnswerMs], floor: u32, least: Size, mos
   var low = Cutoff { score: floor, ms: time_from(scores, answer_ms, floor) }
   var high = Cutoff { score: score_limit, ms: 0 }
   while low.ms > most and Int(low.score) + 1 < high.score {
-    invariant low.ms == time_from(scores, answer_ms, low.score)
     decreases high.score - low.score
 
     gap = Int(high.score - low.score)
