@@ -27,7 +27,7 @@
 - "Help most" is the rise in the chance of recalling a card 30 days from now, for each minute of answering. Cards are taken greedily in that order, so a session isn't always the best possible packing of its time: a 5 s card can shut out a 12 s card that would help nearly twice as much.
 - A studied card that isn't due is only in a session if it's starred, or the app asks for such cards.
 - A second `:forgot` weakens a card again, even in the same minute: a 10-day card goes to 60 hours, and then to 15. So does an answer that's sent twice.
-- A card's two directions don't take turns. Unless one is starred, the higher score wins, even if that leaves the other out for months.
+- A card's two directions don't take turns. Unless one is starred, the higher score wins, even if that leaves the other out for months. But an extra review never takes the place of its due or unseen other direction.
 - A card whose last review is in the future is estimated as just reviewed, but is in no session. It uses no time, and doesn't keep out its other direction. It refuses answers until then, unless the app corrects it with `put`.
 - Times and strengths are rounded down to a minute. Answering and learning times are rounded up to a millisecond.
 - An answer changes neither the card's difficulty nor its usual answering time. Those are the app's to set.

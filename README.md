@@ -154,10 +154,11 @@ A session has starred reviews, then other reviews, and then first showings of un
 In an ordinary session, or a practice session whose ordinary session has no first showing:
 - Each of the other reviews is of the due card with the highest score that still fits, and isn't yet in the session in either direction. A tie goes to the earlier one in `cards()`. With `:all_cards`, any card whose score is above 0 competes too, unless its last review is in the future.
 - Those reviews go on until no such card is left.
-- The reviews are the same whatever is in the line, and whatever the `unseen_limit`.
+- The reviews are those that she'd have had with an `unseen_limit` of 0, whatever is in the line.
 - She gets no first showing while she's behind. Otherwise she gets the unseen cards in line order, up to the limit. One is skipped only if it doesn't fit, or the session has its other direction.
 
-A practice session whose ordinary session has a first showing is that session, with extra reviews just before the first showings. So asking for practice never costs her a first showing.
+A practice session whose ordinary session has a first showing is that session, with any extra reviews just before the first showings.
+- So asking for practice never costs her a first showing.
 - Each extra review is of the card with the highest score above 0 that still fits, isn't from the future, and isn't in the session in either direction. Ties are as above, and they go on until no such card is left.
 
 These hold for the fast code that `plan` runs, shortlist and all. The claims in flashcast.stet and request.stet state them exactly.
