@@ -1,26 +1,19 @@
 # Notes
 
-## Open questions
-- A negative number of `days` for a forecast stops the app with "not a valid Size", as when it counts the days to an exam that has passed. Should that count as 0, as a negative limit does, or be refused?
-
 ## Rules that must always hold
-1. A session never takes longer, by my usual answering times and the learning times of its first showings, than the time I said I have. Nor does a day of a forecast.
-2. A session never shows me a card twice, in the same direction or in both, counting first showings too. Nor does a day of a forecast.
-3. My chance of recalling a card never rises while I leave it alone.
-4. The SIMD scores are exactly those of the plain fixed-point version.
-5. After my starred cards, a session goes on with the reviews that help most per minute, and leaves out no due card that it still had time for, unless it has that card's other direction. But in a practice session whose ordinary session has a first showing, the due reviews all come before the extra ones.
-6. Remembering a card never weakens it, and a better answer never leaves it weaker than a worse one would.
-7. An answer changes only the card that I answered, and a refused call changes nothing.
-8. A session only shows me cards that are in my deck. It counts a studied card at its answering time, and an unseen one at its learning time.
-9. Putting a card stores it, removing one takes it out, and neither changes any other card.
-10. New material never costs me a starred review, or leaves a due card unreviewed in both directions, and I get none while I'm behind. A session's reviews are those that I'd have had without it, except in a practice session whose ordinary session has a first showing. That has the ordinary session's reviews, and extra ones in the time that's left.
-11. No session or forecast day introduces more unseen cards than my limit. A negative limit counts as 0, and no limit crashes my app.
+1. Neither a session nor a day of a forecast takes longer than the time I said I have. A studied card counts at its answering time, and an unseen one at its learning time.
+2. Neither shows me a card twice, in the same direction or in both, counting first showings too.
+3. Neither introduces more unseen cards than my limit. A negative limit counts as 0, and no limit crashes my app.
+4. Every card in my session is in my deck, and I can answer it at the time that the session was planned for.
+5. My starred reviews come before everything else, in the order that I gave. Starring a card changes nothing in my deck.
+6. The other reviews are those that help most per minute, and are the same as with no unseen cards. The one exception is that practice never costs me a first showing: if my ordinary session has one, my practice session has all its cards, and extra reviews follow the due ones in the time that's left.
+7. A session leaves out no due card that it still had time for, unless it has that card's other direction. Unseen cards never cost me a starred review, or leave a due card unreviewed in both directions, and I get none while I'm behind.
+8. My chance of recalling a card never rises while I leave it alone.
+9. The SIMD scores are exactly those of the plain fixed-point version.
+10. Remembering a card never weakens it, and a better answer never leaves it weaker than a worse one would.
+11. Putting a card stores it, and removing one takes it out. Neither those nor an answer changes any other card, and a refused call changes nothing.
 12. A card is either unseen or studied, never both, and adding an unseen card never wipes out my progress.
 13. Unseen cards wait in the order that they were added. However one leaves the line, the rest keep their order.
-14. The starred reviews in my session come before everything else, in the order that I gave.
-15. Starring a card changes nothing in my deck, and with no stars my session is chosen by the other rules alone.
-16. I can answer every card in my session, at the time that it was planned for.
-17. Asking for practice never costs me a first showing.
 
 ## Other rules
 - Recall follows the power curve in README.md. The constants that change a strength after an answer were chosen by hand, and aren't fitted to real learners.
