@@ -1,15 +1,15 @@
 const monday = Moment.from_seconds(1_799_020_800)
-const sample = Card { id: 7, difficulty: 5, strength: 24h, last_review: monday, answer_time: 6s }
+const one_day = Card { id: 7, difficulty: 5, strength: 24h, last_review: monday, answer_time: 6s }
 
 test "a card's recall follows the curve" {
-  expect sample.recall(monday - 1h) == 65_536 and sample.recall(monday + 59s) == 65_536
-  expect sample.recall(monday + 24h) == 58_982
-  expect sample.recall(monday + 24h * 9) == 32_768
+  expect one_day.recall(monday - 1h) == 65_536 and one_day.recall(monday + 59s) == 65_536
+  expect one_day.recall(monday + 24h) == 58_982
+  expect one_day.recall(monday + 24h * 9) == 32_768
 }
 
 test "times are rounded down to a minute, and answering times up to a millisecond" {
-  card = Card { ..sample, strength: 24h + 59s, last_review: monday + 59s, answer_time: 6s - 999us }
-  expect to_card(card.prompt(), to_memory(card)) == sample
+  card = Card { ..one_day, strength: 24h + 59s, last_review: monday + 59s, answer_time: 6s - 999us }
+  expect to_card(card.prompt(), to_memory(card)) == one_day
 }
 
 test "numbers at their limits are accepted" {
@@ -26,23 +26,23 @@ test "numbers at their limits are accepted" {
 
 test "a difficulty that's out of range is refused" {
   difficulty = each(-1, 0, 11, 257)
-  expect to_memory(Card { ..sample, difficulty }) fails :bad_difficulty(difficulty)
+  expect to_memory(Card { ..one_day, difficulty }) fails :bad_difficulty(difficulty)
 }
 
 test "a strength that's out of range is refused" {
   strength = each(-24h, 0s, 59s, 24h * 36_525 + 1m)
-  expect to_memory(Card { ..sample, strength }) fails :bad_strength(strength)
+  expect to_memory(Card { ..one_day, strength }) fails :bad_strength(strength)
 }
 
 test "an answering time that's out of range is refused" {
   answer_time = each(-1us, 0s, 1h + 1us)
-  expect to_memory(Card { ..sample, answer_time }) fails :bad_answer_time(answer_time)
+  expect to_memory(Card { ..one_day, answer_time }) fails :bad_answer_time(answer_time)
 }
 
 test "a time that's out of range is refused" {
   time = Moment.epoch() + each(-1us, 1m * (1 << 30))
-  expect to_memory(Card { ..sample, last_review: time }) fails :bad_time(time)
-  expect sample.recall(time) fails :bad_time(time)
+  expect to_memory(Card { ..one_day, last_review: time }) fails :bad_time(time)
+  expect one_day.recall(time) fails :bad_time(time)
 }
 
 test "a problem's message says what was wrong" {
@@ -54,12 +54,12 @@ test "a problem's message says what was wrong" {
   expect "{Problem.bad_time(Moment.epoch() - 1s)}"
     == "a time has to be from 1970 to early 4011, but is 1969-12-31T23:59:59.000Z"
   expect "{Problem.negative_budget(-1s)}" == "a time budget can't be negative, but is -1s"
-  expect "{Problem.unknown_card(sample.prompt())}"
+  expect "{Problem.unknown_card(one_day.prompt())}"
     == "the deck has no card 7 in the direction forward"
   expect "{Problem.before_last_review(monday)}"
     == "an answer at 2027-01-04T00:00:00.000Z is older than its card's last review"
   expect "{Problem.bad_learning_time(0s)}"
     == "a learning time has to be above 0 and at most an hour, but is 0s"
-  expect "{Problem.already_studied(sample.prompt())}"
+  expect "{Problem.already_studied(one_day.prompt())}"
     == "card 7 has already been studied in the direction forward"
 }

@@ -1,25 +1,25 @@
 import random
-import ./tests/decks { deck_of, monday, sample }
+import ./tests/decks { deck_of, monday, ten_day }
 
 test "an answer updates one direction of one card" {
-  var deck = deck_of([sample(1), sample(1, :backward), sample(2)])
+  var deck = deck_of([ten_day(1), ten_day(1, 6s, :backward), ten_day(2)])
   updated = deck.record(Prompt { id: 1 }, :good, monday)
-  expect updated == Card { ..sample(1), strength: 24h * 26, last_review: monday }
-  expect deck.cards() == [updated, sample(1, :backward), sample(2)]
+  expect updated == Card { ..ten_day(1), strength: 24h * 26, last_review: monday }
+  expect deck.cards() == [updated, ten_day(1, 6s, :backward), ten_day(2)]
 }
 
 test "a refused call changes nothing" {
-  var deck = deck_of([sample(1)])
-  expect deck.put(Card { ..sample(each(1, 2)), difficulty: 0 }) fails :bad_difficulty(0)
+  var deck = deck_of([ten_day(1)])
+  expect deck.put(Card { ..ten_day(each(1, 2)), difficulty: 0 }) fails :bad_difficulty(0)
   (missing, stale) = (Prompt { id: 1, direction: :backward }, monday - 241h)
   expect deck.record(missing, :good, monday) fails :unknown_card(missing)
   expect deck.record(Prompt { id: 1 }, :good, stale) fails :before_last_review(stale)
   expect deck.record(Prompt { id: 1 }, :good, Moment.epoch() - 1s) fails :bad_time(_)
-  expect deck.cards() == [sample(1)]
+  expect deck.cards() == [ten_day(1)]
 }
 
 test "an answer in the same minute as the last one is accepted" {
-  var deck = deck_of([sample(1)])
+  var deck = deck_of([ten_day(1)])
   expect deck.record(Prompt { id: 1 }, :forgot, monday + 10s).strength == 60h
   expect deck.record(Prompt { id: 1 }, :good, monday + 20s).strength == 60h
 }
@@ -36,7 +36,7 @@ test "a deck behaves like a Map of cards" (steps: List<Step>) {
   for step in steps {
     match step {
       :put(id, direction, hours) => {
-        given = Card { ..sample(id, direction), strength: 1h + 1h * hours }
+        given = Card { ..ten_day(id, 6s, direction), strength: 1h + 1h * hours }
         deck.put(given)
         model[Prompt { id, direction }] = given
       }
@@ -69,7 +69,7 @@ test "so does a large deck with scattered ids" {
   ids = List.filled_by(1500, _ => rng.below(Int.max_value()) - rng.below(Int.max_value()))
   for step in 0..10_000 {
     given = Card {
-      ..sample(ids[rng.below(ids.size)], Direction.all[rng.below(2)]),
+      ..ten_day(ids[rng.below(ids.size)], 6s, Direction.all[rng.below(2)]),
       strength: 1h + 1m * step,
     }
 
@@ -86,7 +86,8 @@ test "so does a large deck with scattered ids" {
 }
 
 test "the estimates are in the deck's order, and agree with each card's own recall" {
-  var deck = deck_of([sample(1), sample(2), Card { ..sample(3), strength: 24h, answer_time: 12s }])
+  var deck =
+    deck_of([ten_day(1), ten_day(2), Card { ..ten_day(3), strength: 24h, answer_time: 12s }])
   _ = deck.remove(Prompt { id: 1 })
   found = deck.estimates(monday)
   expect found.recall == deck.cards().map(given => u32(given.recall(monday)))

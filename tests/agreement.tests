@@ -2,13 +2,13 @@
 
 import flashcast { Card, Deck, Direction, Pool, Prompt, UnseenCard }
 import random
-import ./decks { deck_of, monday, sample }
+import ./decks { deck_of, monday, ten_day }
 import ./plain
 
 // `usual` is like a real learner's. `any_scale` has numbers from the smallest to the largest, and
-// reviews in the future. `alike` is mostly ties. `fresh` has weak cards, whose scores move quickly.
+// reviews in the future. `alike` is mostly ties. `weak` has cards whose scores move quickly.
 // `stragglers` has a few strong cards that score far below the rest, but fit where no other does.
-type Shape = usual | any_scale | alike | fresh | stragglers
+type Shape = usual | any_scale | alike | weak | stragglers
 
 // A number from 1 to `last`, whose number of bits is as likely to be small as large.
 fn any_scale(edit rng: random.Rng, last: Int) -> Int {
@@ -27,7 +27,7 @@ fn any_card(edit rng: random.Rng, shape: Shape, id: Int, direction: Direction) -
       any_scale(edit rng, 3_600_000),
     )
     :alike => (1440 << rng.below(2), 3 * 1440, 3000 + 4000 * rng.below(2))
-    :fresh => (any_scale(edit rng, 4000), any_scale(edit rng, 4000) - 1, 500 + rng.below(9000))
+    :weak => (any_scale(edit rng, 4000), any_scale(edit rng, 4000) - 1, 500 + rng.below(9000))
     :stragglers => if rng.below(50) == 0 {
       (300 * 1440, 295 * 1440 + rng.below(10 * 1440), 4000 + rng.below(2000))
     } else {
@@ -52,7 +52,7 @@ fn any_deck(edit rng: random.Rng, shape: Shape, puts: Int) -> Deck {
     id = rng.below(puts) * 1_000_000_007
     deck.put(any_card(edit rng, shape, id, Direction.all[rng.below(2)]))
     if rng.below(10) == 0 {
-      _ = deck.remove(sample(rng.below(puts) * 1_000_000_007).prompt())
+      _ = deck.remove(ten_day(rng.below(puts) * 1_000_000_007).prompt())
     }
   }
 
@@ -100,7 +100,7 @@ test "so does every short budget" (seed: u32) {
 // times its usual length, and to remember that card whichever run of the deck it was in.
 test "so does a deck whose only card that fits is its worst" {
   var cards = List.filled_by(2500, id => Card {
-    ..sample(id),
+    ..ten_day(id),
     strength: 24h * 3,
     last_review: monday - 24h * 14,
     answer_time: 11m + 10ms * id,
@@ -108,7 +108,7 @@ test "so does a deck whose only card that fits is its worst" {
 
   at = each(0, 1250, 2499)
   cards[at] = Card {
-    ..sample(at),
+    ..ten_day(at),
     strength: 24h * 300,
     last_review: monday - 24h * 301,
     answer_time: 10m,

@@ -5,9 +5,19 @@ import random
 
 pub const monday = Moment.from_seconds(1_799_020_800)
 
-// A ten-day card that falls due on Monday.
-pub fn sample(id: Int, direction: Direction = :forward) -> Card {
-  Card { id, direction, difficulty: 5, strength: 240h, last_review: monday - 240h, answer_time: 6s }
+// A card of 10 days that falls due on Monday.
+pub fn ten_day(id: Int, answer_time: Duration = 6s, direction: Direction = :forward) -> Card {
+  Card { id, direction, difficulty: 5, strength: 240h, last_review: monday - 240h, answer_time }
+}
+
+// A card of 3 days that's long overdue on Monday.
+pub fn due(id: Int, answer_time: Duration, direction: Direction = :forward) -> Card {
+  Card { ..ten_day(id, answer_time, direction), strength: 24h * 3, last_review: monday - 24h * 14 }
+}
+
+// A card of 10 days that's halfway to being due on Monday.
+pub fn not_due(id: Int, answer_time: Duration, direction: Direction = :forward) -> Card {
+  Card { ..ten_day(id, answer_time, direction), last_review: monday - 24h * 5 }
 }
 
 pub fn unseen(
@@ -16,14 +26,6 @@ pub fn unseen(
   direction: Direction = :forward,
 ) -> UnseenCard {
   UnseenCard { id, direction, difficulty: 5, answer_time: 5s, learning_time }
-}
-
-pub fn due(id: Int, answer_time: Duration, direction: Direction = :forward) -> Card {
-  Card { ..sample(id, direction), strength: 24h * 3, last_review: monday - 24h * 14, answer_time }
-}
-
-pub fn fresh(id: Int, answer_time: Duration, direction: Direction = :forward) -> Card {
-  Card { ..sample(id, direction), last_review: monday - 24h * 5, answer_time }
 }
 
 // "1f" is id 1 forward, and "*" marks a first showing.

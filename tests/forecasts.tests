@@ -1,14 +1,14 @@
 import flashcast { Card, Day, Deck, certain }
 import random
-import ./decks { after_a_break, deck_of, long_course, monday, sample, study, unseen }
+import ./decks { after_a_break, deck_of, long_course, monday, study, ten_day, unseen }
 
 test "a card comes back at growing intervals" {
-  days = deck_of([sample(1)]).forecast(monday, 100, 1h)
+  days = deck_of([ten_day(1)]).forecast(monday, 100, 1h)
   expect days.filter(day => day.reviews > 0).map(day => (day.start - monday) / 24h) == [0, 26, 94]
 }
 
 test "a backlog is worked off a budget at a time" {
-  days = deck_of(List.filled_by(3, id => sample(id))).forecast(monday, 3, 13s)
+  days = deck_of(List.filled_by(3, id => ten_day(id))).forecast(monday, 3, 13s)
   expect days == [
     Day { start: monday, remembered: 3, due: 3, due_time: 18s, reviews: 2, review_time: 12s },
     Day { start: monday + 24h, remembered: 3, due: 1, due_time: 6s, reviews: 1, review_time: 6s },
@@ -17,23 +17,23 @@ test "a backlog is worked off a budget at a time" {
 }
 
 test "a card's other direction waits for the next day" {
-  days = deck_of([sample(1), sample(1, :backward)]).forecast(monday, 3, 1h)
+  days = deck_of([ten_day(1), ten_day(1, 6s, :backward)]).forecast(monday, 3, 1h)
   expect days.map(day => (day.due, day.reviews)) == [(2, 1), (1, 1), (0, 0)]
 }
 
 test "forgotten cards come back sooner" {
-  days = deck_of(List.filled_by(200, id => sample(id))).forecast(monday, 4, 1h)
+  days = deck_of(List.filled_by(200, id => ten_day(id))).forecast(monday, 4, 1h)
   expect days.map(day => day.due) == [200, 0, 0, 20]
 }
 
 test "a removed card is no longer counted" {
-  var deck = deck_of([sample(1), sample(2)])
-  _ = deck.remove(sample(2).prompt())
+  var deck = deck_of([ten_day(1), ten_day(2)])
+  _ = deck.remove(ten_day(2).prompt())
   expect deck.forecast(monday, 1, 0s).map(day => (day.remembered, day.due)) == [(1, 1)]
 }
 
 test "no days or no cards give an empty forecast, and impossible times are refused" {
-  deck = deck_of([sample(1)])
+  deck = deck_of([ten_day(1)])
   expect deck.forecast(monday, 0, 1h).is_empty()
   expect Deck.new().forecast(monday, 2, 1h).map(day => day.due) == [0, 0]
   expect deck.forecast(monday, 1, -1s) fails :negative_budget(_)
@@ -42,7 +42,7 @@ test "no days or no cards give an empty forecast, and impossible times are refus
 }
 
 test "a forecast may end in the last minute that's in range, and no later" {
-  deck = deck_of([sample(1)])
+  deck = deck_of([ten_day(1)])
   start = Moment.epoch() + 1m * (1 << 30) - 24h * 11
   expect deck.forecast(start - 1us, 12, 1h).size == 12
   expect deck.forecast(start, 12, 1h) fails :bad_time(_)
@@ -104,17 +104,17 @@ test "with no limit given, unseen cards are only counted" {
 }
 
 test "no card is introduced until the backlog is gone" {
-  deck = deck_of(List.filled_by(5, id => sample(id)), [unseen(-1, 1s)])
+  deck = deck_of(List.filled_by(5, id => ten_day(id)), [unseen(-1, 1s)])
   expect deck.forecast(monday, 4, 13s, 5).map(day => (day.reviews, day.introduced))
     == [(2, 0), (2, 0), (1, 1), (0, 0)]
 }
 
 test "an introduced card never shares a day with its other direction" {
-  later = Card { ..sample(1), last_review: monday - 24h * 8 }
+  later = Card { ..ten_day(1), last_review: monday - 24h * 8 }
   days = deck_of([later], [unseen(1, 20s, :backward)]).forecast(monday, 4, 1h, 5)
   expect days.map(day => (day.due, day.reviews, day.introduced))
     == [(0, 0, 1), (0, 0, 0), (2, 1, 0), (1, 1, 0)]
-  expect deck_of([sample(1)], [unseen(1, 20s, :backward)])
+  expect deck_of([ten_day(1)], [unseen(1, 20s, :backward)])
       .forecast(monday, 2, 1h, 5)
       .map(day => day.introduced)
     == [0, 1]

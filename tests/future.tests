@@ -1,12 +1,12 @@
 // Cards whose last review is in the future, as when a phone's clock was fast.
 
 import flashcast { Card }
-import ./decks { deck_of, monday, sample, shown, unseen }
+import ./decks { deck_of, monday, shown, ten_day, unseen }
 
 fn fast_clock_cards() -> List<Card> {
   [
-    Card { ..sample(1), strength: 10m, last_review: monday + 2m, answer_time: 5s },
-    Card { ..sample(2), strength: 24h * 30, last_review: monday - 24h * 30 },
+    Card { ..ten_day(1), strength: 10m, last_review: monday + 2m, answer_time: 5s },
+    Card { ..ten_day(2), strength: 24h * 30, last_review: monday - 24h * 30 },
   ]
 }
 
@@ -33,7 +33,7 @@ test "it's shown once its time has come, and can be answered" {
 }
 
 test "it doesn't keep out its other direction" {
-  var deck = deck_of([Card { ..sample(1), strength: 6h, last_review: monday + 24h }])
+  var deck = deck_of([Card { ..ten_day(1), strength: 6h, last_review: monday + 24h }])
   expect shown(deck.plan(monday, 60s, :all_cards)) == ""
   deck.add_unseen(unseen(1, 20s, :backward))
   expect shown(deck.plan(monday, 60s, :all_cards, 1)) == "1b*"

@@ -1,6 +1,6 @@
 import flashcast { Answer, Card, Deck, Direction, Prompt, UnseenCard }
 import random
-import ./decks { deck_of, monday, sample, unseen }
+import ./decks { deck_of, monday, ten_day, unseen }
 
 test "unseen cards keep their places, and aren't counted as studied" {
   var deck = deck_of([], [unseen(1), unseen(2), unseen(3), unseen(4), unseen(1, 30s)])
@@ -14,22 +14,22 @@ test "unseen cards keep their places, and aren't counted as studied" {
 }
 
 test "a studied card can't be added as unseen, but its other direction can" {
-  var deck = deck_of([sample(1)])
+  var deck = deck_of([ten_day(1)])
   expect deck.add_unseen(unseen(1)) fails :already_studied(Prompt { id: 1, direction: :forward })
   deck.add_unseen(unseen(1, 20s, :backward))
-  expect deck.cards() == [sample(1)] and deck.unseen_cards() == [unseen(1, 20s, :backward)]
+  expect deck.cards() == [ten_day(1)] and deck.unseen_cards() == [unseen(1, 20s, :backward)]
 }
 
 test "putting a card takes it out of the line, unless it's refused" {
   var deck = deck_of([], [unseen(1), unseen(1, 20s, :backward), unseen(2)])
-  expect deck.put(Card { ..sample(2), strength: 0s }) fails :bad_strength(_)
-  deck.put(sample(1))
-  expect deck.cards() == [sample(1)]
+  expect deck.put(Card { ..ten_day(2), strength: 0s }) fails :bad_strength(_)
+  deck.put(ten_day(1))
+  expect deck.cards() == [ten_day(1)]
   expect deck.unseen_cards() == [unseen(1, 20s, :backward), unseen(2)]
 }
 
 test "an unseen card that's out of range is refused, and changes nothing" {
-  var deck = deck_of([sample(3)], [unseen(1)])
+  var deck = deck_of([ten_day(3)], [unseen(1)])
   given = unseen(each(1, 2, 3))
   for time in [-1us, 0s, 1h + 1us] {
     expect deck.add_unseen(UnseenCard { ..given, learning_time: time }) fails :bad_learning_time(
@@ -42,7 +42,7 @@ test "an unseen card that's out of range is refused, and changes nothing" {
     expect deck.add_unseen(UnseenCard { ..given, difficulty }) fails :bad_difficulty(difficulty)
   }
 
-  expect deck.cards() == [sample(3)] and deck.unseen_cards() == [unseen(1)]
+  expect deck.cards() == [ten_day(3)] and deck.unseen_cards() == [unseen(1)]
 }
 
 test "an unseen card's times are rounded up to a millisecond" {
@@ -62,8 +62,8 @@ test "a first answer makes a card the last studied one" {
   expect deck.cards() == [third] and deck.unseen_cards() == [unseen(1, 30s), unseen(4)]
 
   deck.add_unseen(unseen(3, 20s, :backward))
-  deck.put(sample(1))
-  expect deck.cards() == [third, sample(1)]
+  deck.put(ten_day(1))
+  expect deck.cards() == [third, ten_day(1)]
   expect deck.unseen_cards() == [unseen(4), unseen(3, 20s, :backward)]
 }
 
@@ -103,8 +103,8 @@ fn Model.act(edit self, action: Action, given: UnseenCard) {
       if place is some(at) { @line[at] = given } else { @line.push(given) }
     }
     :put => {
-      @deck.put(sample(prompt.id, prompt.direction))
-      @studied[prompt] = sample(prompt.id, prompt.direction)
+      @deck.put(ten_day(prompt.id, 6s, prompt.direction))
+      @studied[prompt] = ten_day(prompt.id, 6s, prompt.direction)
     }
     :remove => {
       was_studied = @studied.swap_remove(prompt) is not none

@@ -1,7 +1,7 @@
 // Sessions with `:all_cards`, for a learner who also has unseen cards.
 
 import flashcast { Card, Deck, Prompt }
-import ./decks { deck_of, due, fresh, long_course, monday, shown, unseen }
+import ./decks { deck_of, due, long_course, monday, not_due, shown, unseen }
 
 test "daily practice gets through a course as quickly as ordinary sessions do" {
   set_time_limit(120s)
@@ -17,7 +17,7 @@ test "daily practice gets through a course as quickly as ordinary sessions do" {
 }
 
 fn practice_deck() -> Deck {
-  deck_of([due(1, 30s), fresh(2, 5s), fresh(3, 8s)], [unseen(4)])
+  deck_of([due(1, 30s), not_due(2, 5s), not_due(3, 8s)], [unseen(4)])
 }
 
 test "extra reviews get only the time that due reviews and first showings leave" {
@@ -42,33 +42,33 @@ test "if the ordinary session has no first showing, all cards compete on their s
 }
 
 test "such a session may still have a first showing of its own" {
-  deck = deck_of([due(1, 30s), fresh(1, 2s, :backward)], [unseen(2)])
+  deck = deck_of([due(1, 30s), not_due(1, 2s, :backward)], [unseen(2)])
   expect shown(deck.plan(monday, 40s, :due_cards, 1)) == "1f"
   expect shown(deck.plan(monday, 40s, :all_cards, 1)) == "1b 2f*"
 }
 
 test "a first showing keeps out an extra review of its other direction, but not a starred one" {
-  deck = deck_of([fresh(1, 6s), fresh(2, 8s)], [unseen(1, 20s, :backward)])
+  deck = deck_of([not_due(1, 6s), not_due(2, 8s)], [unseen(1, 20s, :backward)])
   session = deck.plan(monday, each(60s, 28s), :all_cards, 1)
   expect shown(session) == "2f 1b*" and session.time == 28s
   expect shown(deck.plan(monday, 60s, :all_cards, 1, [Prompt { id: 1 }])) == "1f 2f"
 }
 
 test "so does a due review, even if its score is lower" {
-  deck = deck_of([due(1, 30s), fresh(1, 2s, :backward), fresh(3, 8s)], [unseen(2)])
+  deck = deck_of([due(1, 30s), not_due(1, 2s, :backward), not_due(3, 8s)], [unseen(2)])
   expect shown(deck.plan(monday, each(58s, 1h), :all_cards, 1)) == "1f 3f 2f*"
 }
 
 test "an extra review that doesn't fit makes way for a less helpful one" {
-  barely = Card { ..fresh(2, 3s), last_review: monday - 1h }
-  deck = deck_of([barely, fresh(1, 6s)], [unseen(3)])
+  barely = Card { ..not_due(2, 3s), last_review: monday - 1h }
+  deck = deck_of([barely, not_due(1, 6s)], [unseen(3)])
   expect shown(deck.plan(monday, 29s, :all_cards, 1)) == "1f 2f 3f*"
   expect shown(deck.plan(monday, 25s, :all_cards, 1)) == "2f 3f*"
 }
 
 test "extra reviews tie in the deck's order, and none is just answered or from the future" {
-  answered = Card { ..fresh(4, 5s), last_review: monday }
-  future = Card { ..fresh(5, 5s), strength: 10m, last_review: monday + 2m }
-  deck = deck_of([fresh(3, 5s), answered, future, fresh(1, 5s), fresh(2, 5s)], [unseen(6)])
+  answered = Card { ..not_due(4, 5s), last_review: monday }
+  future = Card { ..not_due(5, 5s), strength: 10m, last_review: monday + 2m }
+  deck = deck_of([not_due(3, 5s), answered, future, not_due(1, 5s), not_due(2, 5s)], [unseen(6)])
   expect shown(deck.plan(monday, 1h, :all_cards, 1)) == "3f 1f 2f 6f*"
 }

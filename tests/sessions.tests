@@ -1,54 +1,52 @@
 import flashcast { Card, Deck, Direction, Pool, Prompt, Session, certain }
 import random
-import ./decks { after_a_break, deck_of, monday, sample, study }
+import ./decks { after_a_break, deck_of, monday, study, ten_day }
 import ./plain
 
 fn ids(session: Session) -> List<Int> { session.reviews.map(review => review.prompt.id) }
 
-fn taking(id: Int, answer_time: Duration) -> Card { Card { ..sample(id), answer_time } }
-
 test "of cards that are otherwise alike, the quicker come first" {
-  deck = deck_of([taking(1, 9s), taking(2, 3s), taking(3, 6s)])
+  deck = deck_of([ten_day(1, 9s), ten_day(2, 3s), ten_day(3, 6s)])
   expect ids(deck.plan(monday, 18s)) == [2, 3, 1]
   expect ids(deck.plan(monday, 18s - 1us)) == [2, 3]
   expect deck.plan(monday, 1m).time == 18s and deck.plan(monday, 1m).time_left() == 42s
 }
 
 test "a card that doesn't fit makes way for a less helpful one that does" {
-  urgent = Card { ..taking(1, 7s), last_review: monday - 24h * 90 }
-  deck = deck_of([taking(2, 6s), urgent])
+  urgent = Card { ..ten_day(1, 7s), last_review: monday - 24h * 90 }
+  deck = deck_of([ten_day(2, 6s), urgent])
   expect ids(deck.plan(monday, 7s)) == [1] and ids(deck.plan(monday, 6s)) == [2]
 }
 
 test "only the more helpful direction of a card is shown" {
-  deck = deck_of([sample(1), Card { ..sample(1, :backward), answer_time: 3s }])
+  deck = deck_of([ten_day(1), ten_day(1, 3s, :backward)])
   expect deck.plan(monday, 1h).reviews.map(review => review.prompt)
     == [Prompt { id: 1, direction: :backward }]
 }
 
 test "ties go to the card that's earlier in the deck" {
-  expect ids(deck_of([sample(3), sample(1), sample(2)]).plan(monday, 12s)) == [3, 1]
+  expect ids(deck_of([ten_day(3), ten_day(1), ten_day(2)]).plan(monday, 12s)) == [3, 1]
 }
 
 test "cards that aren't due are only shown on request, and never if they were just answered" {
-  early = Card { ..sample(2), last_review: monday - 240h + 1m }
-  deck = deck_of([sample(1), early, Card { ..sample(3), last_review: monday }])
+  early = Card { ..ten_day(2), last_review: monday - 240h + 1m }
+  deck = deck_of([ten_day(1), early, Card { ..ten_day(3), last_review: monday }])
   expect ids(deck.plan(monday, 1h)) == [1]
   expect ids(deck.plan(monday, 1h, :all_cards)).sorted() == [1, 2]
 }
 
 test "no cards or no time gives an empty session, and less than no time is refused" {
   expect Deck.new().plan(monday, 1h).reviews.is_empty()
-  expect deck_of([sample(1)]).plan(monday, 0s).reviews.is_empty()
-  expect deck_of([sample(1)]).plan(monday, -1us) fails :negative_budget(-1us)
+  expect deck_of([ten_day(1)]).plan(monday, 0s).reviews.is_empty()
+  expect deck_of([ten_day(1)]).plan(monday, -1us) fails :negative_budget(-1us)
 }
 
 test "a budget of thousands of years is as good as any other" {
-  expect ids(deck_of([sample(1), sample(2)]).plan(monday, 24h * 365 * 30_000)) == [1, 2]
+  expect ids(deck_of([ten_day(1), ten_day(2)]).plan(monday, 24h * 365 * 30_000)) == [1, 2]
 }
 
 test "fractions of a millisecond can't add up to an overrun" {
-  deck = deck_of(List.filled_by(10, id => taking(id, 1s + 1us)))
+  deck = deck_of(List.filled_by(10, id => ten_day(id, 1s + 1us)))
   expect deck.plan(monday, 10s).reviews.size == 9
 }
 
@@ -65,10 +63,9 @@ data SmallCard { id: Few, direction: Direction, strength: Few, age: Few, seconds
 
 test "small decks get the model's session" (cards: List<SmallCard>, seconds: u8, pool: Pool) {
   deck = deck_of(cards.map(card => Card {
-    ..sample(card.id, card.direction),
+    ..ten_day(card.id, 1s + 1s * card.seconds, card.direction),
     strength: 24h + 24h * card.strength,
     last_review: monday + 24h - 48h * card.age,
-    answer_time: 1s + 1s * card.seconds,
   }))
 
   expect_right_session(deck, 1s * (seconds % 32), pool)
@@ -89,16 +86,13 @@ test "large decks get the model's session" {
 }
 
 test "a session is still filled when it takes many batches" {
-  deck = deck_of(List.filled_by(2000, n => Card {
-    ..sample(n / 2, Direction.all[n % 2]),
-    answer_time: 1ms * (1 + n % 7),
-  }))
+  deck = deck_of(List.filled_by(2000, n => ten_day(n / 2, 1ms * (1 + n % 7), Direction.all[n % 2])))
 
   expect_right_session(deck, each(1ms, 999ms, 2s, 5s), :due_cards)
 }
 
 test "a due card is shown even if its score is tiny" {
-  slow = Card { ..sample(1), strength: 1m, last_review: Moment.epoch(), answer_time: 1h }
+  slow = Card { ..ten_day(1), strength: 1m, last_review: Moment.epoch(), answer_time: 1h }
   expect ids(deck_of([slow]).plan(monday, 1h)) == [1]
 }
 
@@ -135,20 +129,20 @@ test "after two weeks of short sessions, she remembers more than by most overdue
 
 // The last card's score is far below any of the others', so it isn't on the first shortlist.
 test "a session's last seconds go to a card that barely helps" {
-  barely = Card { ..taking(-1, 3s), last_review: monday - 1h }
-  deck = deck_of(List.filled_by(3000, id => taking(id, 4s + 1ms * id)) + [barely])
+  barely = Card { ..ten_day(-1, 3s), last_review: monday - 1h }
+  deck = deck_of(List.filled_by(3000, id => ten_day(id, 4s + 1ms * id)) + [barely])
   expect ids(deck.plan(monday, 11s + 1ms, :all_cards)) == [0, 1, -1]
 }
 
 // The shortlist has only the weak cards, and none of those fits.
 test "a session too short for any of the best cards goes to a due one that fits" {
   weak = List.filled_by(100, n => Card {
-    ..taking(n + 1, 6s + 1s * (n / 20)),
+    ..ten_day(n + 1, 6s + 1s * (n / 20)),
     strength: 24h * 3,
     last_review: monday - 24h * 14,
   })
 
-  strong = Card { ..taking(101, 5s), strength: 24h * 300, last_review: monday - 24h * 301 }
+  strong = Card { ..ten_day(101, 5s), strength: 24h * 300, last_review: monday - 24h * 301 }
   deck = deck_of(weak + [strong])
   expect ids(deck.plan(monday, 5s, each(Pool.all))) == [101]
   expect deck.forecast(monday, 2, 5s).map(day => day.review_time) == [5s, 0s]

@@ -1,12 +1,12 @@
 import flashcast { Answer, Card, Deck, Direction, Pool, Prompt }
-import ./decks { deck_of, due, fresh, monday, sample, shown, unseen }
+import ./decks { deck_of, due, monday, not_due, shown, ten_day, unseen }
 
 fn forward(id: Int) -> Prompt { Prompt { id, direction: :forward } }
 
 fn backward(id: Int) -> Prompt { Prompt { id, direction: :backward } }
 
 fn quiz_deck() -> Deck {
-  deck_of([due(1, 6s), due(2, 10s), fresh(3, 8s), fresh(4, 5s, :backward)])
+  deck_of([due(1, 6s), due(2, 10s), not_due(3, 8s), not_due(4, 5s, :backward)])
 }
 
 test "starred cards open one session, in the order given" {
@@ -29,7 +29,7 @@ test "the other reviews get just the time that the stars leave" {
 }
 
 test "a card that she has only just reviewed can be starred, and answered" {
-  var deck = deck_of([due(1, 6s), fresh(2, 10s), Card { ..fresh(3, 8s), last_review: monday }])
+  var deck = deck_of([due(1, 6s), not_due(2, 10s), Card { ..not_due(3, 8s), last_review: monday }])
   now = monday + each(0s, 59s)
   session = deck.plan(now, 60s, stars: [forward(3)])
   expect shown(session) == "3f 1f" and session.time == 14s
@@ -41,8 +41,8 @@ test "a card that she has only just reviewed can be starred, and answered" {
 }
 
 test "a star on a missing, unseen or future card is ignored" {
-  future = Card { ..fresh(4, 5s), last_review: monday + each(24h, 1m) }
-  deck = deck_of([due(1, 6s), future, fresh(5, 8s)], [unseen(2), unseen(3)])
+  future = Card { ..not_due(4, 5s), last_review: monday + each(24h, 1m) }
+  deck = deck_of([due(1, 6s), future, not_due(5, 8s)], [unseen(2), unseen(3)])
   stars = [forward(9), backward(5), forward(3), forward(4)]
   now = monday + each(0s, 1m - 1us)
   expect shown(deck.plan(now, 60s, stars: stars)) == "1f"
@@ -52,7 +52,7 @@ test "a star on a missing, unseen or future card is ignored" {
 }
 
 test "first showings still come last, and stars use none of their limit" {
-  deck = deck_of([due(1, 6s), fresh(2, 8s)], [unseen(3), unseen(4)])
+  deck = deck_of([due(1, 6s), not_due(2, 8s)], [unseen(3), unseen(4)])
   (budget, expected, time) = each((54s, "2f 1f 3f* 4f*", 54s), (54s - 1us, "2f 1f 3f*", 34s))
   session = deck.plan(monday, budget, unseen_limit: 2, stars: [forward(2)])
   expect shown(session) == expected and session.time == time
@@ -71,7 +71,7 @@ test "a card is shown and charged once, even if it's due and starred twice" {
 
 test "a starred review keeps out its other direction, whether that's starred, due or unseen" {
   deck = deck_of(
-    [due(1, 6s), fresh(1, 8s, :backward), fresh(2, 5s)],
+    [due(1, 6s), not_due(1, 8s, :backward), not_due(2, 5s)],
     [unseen(2, 20s, :backward), unseen(3)],
   )
   pool = each(Pool.all)
@@ -80,14 +80,15 @@ test "a starred review keeps out its other direction, whether that's starred, du
 }
 
 test "a star that's ignored or passed over doesn't keep out its other direction" {
-  other = each(fresh(1, 2m, :backward), Card { ..sample(1, :backward), last_review: monday + 24h })
+  other =
+    each(not_due(1, 2m, :backward), Card { ..ten_day(1, 6s, :backward), last_review: monday + 24h })
   deck = deck_of([due(1, 6s), other, due(2, 3s)])
   expect shown(deck.plan(monday, 60s, stars: [backward(1), backward(2)])) == "2f 1f"
   expect shown(deck.plan(monday, 60s, stars: [backward(1), forward(1)])) == "1f 2f"
 }
 
 test "she's behind if stars crowd out a due card that the whole budget could fit" {
-  deck = deck_of([due(1, 10s), fresh(2, 6s)], [unseen(3, 2s)])
+  deck = deck_of([due(1, 10s), not_due(2, 6s)], [unseen(3, 2s)])
   (budget, expected) = each((18s, "2f 1f 3f*"), (15s, "2f"), (10s, "2f"), (9s, "2f 3f*"))
   expect shown(deck.plan(monday, budget, unseen_limit: 1, stars: [forward(2)])) == expected
 }
