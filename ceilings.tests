@@ -21,7 +21,7 @@ test "no score in a span is above its ceiling" (
 }
 
 // The quickest answers magnify an error the most. Some of these spans have the benefit's peak.
-test "nor is it for any scale of strength and time" {
+test "no score is above its ceiling, at any scale of strength and time" {
   difficulty = each(Difficulty(1), 5, 10)
   var strength = 1
   while strength <= max_strength {
@@ -49,7 +49,7 @@ test "nor is it for any scale of strength and time" {
 
 // A search of every strength up to 14,000 minutes found these. Each has a benefit above
 // `least_benefit`, to which rounding adds over 3 parts.
-test "nor where rounding adds the most" {
+test "no score is above its ceiling where rounding adds the most" {
   (strength, now) = each((2500, 686), (1720, 540), (2425, 725), (3776, 1067))
   card = Memory { difficulty: 1, strength: Strength(strength), last_review: 0, answer_ms: 1000 }
   span = Span { first: Minute(now), last: Minute(now), is_due_only: false }

@@ -7,7 +7,7 @@ fn numbered(n: Int) -> Memory {
   }
 }
 
-test "it behaves like a list while it grows and shrinks several times" {
+test "columns behave like a List while they grow and shrink several times" {
   var columns = Columns.new(), model = List<Memory>()
   for _ in 0..2 {
     for n in 0..385 {

@@ -64,7 +64,7 @@ test "a deck behaves like a Map of cards" (steps: List<Step>) {
   }
 }
 
-test "so does a large deck with scattered ids" {
+test "a large deck with scattered ids behaves like a Map of cards" {
   var deck = Deck.new(), model = Map<Prompt, Card>(), rng = random.new(1)
   ids = List.filled_by(1500, _ => rng.below(Int.max_value()) - rng.below(Int.max_value()))
   for step in 0..10_000 {

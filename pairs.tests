@@ -42,14 +42,18 @@ fn expect_like_a_set(ids: [Int], seed: u32) {
   }
 }
 
-test "it behaves like a Set" (ids: List<Int>, seed: u32) { expect_like_a_set(ids, seed) }
+test "the table of pairs behaves like a Set" (ids: List<Int>, seed: u32) {
+  expect_like_a_set(ids, seed)
+}
 
-test "it does so as it grows, for ids that follow a pattern" {
+test "a growing table of pairs behaves like a Set, for ids that follow a pattern" {
   step = each(1, -1, 1 << 20, 1 << 50)
   expect_like_a_set(List.filled_by(3000, n => n * step), 1)
 }
 
-test "it does so for ids that collide" { expect_like_a_set(colliding_ids(200), each(1, 2)) }
+test "the table of pairs behaves like a Set for ids that collide" {
+  expect_like_a_set(colliding_ids(200), each(1, 2))
+}
 
 test "ids that collide don't make a long chain" {
   var pairs = Pairs.new()

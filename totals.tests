@@ -18,7 +18,7 @@ test "generated cards' totals are right" (states: List<Memory>, now: Minute) {
   expect_totals(states.repeat(each(1, lanes + 1)), now)
 }
 
-test "so are those of many cards at their extremes" {
+test "the totals of many cards at their extremes are right" {
   state = Memory {
     difficulty: 1,
     strength: each(Strength(1), max_strength),

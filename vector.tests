@@ -17,7 +17,7 @@ test "generated cards get the plain version's numbers" (states: List<Memory>, no
   expect_exact(states, now)
 }
 
-test "so does every combination of extremes" {
+test "every combination of extremes gets the plain version's numbers" {
   var states = List<Memory>()
   for strength in [
     Strength(1),
@@ -53,7 +53,7 @@ fn any_scale(edit rng: random.Rng, last: Int) -> Int {
   1 + rng.below(max(last >> rng.below(last.bit_width()), 1))
 }
 
-test "so do decks that end on either side of a vector" (seed: u32) {
+test "decks that end on either side of a vector get the plain version's numbers" (seed: u32) {
   var rng = random.new(seed), states = List<Memory>()
   for _ in 0..each(0, 1, 15, 16, 17, 127, 128, 129, 384) {
     states.push(Memory {

@@ -74,21 +74,21 @@ test "generated decks get the plain sessions and forecasts" (seed: u32, shape: S
   expect_plain_answers(deck, Size(rng.below(14)), 1ms * any_scale(edit rng, 1_000_000))
 }
 
-test "so they do at any time" (seed: u32, shape: Shape, puts: u8) {
+test "generated decks get the plain answers at any time" (seed: u32, shape: Shape, puts: u8) {
   var rng = random.new(seed)
   deck = any_deck(edit rng, shape, puts)
   now = monday + 1us * (any_scale(edit rng, 1 << 55) - any_scale(edit rng, 1 << 50))
   expect_plain_answers(deck, 12, 1us * any_scale(edit rng, 1 << 34), now)
 }
 
-test "so do large decks, for a month" {
+test "large decks get the plain sessions, and the plain forecast for a month" {
   set_time_limit(120s)
   var rng = random.new(1)
   expect_plain_answers(any_deck(edit rng, each(Shape.all), 3000), 30, each(5s, 5m, 24h))
 }
 
 // A session's last seconds are where it may need a card that isn't on its shortlist.
-test "so does every short budget" (seed: u32) {
+test "every short budget gets the plain sessions and forecasts" (seed: u32) {
   var rng = random.new(seed)
   deck = any_deck(edit rng, :stragglers, 200)
   for seconds in 3..=12 {
@@ -98,7 +98,7 @@ test "so does every short budget" (seed: u32) {
 
 // Only one card fits, and all the others score more. So the shortlist has to grow to a thousand
 // times its usual length, and to remember that card whichever run of the deck it was in.
-test "so does a deck whose only card that fits is its worst" {
+test "a deck whose only card that fits is its worst gets the plain answers" {
   var cards = List.filled_by(2500, id => Card {
     ..ten_day(id),
     strength: 24h * 3,
@@ -158,14 +158,14 @@ test "decks with unseen cards get the plain answers" (seed: u32, shape: Shape, p
   expect_plain_course(deck, 14, budget, Size(any_scale(edit rng, 300) - rng.below(2)), now)
 }
 
-test "so they do with any limit at all" (seed: u32, shape: Shape, drawn: Int) {
+test "any limit on unseen cards gets the plain answers" (seed: u32, shape: Shape, drawn: Int) {
   var rng = random.new(seed)
   deck = any_course(edit rng, shape, 5, 10)
   for limit in [drawn, Int.min_value(), Int.max_value()] { expect_plain_course(deck, 3, 1h, limit) }
 }
 
 // With ten minutes a day, she falls behind and catches up again.
-test "so does a long course" {
+test "a long course gets the plain sessions and forecasts" {
   set_time_limit(120s)
   var rng = random.new(1)
   deck = any_course(edit rng, each(Shape.all), each(0, 300), 600)
@@ -202,7 +202,7 @@ test "stars get the plain sessions" (seed: u32, shape: Shape, puts: u8, count: u
   expect_plain_stars(deck, budget, any_stars(edit rng, deck, budget, count / 4), now)
 }
 
-test "so do stars in large decks" {
+test "stars in large decks get the plain sessions" {
   var rng = random.new(1)
   deck = any_course(edit rng, each(Shape.all), 3000, 100)
   for budget in [20s, 5m, 20m, 24h] {
@@ -211,7 +211,7 @@ test "so do stars in large decks" {
 }
 
 // She first catches up, since extra reviews only follow an ordinary session with a first showing.
-test "so do days of practice in a large course, and she can answer all their cards" {
+test "days of practice in a large course get the plain sessions, whose cards she can all answer" {
   set_time_limit(120s)
   var rng = random.new(1), days_with_extras = 0
   var deck = any_course(edit rng, each(Shape.all), 3000, 300)

@@ -1,3 +1,5 @@
+// Forecasts of small decks, whose days are written out, and against a simulated learner.
+
 import flashcast { Card, Day, Deck, certain }
 import random
 import ./decks { after_a_break, deck_of, long_course, monday, study, ten_day, unseen }

@@ -16,13 +16,13 @@ test "a weak card from the future is in no session, and uses none of its time" {
   expect shown(deck.plan(now, each(6s, 60s), :all_cards)) == "2f"
 }
 
-test "it's still estimated as if it had just been reviewed" {
+test "a card from the future is estimated as if it had just been reviewed" {
   deck = deck_of(fast_clock_cards()[..1])
   expect deck.estimates(monday) == deck.estimates(monday + 2m)
   expect deck.estimates(monday).score[0] > 0
 }
 
-test "it's shown once its time has come, and can be answered" {
+test "a card from the future is shown once its time has come, and can be answered" {
   var deck = deck_of(fast_clock_cards())
   now = monday + 2m
   session = deck.plan(now, 60s, :all_cards)
@@ -32,7 +32,7 @@ test "it's shown once its time has come, and can be answered" {
   }
 }
 
-test "it doesn't keep out its other direction" {
+test "a card from the future doesn't keep out its other direction" {
   var deck = deck_of([Card { ..ten_day(1), strength: 6h, last_review: monday + 24h }])
   expect shown(deck.plan(monday, 60s, :all_cards)) == ""
   deck.add_unseen(unseen(1, 20s, :backward))

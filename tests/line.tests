@@ -1,3 +1,5 @@
+// The line of unseen cards: adding to it, and the ways that a card leaves it.
+
 import flashcast { Answer, Card, Deck, Direction, Prompt, UnseenCard }
 import random
 import ./decks { deck_of, monday, ten_day, unseen }
@@ -130,7 +132,7 @@ test "the line behaves like a List" (steps: List<(Action, FewIds, Direction, u8)
   }
 }
 
-test "so does a long line that fills and empties" {
+test "a long line that fills and empties behaves like a List" {
   var model = Model {}, rng = random.new(1)
   for step in 0..2400 {
     is_filling = step % 800 < 200

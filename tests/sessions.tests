@@ -1,3 +1,5 @@
+// Which studied cards a session reviews, with no stars or unseen cards.
+
 import flashcast { Card, Deck, Direction, Pool, Prompt, Session, certain }
 import random
 import ./decks { after_a_break, deck_of, monday, study, ten_day }

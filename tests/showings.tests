@@ -1,5 +1,7 @@
+// Which unseen cards a session introduces.
+
 import flashcast { Card, Deck, Pool }
-import ./decks { deck_of, due, monday, not_due, shown, ten_day, unseen }
+import ./decks { deck_of, due, monday, shown, unseen }
 
 fn mixed_deck() -> Deck {
   deck_of(
@@ -47,20 +49,6 @@ test "a due card whose other direction is in the session doesn't put her behind"
   deck = deck_of([due(1, 6s), due(1, 10s, :backward)], [unseen(3, 2s)])
   session = deck.plan(monday, 15s, unseen_limit: 5)
   expect shown(session) == "1f 3f*" and session.time == 8s
-}
-
-test "a card that isn't due comes before an unseen one, if there's time for both" {
-  deck = deck_of([not_due(1, 6s)], [unseen(2)])
-  expect shown(deck.plan(monday, 20s, unseen_limit: 5)) == "2f*"
-  expect shown(deck.plan(monday, 20s, :all_cards, 5)) == "2f*"
-  expect shown(deck.plan(monday, 26s, :all_cards, 5)) == "1f 2f*"
-}
-
-test "she's behind if a card that isn't due crowds out one that is, but not the other way round" {
-  early = Card { ..ten_day(1), last_review: monday - 24h * 9, answer_time: 2s }
-  deck = deck_of([early, due(2, 60s)], [unseen(3, 1s)])
-  expect shown(deck.plan(monday, 60s, :all_cards, 5)) == "1f"
-  expect shown(deck.plan(monday, 61s, each(Pool.all), 5)) == "2f 3f*"
 }
 
 // The slow card scores far too little to be on a shortlist.

@@ -1,3 +1,5 @@
+// Sessions that open with starred cards.
+
 import flashcast { Answer, Card, Deck, Direction, Pool, Prompt }
 import ./decks { deck_of, due, monday, not_due, shown, ten_day, unseen }
 
@@ -51,7 +53,7 @@ test "a star on a missing, unseen or future card is ignored" {
   expect shown(deck.plan(now, 60s, unseen_limit: 2, stars: stars)) == "1f 2f* 3f*"
 }
 
-test "first showings still come last, and stars use none of their limit" {
+test "first showings come last in a session with stars, which use none of their limit" {
   deck = deck_of([due(1, 6s), not_due(2, 8s)], [unseen(3), unseen(4)])
   (budget, expected, time) = each((54s, "2f 1f 3f* 4f*", 54s), (54s - 1us, "2f 1f 3f*", 34s))
   session = deck.plan(monday, budget, unseen_limit: 2, stars: [forward(2)])
