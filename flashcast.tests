@@ -1,5 +1,5 @@
 import random
-import ./tests/decks { deck_of, monday, ten_day }
+import ./tests/decks { deck_of, due, monday, ten_day }
 
 test "an answer updates one direction of one card" {
   var deck = deck_of([ten_day(1), ten_day(1, 6s, :backward), ten_day(2)])
@@ -22,6 +22,23 @@ test "an answer in the same minute as the last one is accepted" {
   var deck = deck_of([ten_day(1)])
   expect deck.record(Prompt { id: 1 }, :forgot, monday + 10s).strength == 60h
   expect deck.record(Prompt { id: 1 }, :good, monday + 20s).strength == 60h
+}
+
+test "an answer that's sent again counts again" {
+  var deck = deck_of([ten_day(1)])
+  for strength in [60h, 15h, 12h] {
+    expect deck.record(Prompt { id: 1 }, :forgot, monday).strength == strength
+  }
+}
+
+test "answers within one minute count in the order that they're sent" {
+  var deck = deck_of([due(1, 6s), due(2, 6s)])
+  _ = deck.record(Prompt { id: 1 }, :forgot, monday + 10s)
+  expect deck.record(Prompt { id: 1 }, :good, monday + 50s).strength == 18h
+
+  _ = deck.record(Prompt { id: 2 }, :good, monday + 50s)
+  expect deck.record(Prompt { id: 2 }, :forgot, monday + 10s).strength == 116h + 20m
+  expect deck.record(Prompt { id: 2 }, :good, monday - 1us) fails :before_last_review(_)
 }
 
 type FewIds = Int where 0 <= it < 8

@@ -1,6 +1,6 @@
 // Cards whose last review is in the future, as when a phone's clock was fast.
 
-import flashcast { Card }
+import flashcast { Card, Pool, Prompt }
 import ./decks { deck_of, monday, shown, ten_day, unseen }
 
 fn fast_clock_cards() -> List<Card> {
@@ -37,4 +37,16 @@ test "a card from the future doesn't keep out its other direction" {
   expect shown(deck.plan(monday, 60s, :all_cards)) == ""
   deck.add_unseen(unseen(1, 20s, :backward))
   expect shown(deck.plan(monday, 60s, :all_cards, 1)) == "1b*"
+}
+
+test "an answer that's dated in the future hides its card, until the card is put again" {
+  var deck = deck_of([ten_day(1)])
+  (prompt, now) = (Prompt { id: 1 }, monday + 24h * 100)
+  _ = deck.record(prompt, :good, monday + 24h * 365)
+  expect shown(deck.plan(now, 60s, each(Pool.all), stars: [prompt])) == ""
+  expect deck.record(prompt, :good, now) fails :before_last_review(now)
+
+  deck.put(ten_day(1))
+  expect shown(deck.plan(now, 60s)) == "1f"
+  expect deck.record(prompt, :good, now).strength == 24h * 98
 }

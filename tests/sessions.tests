@@ -2,7 +2,7 @@
 
 import flashcast { Card, Deck, Direction, Pool, Prompt, Session, certain }
 import random
-import ./decks { after_a_break, deck_of, monday, study, ten_day }
+import ./decks { after_a_break, deck_of, due, monday, shown, study, ten_day }
 import ./plain
 
 fn ids(session: Session) -> List<Int> { session.reviews.map(review => review.prompt.id) }
@@ -28,6 +28,36 @@ test "only the more helpful direction of a card is shown" {
 
 test "ties go to the card that's earlier in the deck" {
   expect ids(deck_of([ten_day(3), ten_day(1), ten_day(2)]).plan(monday, 12s)) == [3, 1]
+}
+
+test "removing a card changes who wins a tie, and putting one again doesn't" {
+  var deck = deck_of([due(1, 6s), due(2, 6s), due(3, 6s), due(4, 6s)])
+  _ = deck.remove(Prompt { id: 1 })
+  expect shown(deck.plan(monday, 12s)) == "4f 2f"
+  deck.put(due(2, 6s))
+  expect shown(deck.plan(monday, 12s)) == "4f 2f"
+}
+
+test "a card of under a second is scored as if it took one, but is charged its real time" {
+  deck = deck_of([due(1, 1s), due(2, 500ms), due(3, 250ms)])
+  expect deck.estimates(monday).score == [960_780, 960_780, 960_780]
+
+  (budget, expected) = each((1750ms, "1f 2f 3f"), (1250ms, "1f 3f"), (750ms, "2f 3f"))
+  session = deck.plan(monday, budget)
+  expect shown(session) == expected and session.time == budget
+}
+
+test "the best card per minute can shut out a slower one that would help more in all" {
+  deck = deck_of([ten_day(1, 5s), due(2, 12s)])
+  expect deck.estimates(monday).score == [116_592, 80_065]
+  expect shown(deck.plan(monday, 12s)) == "1f" and shown(deck.plan(monday, 17s)) == "1f 2f"
+}
+
+test "once a card is answered, its other direction can be in the very next session" {
+  var deck = deck_of([due(1, 6s), due(1, 10s, :backward)])
+  expect shown(deck.plan(monday, 60s)) == "1f"
+  _ = deck.record(Prompt { id: 1 }, :good, monday)
+  expect shown(deck.plan(monday, 60s)) == "1b"
 }
 
 test "cards that aren't due are only shown on request, and never if they were just answered" {

@@ -71,3 +71,12 @@ test "once she has gone over her daily limit, nothing is introduced" {
   expect days == deck.forecast(monday, 2, 60s, 0)
   expect days.map(day => (day.unseen, day.introduced)) == [(1, 0), (1, 0)]
 }
+
+test "a card that's longer than every budget is never shown, and holds up no other" {
+  deck = deck_of([due(1, 2m)], [unseen(2, 2m), unseen(3, 20s)])
+  expect shown(deck.plan(monday, 60s, unseen_limit: 1)) == "3f*"
+
+  days = deck.forecast(monday, 3, 60s, 1)
+  expect days.map(day => (day.due, day.reviews)) == [(1, 0), (1, 0), (2, 1)]
+  expect days.map(day => (day.unseen, day.introduced)) == [(2, 1), (1, 0), (1, 0)]
+}
