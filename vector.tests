@@ -1,5 +1,6 @@
 import random
 import ./memory { AnswerMs, Difficulty, last_minute, max_answer_ms }
+import ./tests/scales { any_scale }
 
 fn columns_of(states: [Memory]) -> Columns {
   var memories = Columns.new()
@@ -46,11 +47,6 @@ test "every combination of extremes gets the plain version's numbers" {
   }
 
   expect_exact(states, each(Minute(0), last_minute - 1, last_minute))
-}
-
-// A number from 1 to `last`, whose number of bits is as likely to be small as large.
-fn any_scale(edit rng: random.Rng, last: Int) -> Int {
-  1 + rng.below(max(last >> rng.below(last.bit_width()), 1))
 }
 
 test "decks that end on either side of a vector get the plain version's numbers" (seed: u32) {

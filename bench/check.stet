@@ -4,6 +4,7 @@
 import flashcast { Card, Deck, Direction, Pool, Prompt, UnseenCard }
 import random
 import /tests/plain
+import /tests/scales { any_scale }
 
 const card_count = 1_000_000
 const last_minute = (1 << 30) - 1
@@ -12,11 +13,6 @@ data CheckFailed { what: Text }
 
 fn check(holds: Bool, what: Str) {
   if not holds { fail CheckFailed { what } }
-}
-
-// A number from 1 to `last`, whose number of bits is as likely to be small as large.
-fn any_scale(edit rng: random.Rng, last: Int) -> Int {
-  1 + rng.below(max(last >> rng.below(last.bit_width()), 1))
 }
 
 fn main() {
@@ -52,7 +48,7 @@ fn main() {
           direction: Direction.all[n % 2],
         })
 
-        check_session(deck, now, budget, pool, stars)
+        check_session(deck, now, budget, pool, 0, stars)
       }
     }
   }
@@ -111,13 +107,7 @@ fn check_course(edit rng: random.Rng) {
 
   // In turn, she's behind, has time for some extra reviews, and has time for everything.
   for (budget, limit) in [(4h, 500), (24h, 500), (24h * 36_525, card_count)] {
-    for pool in Pool.all {
-      expected = plain.whole_session(deck, now, budget, pool, limit)
-      check(
-        deck.plan(now, budget, pool, limit).reviews == expected,
-        "a course's session of {budget} is the plain one",
-      )
-    }
+    for pool in Pool.all { check_session(deck, now, budget, pool, limit, []) }
   }
 
   ahead = deck.forecast(now, 12, 4h, 500)
@@ -125,8 +115,17 @@ fn check_course(edit rng: random.Rng) {
   check(ahead == plain.forecast(deck, now, 12, 4h, 500), "a course's forecast is the plain one")
 }
 
-fn check_session(deck: Deck, now: Moment, budget: Duration, pool: Pool, stars: [Prompt]) {
-  found = deck.plan(now, budget, pool, stars: stars).reviews.map(review => review.prompt)
-  expected = plain.session(deck, now, budget, pool, stars).map(card => card.prompt())
-  check(found == expected, "a session of {budget} with {stars.size} stars is the plain one")
+fn check_session(
+  deck: Deck,
+  now: Moment,
+  budget: Duration,
+  pool: Pool,
+  limit: Int,
+  stars: [Prompt],
+) {
+  found = deck.plan(now, budget, pool, limit, stars).reviews
+  check(
+    found == plain.session(deck, now, budget, pool, limit, stars),
+    "a session of {budget}, with a limit of {limit} and {stars.size} stars, is the plain one",
+  )
 }

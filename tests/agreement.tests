@@ -2,18 +2,14 @@
 
 import flashcast { Card, Deck, Direction, Pool, Prompt, UnseenCard }
 import random
+import ./compare { expect_plain_forecast, expect_plain_sessions }
 import ./decks { deck_of, monday, ten_day }
-import ./plain
+import ./scales { any_scale }
 
-// `usual` is like a real learner's. `any_scale` has numbers from the smallest to the largest, and
+// `usual` is like a real learner's. `extreme` has numbers from the smallest to the largest, and
 // reviews in the future. `alike` is mostly ties. `weak` has cards whose scores move quickly.
 // `stragglers` has a few strong cards that score far below the rest, but fit where no other does.
-type Shape = usual | any_scale | alike | weak | stragglers
-
-// A number from 1 to `last`, whose number of bits is as likely to be small as large.
-fn any_scale(edit rng: random.Rng, last: Int) -> Int {
-  1 + rng.below(max(last >> rng.below(last.bit_width()), 1))
-}
+type Shape = usual | extreme | alike | weak | stragglers
 
 fn any_card(edit rng: random.Rng, shape: Shape, id: Int, direction: Direction) -> Card {
   (strength, age, answer_ms) = match shape {
@@ -21,7 +17,7 @@ fn any_card(edit rng: random.Rng, shape: Shape, id: Int, direction: Direction) -
       minutes = 1440 + rng.below(1440 << rng.below(10))
       (minutes, 14 * 1440 + rng.below(minutes), 2000 + rng.below(18_001))
     }
-    :any_scale => (
+    :extreme => (
       any_scale(edit rng, 36_525 * 1440),
       any_scale(edit rng, 50 * 365 * 1440) - any_scale(edit rng, 10_000),
       any_scale(edit rng, 3_600_000),
@@ -59,32 +55,30 @@ fn any_deck(edit rng: random.Rng, shape: Shape, puts: Int) -> Deck {
   deck
 }
 
-fn expect_plain_answers(deck: Deck, days: Size, budget: Duration, now: Moment = monday) {
-  for pool in Pool.all {
-    expect deck.plan(now, budget, pool).reviews.map(review => (review.prompt, review.answer_time))
-      == plain.session(deck, now, budget, pool).map(card => (card.prompt(), card.answer_time))
-  }
-
-  expect deck.forecast(now, days, budget) == plain.forecast(deck, now, days, budget)
-}
-
 test "generated decks get the plain sessions and forecasts" (seed: u32, shape: Shape, puts: u8) {
   var rng = random.new(seed)
   deck = any_deck(edit rng, shape, puts)
-  expect_plain_answers(deck, Size(rng.below(14)), 1ms * any_scale(edit rng, 1_000_000))
+  (days, budget) = (Size(rng.below(14)), 1ms * any_scale(edit rng, 1_000_000))
+  expect_plain_sessions(deck, monday, budget)
+  expect_plain_forecast(deck, monday, days, budget)
 }
 
 test "generated decks get the plain answers at any time" (seed: u32, shape: Shape, puts: u8) {
   var rng = random.new(seed)
   deck = any_deck(edit rng, shape, puts)
   now = monday + 1us * (any_scale(edit rng, 1 << 55) - any_scale(edit rng, 1 << 50))
-  expect_plain_answers(deck, 12, 1us * any_scale(edit rng, 1 << 34), now)
+  budget = 1us * any_scale(edit rng, 1 << 34)
+  expect_plain_sessions(deck, now, budget)
+  expect_plain_forecast(deck, now, 12, budget)
 }
 
 test "large decks get the plain sessions, and the plain forecast for a month" {
   set_time_limit(120s)
   var rng = random.new(1)
-  expect_plain_answers(any_deck(edit rng, each(Shape.all), 3000), 30, each(5s, 5m, 24h))
+  deck = any_deck(edit rng, each(Shape.all), 3000)
+  budget = each(5s, 5m, 24h)
+  expect_plain_sessions(deck, monday, budget)
+  expect_plain_forecast(deck, monday, 30, budget)
 }
 
 // A session's last seconds are where it may need a card that isn't on its shortlist.
@@ -92,7 +86,9 @@ test "every short budget gets the plain sessions and forecasts" (seed: u32) {
   var rng = random.new(seed)
   deck = any_deck(edit rng, :stragglers, 200)
   for seconds in 3..=12 {
-    expect_plain_answers(deck, 2, 1s * seconds - 1ms * rng.below(2))
+    budget = 1s * seconds - 1ms * rng.below(2)
+    expect_plain_sessions(deck, monday, budget)
+    expect_plain_forecast(deck, monday, 2, budget)
   }
 }
 
@@ -116,7 +112,8 @@ test "a deck whose only card that fits is its worst gets the plain answers" {
 
   deck = deck_of(cards)
   expect deck.forecast(monday, 3, 10m).map(day => day.reviews) == [1, 0, 0]
-  expect_plain_answers(deck, 3, 10m)
+  expect_plain_sessions(deck, monday, 10m)
+  expect_plain_forecast(deck, monday, 3, 10m)
 }
 
 // Many of its unseen cards are the other direction of a studied or an unseen one.
@@ -141,27 +138,23 @@ fn any_course(edit rng: random.Rng, shape: Shape, puts: Int, adds: Int) -> Deck 
   deck
 }
 
-fn expect_plain_course(deck: Deck, days: Size, budget: Duration, limit: Int, now: Moment = monday) {
-  for pool in Pool.all {
-    expect deck.plan(now, budget, pool, limit).reviews
-      == plain.whole_session(deck, now, budget, pool, limit)
-  }
-
-  expect deck.forecast(now, days, budget, limit) == plain.forecast(deck, now, days, budget, limit)
-}
-
 test "decks with unseen cards get the plain answers" (seed: u32, shape: Shape, puts: u8, adds: u8) {
   var rng = random.new(seed)
   deck = any_course(edit rng, shape, puts / 4, adds)
   budget = 1us * any_scale(edit rng, 1 << 20) * (1 + rng.below(4000))
   now = monday + 1us * any_scale(edit rng, 1 << 42)
-  expect_plain_course(deck, 14, budget, Size(any_scale(edit rng, 300) - rng.below(2)), now)
+  limit = any_scale(edit rng, 300) - rng.below(2)
+  expect_plain_sessions(deck, now, budget, limit)
+  expect_plain_forecast(deck, now, 14, budget, limit)
 }
 
 test "any limit on unseen cards gets the plain answers" (seed: u32, shape: Shape, drawn: Int) {
   var rng = random.new(seed)
   deck = any_course(edit rng, shape, 5, 10)
-  for limit in [drawn, Int.min_value(), Int.max_value()] { expect_plain_course(deck, 3, 1h, limit) }
+  for limit in [drawn, Int.min_value(), Int.max_value()] {
+    expect_plain_sessions(deck, monday, 1h, limit)
+    expect_plain_forecast(deck, monday, 3, 1h, limit)
+  }
 }
 
 // With ten minutes a day, she falls behind and catches up again.
@@ -169,7 +162,8 @@ test "a long course gets the plain sessions and forecasts" {
   set_time_limit(120s)
   var rng = random.new(1)
   deck = any_course(edit rng, each(Shape.all), each(0, 300), 600)
-  expect_plain_course(deck, 40, 10m, 40)
+  expect_plain_sessions(deck, monday, 10m, 40)
+  expect_plain_forecast(deck, monday, 40, 10m, 40)
 }
 
 // Half are on either direction of a card that she'd have had anyway. The rest may be on any card,
@@ -187,26 +181,19 @@ fn any_stars(edit rng: random.Rng, deck: Deck, budget: Duration, count: Size) ->
   })
 }
 
-fn expect_plain_stars(deck: Deck, budget: Duration, stars: [Prompt], now: Moment = monday) {
-  for pool in Pool.all {
-    expect deck.plan(now, budget, pool, 5, stars).reviews
-      == plain.whole_session(deck, now, budget, pool, 5, stars)
-  }
-}
-
 test "stars get the plain sessions" (seed: u32, shape: Shape, puts: u8, count: u8) {
   var rng = random.new(seed)
   deck = any_course(edit rng, shape, puts, 20)
   budget = 1us * any_scale(edit rng, 1 << 20) * (1 + rng.below(4000))
   now = monday + 1us * any_scale(edit rng, 1 << 42)
-  expect_plain_stars(deck, budget, any_stars(edit rng, deck, budget, count / 4), now)
+  expect_plain_sessions(deck, now, budget, 5, any_stars(edit rng, deck, budget, count / 4))
 }
 
 test "stars in large decks get the plain sessions" {
   var rng = random.new(1)
   deck = any_course(edit rng, each(Shape.all), 3000, 100)
   for budget in [20s, 5m, 20m, 24h] {
-    expect_plain_stars(deck, budget, any_stars(edit rng, deck, budget, 48))
+    expect_plain_sessions(deck, monday, budget, 5, any_stars(edit rng, deck, budget, 48))
   }
 }
 
@@ -224,7 +211,7 @@ test "days of practice in a large course get the plain sessions, whose cards she
   for day, budget in [20m, 5m, 2h, 24h] {
     now = monday + 24h * day
     stars = any_stars(edit rng, deck, budget, 4)
-    expect_plain_stars(deck, budget, stars, now)
+    expect_plain_sessions(deck, now, budget, 5, stars)
 
     ordinary = deck.plan(now, budget, :due_cards, 5, stars).reviews
     reviews = deck.plan(now, budget, :all_cards, 5, stars).reviews

@@ -5,105 +5,80 @@ import flashcast { Card, Day, Deck, Pool, Prompt, Review, UnseenCard, certain }
 
 fn is_due(card: Card, now: Moment) -> Bool { card.last_review + card.strength <= now }
 
-pub fn session(
-  deck: Deck,
-  now: Moment,
-  budget: Duration,
-  pool: Pool,
-  stars: [Prompt] = [],
-) -> List<Card> {
+// A practice session may have such a card, though an ordinary one wouldn't.
+fn is_extra(card: Card, score: u32, now: Moment) -> Bool {
+  not is_due(card, now) and score > 0 and card.last_review <= now
+}
+
+fn review_of(card: Card) -> Review {
+  Review { prompt: card.prompt(), answer_time: card.answer_time }
+}
+
+fn time_for(reviews: [Review]) -> Duration { 1ms * reviews.sum(review => review.answer_time.ms()) }
+
+// A review of each card that's wanted, from the highest score down.
+fn by_score(deck: Deck, now: Moment, is_wanted: fn(Card, u32) -> Bool) -> List<Review> {
   cards = deck.cards()
   scores = deck.plain_estimates(now).score
-  var order = List.filled_by(cards.size, at => at)
+  var order = List.filled_by(cards.size, at => at).filter(at => is_wanted(cards[at], scores[at]))
   order.sort_by_int(at => -Int(scores[at]))
+  order.map(at => review_of(cards[at]))
+}
 
-  var left = budget, shown = Set<Int>(), chosen = List<Card>()
-  for card in stars.filter_map(star => deck.get(star)) {
-    if card.last_review <= now and card.answer_time <= left and shown.add(card.id) {
-      left -= card.answer_time
-      chosen.push(card)
-    }
-  }
-
-  for at in order {
-    card = cards[at]
-    is_wanted =
-      is_due(card, now) or (pool is :all_cards and scores[at] > 0 and card.last_review <= now)
-    if is_wanted and card.answer_time <= left and shown.add(card.id) {
-      left -= card.answer_time
-      chosen.push(card)
+// Takes each offered review in turn, if it fits after the held ones and doesn't repeat a card.
+fn fill(held: [Review], offered: [Review], budget: Duration) -> List<Review> {
+  var left = budget - time_for(held)
+  var shown = Set.of(held.map(review => review.prompt.id)), chosen = List<Review>()
+  for review in offered {
+    if review.answer_time <= left and shown.add(review.prompt.id) {
+      left -= review.answer_time
+      chosen.push(review)
     }
   }
 
   chosen
 }
 
-// The unseen cards that follow these reviews.
-pub fn introduced(
+// The reviews of a session that draws on one pool, and then its first showings.
+fn from_pool(
   deck: Deck,
   now: Moment,
   budget: Duration,
-  reviews: [Card],
+  pool: Pool,
   limit: Int,
-) -> List<UnseenCard> {
-  var shown = Set.of(reviews.map(card => card.id))
+  stars: [Prompt],
+) -> (List<Review>, List<Review>) {
+  starred = stars.filter_map(star => deck.get(star)).filter(card => card.last_review <= now)
+  best = by_score(deck, now, (card, score) => {
+    is_due(card, now) or (pool is :all_cards and is_extra(card, score, now))
+  })
+
+  reviews = fill([], starred.map(review_of) + best, budget)
+  (reviews, first_showings(deck, now, budget, reviews, limit))
+}
+
+fn first_showings(
+  deck: Deck,
+  now: Moment,
+  budget: Duration,
+  reviews: [Review],
+  limit: Int,
+) -> List<Review> {
+  shown = Set.of(reviews.map(review => review.prompt.id))
   left_out = deck.cards().filter(card => is_due(card, now) and not shown.has(card.id))
   if left_out.any(card => card.answer_time <= budget) { return [] }
 
-  var left = budget - 1ms * reviews.sum(card => card.answer_time.ms()), chosen = List<UnseenCard>()
-  for card in deck.unseen_cards() {
-    if chosen.size < limit and card.learning_time <= left and shown.add(card.id) {
-      left -= card.learning_time
-      chosen.push(card)
-    }
-  }
+  line = deck.unseen_cards().map(card => Review {
+    prompt: card.prompt(),
+    answer_time: card.learning_time,
+    is_first_showing: true,
+  })
 
-  chosen
+  fitting = fill(reviews, line, budget)
+  fitting[..limit.clamp(0, fitting.size)]
 }
 
-// The cards that aren't due, and that share the time that this ordinary session leaves.
-fn extra_reviews(deck: Deck, now: Moment, budget: Duration, ordinary: [Review]) -> List<Review> {
-  cards = deck.cards()
-  scores = deck.plain_estimates(now).score
-  var order = List.filled_by(cards.size, at => at)
-  order.sort_by_int(at => -Int(scores[at]))
-
-  var left = budget - 1ms * ordinary.sum(review => review.answer_time.ms())
-  var shown = Set.of(ordinary.map(review => review.prompt.id)), chosen = List<Review>()
-  for at in order {
-    card = cards[at]
-    is_wanted = not is_due(card, now) and scores[at] > 0 and card.last_review <= now
-    if is_wanted and card.answer_time <= left and shown.add(card.id) {
-      left -= card.answer_time
-      chosen.push(Review { prompt: card.prompt(), answer_time: card.answer_time })
-    }
-  }
-
-  chosen
-}
-
-pub fn whole_session(
-  deck: Deck,
-  now: Moment,
-  budget: Duration,
-  pool: Pool,
-  limit: Int,
-  stars: [Prompt] = [],
-) -> List<Review> {
-  ordinary = reviews_and_showings(deck, now, budget, :due_cards, limit, stars)
-  if pool is :due_cards { return ordinary }
-
-  showings = ordinary.filter(review => review.is_first_showing)
-  if showings.is_empty() {
-    return reviews_and_showings(deck, now, budget, pool, limit, stars)
-  }
-
-  ordinary.filter(review => not review.is_first_showing)
-    + extra_reviews(deck, now, budget, ordinary)
-    + showings
-}
-
-fn reviews_and_showings(
+pub fn session(
   deck: Deck,
   now: Moment,
   budget: Duration,
@@ -111,13 +86,16 @@ fn reviews_and_showings(
   limit: Int,
   stars: [Prompt],
 ) -> List<Review> {
-  reviews = session(deck, now, budget, pool, stars)
-  reviews.map(card => Review { prompt: card.prompt(), answer_time: card.answer_time })
-    + introduced(deck, now, budget, reviews, limit).map(card => Review {
-      prompt: card.prompt(),
-      answer_time: card.learning_time,
-      is_first_showing: true,
-    })
+  (reviews, showings) = from_pool(deck, now, budget, :due_cards, limit, stars)
+  if pool is :due_cards { return reviews + showings }
+
+  if showings.is_empty() {
+    (practice_reviews, practice_showings) = from_pool(deck, now, budget, pool, limit, stars)
+    return practice_reviews + practice_showings
+  }
+
+  extra = by_score(deck, now, (card, score) => is_extra(card, score, now))
+  reviews + fill(reviews + showings, extra, budget) + showings
 }
 
 pub fn forecast(
@@ -132,28 +110,27 @@ pub fn forecast(
     start = now + 24h * number
     cards = deck.cards()
     due = cards.filter(card => is_due(card, start))
-    chosen = session(deck, start, budget, :due_cards)
-    first_showings = introduced(deck, start, budget, chosen, limit)
+    (reviews, showings) = from_pool(deck, start, budget, :due_cards, limit, [])
     ahead.push(Day {
       start,
       remembered: (cards.sum(card => Int(card.recall(start))) + certain / 2) / certain,
       due: due.size,
       due_time: 1ms * due.sum(card => card.answer_time.ms()),
-      reviews: chosen.size,
-      review_time: 1ms * chosen.sum(card => card.answer_time.ms()),
+      reviews: reviews.size,
+      review_time: time_for(reviews),
       unseen: deck.unseen_cards().size,
-      introduced: first_showings.size,
-      learning_time: 1ms * first_showings.sum(card => card.learning_time.ms()),
+      introduced: showings.size,
+      learning_time: time_for(showings),
     })
 
     // The learner forgets a card each time that her chances of forgetting add up to a whole one.
-    for card in chosen {
+    for card in reviews.filter_map(review => deck.get(review.prompt)) {
       owed += certain - card.recall(start)
       _ = deck.record(card.prompt(), if owed >= certain { :forgot } else { :good }, start)
       owed %= certain
     }
 
-    for card in first_showings { _ = deck.record(card.prompt(), :good, start) }
+    for showing in showings { _ = deck.record(showing.prompt, :good, start) }
   }
 
   ahead

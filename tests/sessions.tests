@@ -2,8 +2,8 @@
 
 import flashcast { Card, Deck, Direction, Pool, Prompt, Session, certain }
 import random
+import ./compare { expect_plain_sessions }
 import ./decks { after_a_break, deck_of, due, monday, shown, study, ten_day }
-import ./plain
 
 fn ids(session: Session) -> List<Int> { session.reviews.map(review => review.prompt.id) }
 
@@ -82,28 +82,21 @@ test "fractions of a millisecond can't add up to an overrun" {
   expect deck.plan(monday, 10s).reviews.size == 9
 }
 
-fn expect_right_session(deck: Deck, budget: Duration, pool: Pool) {
-  session = deck.plan(monday, budget, pool)
-  expect session.reviews.map(review => (review.prompt, review.answer_time))
-    == plain.session(deck, monday, budget, pool).map(card => (card.prompt(), card.answer_time))
-  expect session.time <= budget and Set.of(ids(session)).size == session.reviews.size
-}
-
 // There are few ids and few values, so that both directions and ties are common.
 type Few = Int where 0 <= it < 6
 data SmallCard { id: Few, direction: Direction, strength: Few, age: Few, seconds: Few }
 
-test "small decks get the model's session" (cards: List<SmallCard>, seconds: u8, pool: Pool) {
+test "small decks of studied cards get the plain sessions" (cards: List<SmallCard>, seconds: u8) {
   deck = deck_of(cards.map(card => Card {
     ..ten_day(card.id, 1s + 1s * card.seconds, card.direction),
     strength: 24h + 24h * card.strength,
     last_review: monday + 24h - 48h * card.age,
   }))
 
-  expect_right_session(deck, 1s * (seconds % 32), pool)
+  expect_plain_sessions(deck, monday, 1s * (seconds % 32))
 }
 
-test "large decks get the model's session" {
+test "large decks of studied cards get the plain sessions" {
   var rng = random.new(each(1, 2))
   deck = deck_of(List.filled_by(5000, n => Card {
     id: n / 2,
@@ -114,13 +107,13 @@ test "large decks get the model's session" {
     answer_time: 1ms * (1 + rng.below(30_000)),
   }))
 
-  expect_right_session(deck, each(1s, 20m, 2h, 24h), each(Pool.all))
+  expect_plain_sessions(deck, monday, each(1s, 20m, 2h, 24h))
 }
 
 test "a session is still filled when it takes many batches" {
   deck = deck_of(List.filled_by(2000, n => ten_day(n / 2, 1ms * (1 + n % 7), Direction.all[n % 2])))
 
-  expect_right_session(deck, each(1ms, 999ms, 2s, 5s), :due_cards)
+  expect_plain_sessions(deck, monday, each(1ms, 999ms, 2s, 5s))
 }
 
 test "a due card is shown even if its score is tiny" {
@@ -180,5 +173,5 @@ test "a session too short for any of the best cards goes to a due one that fits"
   expect deck.forecast(monday, 2, 5s).map(day => day.review_time) == [5s, 0s]
 
   // With more time, the same happens wherever the weak cards leave five seconds over.
-  for seconds in 0..=60 { expect_right_session(deck, 1s * seconds, :due_cards) }
+  for seconds in 0..=60 { expect_plain_sessions(deck, monday, 1s * seconds) }
 }
