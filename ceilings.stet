@@ -8,27 +8,27 @@ part proofs/bends, proofs/ceilings, proofs/peaks, proofs/spans
 import cpu/simd512
 import ./columns { Sheet }
 import ./memory {
-  Memory, Minute, Strength, certain, fraction, horizon, max_strength_after_lapse, min_scored_ms,
-  ms_per_minute, refreshed_strength,
+  Memory, Minute, Pool, Strength, certain, fraction, horizon, max_strength_after_lapse,
+  min_scored_ms, ms_per_minute, refreshed_strength,
 }
 import ./vector { to_float }
 
 // The times that a ceiling covers. It leaves out those before its card's last review, and with
-// `is_due_only`, those when its card isn't due.
-pub data Span { first: Minute, last: Minute, is_due_only: Bool } where first <= last
+// `:due_cards`, those when its card isn't due.
+pub data Span { first: Minute, last: Minute, pool: Pool } where first <= last
 
 pub spec fn Span.has(self, now: Minute) -> Bool { @first <= now <= @last }
 
 // How soon after its last review a card may be in a session. A loop that chose between the strength
 // and 0 with an `if` wouldn't be vectorized.
-inline fn shortest_wait(card: Memory, is_due_only: Bool) -> u32 {
-  card.strength & if is_due_only { u32.max_value() } else { 0 }
+inline fn shortest_wait(card: Memory, pool: Pool) -> u32 {
+  card.strength & if pool is :due_cards { u32.max_value() } else { 0 }
 }
 
-pub inline fn has_waited(card: Memory, now: Minute, is_due_only: Bool) -> Bool {
-  claim result == card.is_in_pool(now, is_due_only)
+pub inline fn has_waited(card: Memory, now: Minute, pool: Pool) -> Bool {
+  claim result == card.is_in_pool(now, pool)
 
-  now >= card.last_review + shortest_wait(card, is_due_only)
+  now >= card.last_review + shortest_wait(card, pool)
 }
 
 // Rounding makes the fixed-point benefit at most 7 parts in `certain` more than the real one. Six
@@ -52,7 +52,7 @@ pub spec fn is_above(bound: F32, score: u32) -> Bool {
 pub spec fn covers(bound: F32, card: Memory, span: Span) -> Bool {
   opaque
   every now: Minute {
-    if span.has(now) and card.is_in_pool(now, span.is_due_only) { is_above(bound, card.score(now)) }
+    if span.has(now) and card.is_in_pool(now, span.pool) { is_above(bound, card.score(now)) }
   }
 }
 
@@ -71,7 +71,7 @@ inline fn ceiling(card: Memory, span: Span) -> F32 {
   claim covers(result, card, span)
   claim not 0.0 < result < 100.0
 
-  shortest = shortest_wait(card, span.is_due_only)
+  shortest = shortest_wait(card, span.pool)
   soonest = max(card.elapsed(span.first), shortest)
   (early, late) = (to_float(soonest), to_float(card.elapsed(span.last)))
   at_ends = at_least(real_benefit(card, early), real_benefit(card, late))
@@ -84,7 +84,7 @@ inline fn ceiling(card: Memory, span: Span) -> F32 {
     }
   }
 
-  if has_waited(card, span.last, span.is_due_only) { score } else { 0.0 }
+  if has_waited(card, span.last, span.pool) { score } else { 0.0 }
 }
 
 // The 0.001 is for a card that has just been reviewed, where this would divide by 0.

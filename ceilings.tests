@@ -2,7 +2,7 @@ import random
 import ./memory { Difficulty, Strength, day, last_minute, max_strength }
 
 fn expect_covered(card: Memory, span: Span, now: Minute) {
-  is_left_out = now < card.last_review or (span.is_due_only and not card.is_due(now))
+  is_left_out = now < card.last_review or (span.pool is :due_cards and not card.is_due(now))
   expect is_left_out or F32(card.score(now)) <= ceiling(card, span)
 }
 
@@ -13,10 +13,10 @@ test "no score in a span is above its ceiling" (
   seed: u32,
 ) {
   var rng = random.new(seed)
-  span = Span { first, last: Minute(min(first + minutes, last_minute)), is_due_only: true }
+  span = Span { first, last: Minute(min(first + minutes, last_minute)), pool: :due_cards }
   for now in [span.first, span.last, Minute(first + rng.below(span.last - first + 1))] {
     expect_covered(card, span, now)
-    expect_covered(card, Span { first: now, last: now, is_due_only: false }, now)
+    expect_covered(card, Span { first: now, last: now, pool: :all_cards }, now)
   }
 }
 
@@ -29,7 +29,7 @@ test "no score is above its ceiling, at any scale of strength and time" {
     var first = 0
     while first < last_minute / 2 {
       for length in [0, day, 5 * day, first / 4, first] {
-        span = Span { first: Minute(first), last: Minute(first + length), is_due_only: true }
+        span = Span { first: Minute(first), last: Minute(first + length), pool: :due_cards }
         for part in 0..=4 {
           expect_covered(card, span, Minute(first + length * part / 4))
         }
@@ -37,7 +37,7 @@ test "no score is above its ceiling, at any scale of strength and time" {
 
       expect_covered(
         card,
-        Span { first: Minute(first), last: Minute(first), is_due_only: false },
+        Span { first: Minute(first), last: Minute(first), pool: :all_cards },
         Minute(first),
       )
       first += 1 + first / 2
@@ -52,7 +52,7 @@ test "no score is above its ceiling, at any scale of strength and time" {
 test "no score is above its ceiling where rounding adds the most" {
   (strength, now) = each((2500, 686), (1720, 540), (2425, 725), (3776, 1067))
   card = Memory { difficulty: 1, strength: Strength(strength), last_review: 0, answer_ms: 1000 }
-  span = Span { first: Minute(now), last: Minute(now), is_due_only: false }
+  span = Span { first: Minute(now), last: Minute(now), pool: :all_cards }
   expect_covered(card, span, Minute(now))
 }
 
@@ -70,20 +70,20 @@ test "the rounding margin is enough without the least benefit's help" {
 // The benefit peaks in the middle of this span, by three quarters of what `bulge` allows.
 test "a ceiling covers the sharpest peak" {
   card = Memory { difficulty: 1, strength: 1166, last_review: 0, answer_ms: 1000 }
-  span = Span { first: 3142, last: 6197, is_due_only: true }
+  span = Span { first: 3142, last: 6197, pool: :due_cards }
   for now in span.first..=span.last { expect_covered(card, span, Minute(now)) }
 }
 
 test "a ceiling is close to the score, and is 0 for a card that won't be due" {
   card = Memory { difficulty: 5, strength: 10 * day, last_review: 0, answer_ms: 6000 }
-  expect ceiling(card, Span { first: 20 * day, last: 25 * day, is_due_only: true })
+  expect ceiling(card, Span { first: 20 * day, last: 25 * day, pool: :due_cards })
     < 1.1 * F32(card.score(20 * day))
-  expect ceiling(card, Span { first: 0, last: 10 * day - 1, is_due_only: true }) == 0.0
+  expect ceiling(card, Span { first: 0, last: 10 * day - 1, pool: :due_cards }) == 0.0
 }
 
 // Otherwise weak ones would crowd the shortlist, though no session can have them.
 test "a card from the future has a ceiling of 0" {
   card = Memory { difficulty: 5, strength: 10, last_review: 2, answer_ms: 5000 }
-  expect ceiling(card, Span { first: 1, last: 1, is_due_only: false }) == 0.0
-  expect ceiling(card, Span { first: 2, last: 2, is_due_only: false }) > F32(card.score(2))
+  expect ceiling(card, Span { first: 1, last: 1, pool: :all_cards }) == 0.0
+  expect ceiling(card, Span { first: 2, last: 2, pool: :all_cards }) > F32(card.score(2))
 }

@@ -26,7 +26,7 @@ pub type Card = card.Card
 pub type Day = forecast.Day
 pub type Direction = card.Direction
 pub type Estimates = vector.Estimates
-pub type Pool = planner.Pool
+pub type Pool = memory.Pool
 pub type Problem = card.Problem
 pub type Prompt = card.Prompt
 pub type Review = session.Review

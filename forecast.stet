@@ -102,7 +102,7 @@ pub fn play_out(
     span = Span {
       first: to_minute(now + 24h * forecast.size),
       last: to_minute(now + 24h * (forecast.size + length - 1)),
-      is_due_only: true,
+      pool: :due_cards,
     }
 
     // Cards that aren't on the shortlist won't be reviewed, so their totals are known in advance.

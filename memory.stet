@@ -45,6 +45,10 @@ pub type AnswerMs = u32 where 1 <= it <= max_answer_ms
 // How well the learner did, from worst to best.
 pub type Answer = forgot | hard | good | easy
 
+// The cards that a session may draw on. `all_cards` adds those that aren't due yet, if a review
+// would help them at all.
+pub type Pool = due_cards | all_cards
+
 // The strength that a card starts with after its first showing, whatever its difficulty.
 pub table first_strength(answer: Answer) -> Strength {
   :forgot => day / 2
@@ -127,14 +131,17 @@ pub fn Memory.score(self, now: Minute) -> u32 {
 }
 
 // Whether a session may draw on the card. One from the future would refuse its answer.
-pub spec fn Memory.is_in_pool(self, now: Minute, is_due_only: Bool) -> Bool {
-  if is_due_only { @is_due(now) } else { @last_review <= now }
+pub spec fn Memory.is_in_pool(self, now: Minute, pool: Pool) -> Bool {
+  match pool {
+    :due_cards => @is_due(now)
+    :all_cards => @last_review <= now
+  }
 }
 
 // The score that a session goes by. A card that it may not draw on counts as 0.
-pub spec fn Memory.score_in_pool(self, now: Minute, is_due_only: Bool) -> u32 {
+pub spec fn Memory.score_in_pool(self, now: Minute, pool: Pool) -> u32 {
   opaque
-  if @is_in_pool(now, is_due_only) { @score(now) } else { 0 }
+  if @is_in_pool(now, pool) { @score(now) } else { 0 }
 }
 
 pub proof fn recall_never_rises(memory: Memory, earlier: Minute, later: Minute) {

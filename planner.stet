@@ -7,7 +7,7 @@ part proofs/plan, proofs/planner
 import ./card { to_card }
 import ./ceilings { Span }
 import ./columns { Sheet }
-import ./memory { Minute, Strength, day, max_answer_ms }
+import ./memory { Minute, Pool, Strength, day, max_answer_ms }
 import ./menu as menus { Menu }
 import ./prompts { Prompts, pairs_go_by_id }
 import ./ranking
@@ -15,10 +15,6 @@ import ./request as requests { Request }
 import ./session { Budget, Review, Session }
 import ./shortlist { Shortlist }
 import ./vector
-
-// The cards that a session may draw on. `all_cards` adds those that aren't due yet, if a review
-// would help them at all.
-pub type Pool = due_cards | all_cards
 
 // Adds the best reviews to a session, after whatever it already holds.
 pub fn fill(
@@ -42,7 +38,7 @@ pub fn fill(
   claim request.is_met_by(planned.reviews)
 
   held = pairs_of(planned.reviews, prompts)
-  span = Span { first: now, last: now, is_due_only: pool is :due_cards }
+  span = Span { first: now, last: now, pool }
   var planner = Planner.new(prompts.pair_count(), planned.time_left())
   loop {
     decreases planner.room_to_grow()
@@ -158,7 +154,7 @@ pub fn Planner.prepare(
   proved require @has_bits_for(pair_numbers)
 
   claim @shortlist.is_from(deck, pair_numbers) and shortlist.is_rising(@shortlist.positions)
-  claim @shortlist.is_due_only == span.is_due_only
+  claim @shortlist.pool == span.pool
   claim every now: Minute {
     if span.has(now) { @shortlist.bounds_the_rest(deck, now) }
   }

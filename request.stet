@@ -1,7 +1,7 @@
 // What a learner is owed when she asks for a session, in terms of her cards. Only claims use this.
 
 import ./card { Card, Prompt, UnseenCard }
-import ./planner { Pool }
+import ./memory { Pool }
 import ./session { Review }
 
 pub spec type Request {

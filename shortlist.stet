@@ -9,7 +9,7 @@ import cpu/simd512
 import ./ceilings { Span }
 import ./columns { Columns, Sheet }
 import ./hits
-import ./memory { AnswerMs, Memory, Minute, Strength, last_minute, max_strength }
+import ./memory { AnswerMs, Memory, Minute, Pool, Strength, last_minute, max_strength }
 import ./menu { Menu, Offer }
 import ./ranking
 import ./vector
@@ -28,7 +28,7 @@ pub type Shortlist {
   pub readonly recall: List<u32> = [],
   pub readonly grown: List<Strength> = [],
   pub scores: List<u32> = [],
-  pub readonly is_due_only: Bool = true,
+  pub readonly pool: Pool = :due_cards,
 }
   where floor > 0,
     pairs.size == positions.size,
@@ -83,35 +83,22 @@ pub spec fn is_rising(positions: [u32]) -> Bool {
 pub spec fn Shortlist.bounds_the_rest(self, deck: Sheet, now: Minute) -> Bool {
   every at in 0..deck.size() {
     @positions.has(u32(at))
-      or may_leave_out(
-        deck.get(at),
-        now,
-        @is_due_only,
-        @floor,
-        @quickest_left_out else u32.max_value(),
-      )
+      or may_leave_out(deck.get(at), now, @pool, @floor, @quickest_left_out else u32.max_value())
   }
 }
 
-spec fn may_leave_out(
-  card: Memory,
-  now: Minute,
-  is_due_only: Bool,
-  floor: u32,
-  quickest: u32,
-) -> Bool {
-  score = card.score_in_pool(now, is_due_only)
+spec fn may_leave_out(card: Memory, now: Minute, pool: Pool, floor: u32, quickest: u32) -> Bool {
+  score = card.score_in_pool(now, pool)
   score == 0 or (score < floor and quickest <= card.answer_ms)
 }
 
 pub spec fn Shortlist.menu(self, now: Minute, budget_ms: Int, held: [u32]) -> Menu {
-  offers =
-    range_list(0, @pairs.size).map(at => offer_of(@cards.get(at), @pairs[at], now, @is_due_only))
+  offers = range_list(0, @pairs.size).map(at => offer_of(@cards.get(at), @pairs[at], now, @pool))
   Menu { offers, held, budget_ms, floor: @floor, quickest_unlisted: @quickest_left_out }
 }
 
-pub spec fn offer_of(card: Memory, pair: u32, now: Minute, is_due_only: Bool) -> Offer {
-  Offer { score: card.score_in_pool(now, is_due_only), ms: card.answer_ms, pair }
+pub spec fn offer_of(card: Memory, pair: u32, now: Minute, pool: Pool) -> Offer {
+  Offer { score: card.score_in_pool(now, pool), ms: card.answer_ms, pair }
 }
 
 // Starts again with the cards whose ceilings are highest, and which take about `wanted_ms` in all.
@@ -119,14 +106,14 @@ pub fn Shortlist.refill(edit self, deck: Sheet, pair_numbers: [u32], span: Span,
   require pair_numbers.size == deck.size(), wanted_ms <= 1 << 55
 
   claim @is_from(deck, pair_numbers) and is_rising(@positions)
-  claim @is_due_only == span.is_due_only
+  claim @pool == span.pool
   claim every now: Minute {
     if span.has(now) { @bounds_the_rest(deck, now) }
   }
 
   claim if wanted_ms == 1 << 55 { @quickest_left_out is none }
 
-  @is_due_only = span.is_due_only
+  @pool = span.pool
   @floor = floor_for(deck, span, wanted_ms)
   @cards.clear()
   @positions.clear()
@@ -217,9 +204,7 @@ pub fn Shortlist.left_out_one_within(self, ms: Size) -> Bool {
 
 // Scores the cards for a session. A due card's score is always above 0.
 pub simd fn Shortlist.estimate(edit self, now: Minute) {
-  claim every at in 0..@cards.size {
-    @scores[at] == @cards.get(at).score_in_pool(now, @is_due_only)
-  }
+  claim every at in 0..@cards.size { @scores[at] == @cards.get(at).score_in_pool(now, @pool) }
 
   claim every at in 0..@cards.size {
     @recall[at] == @cards.get(at).recall(now)
@@ -229,18 +214,18 @@ pub simd fn Shortlist.estimate(edit self, now: Minute) {
   claim every at in @positions.size..@cards.size { @scores[at] == 0 }
 
   simd512.enable()
-  proof blank_has_no_score(now, @is_due_only)
+  proof blank_has_no_score(now, @pool)
   cards = @cards.sheet()
   edit recall = @recall[..cards.size()]
   edit grown = @grown[..cards.size()]
   edit scores = @scores[..cards.size()]
-  is_due_only = @is_due_only
+  pool = @pool
   for at in 0..cards.size() {
     card = cards.get(at)
     found = vector.estimate(card, now)
     recall[at] = found.recall
     grown[at] = found.grown
-    scores[at] = if ceilings.has_waited(card, now, is_due_only) { found.score } else { 0 }
+    scores[at] = if ceilings.has_waited(card, now, pool) { found.score } else { 0 }
   }
 }
 

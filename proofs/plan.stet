@@ -52,7 +52,7 @@ spec fn are_reviews_of(
 proof fn pool_has_scores(request: Request, prompts: Prompts, deck: Sheet, now: Minute, at: Size) {
   require is_request_for(request, prompts, deck, now), at < deck.size()
 
-  spec score = deck.get(at).score_in_pool(now, request.pool is :due_cards)
+  spec score = deck.get(at).score_in_pool(now, request.pool)
 
   claim (score > 0) == request.is_in_pool(at) and (score == 0 or score == request.scores[at])
 
@@ -68,8 +68,7 @@ proof fn shortlist_makes_a_menu(
   budget_ms: Int,
   held: [u32],
 ) {
-  require is_request_for(request, prompts, deck, now),
-    list.is_due_only == (request.pool is :due_cards)
+  require is_request_for(request, prompts, deck, now), list.pool == request.pool
   require list.is_from(deck, prompts.pair_numbers),
     list.bounds_the_rest(deck, now),
     shortlist.is_rising(list.positions)
@@ -81,7 +80,7 @@ proof fn shortlist_makes_a_menu(
   // The planner tells cards apart by their pairs, and the learner by their ids.
   pairs_go_by_id(prompts)
   prove every at in 0..deck.size() {
-    score = deck.get(at).score_in_pool(now, list.is_due_only)
+    score = deck.get(at).score_in_pool(now, list.pool)
     (score > 0) == request.is_in_pool(at) and (score == 0 or score == request.scores[at])
   } by {
     pool_has_scores(request, prompts, deck, now, at)

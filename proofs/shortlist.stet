@@ -4,7 +4,7 @@ part of shortlist
 
 spec fn may_stay_out(card: Memory, span: Span, floor: u32, quickest: u32) -> Bool {
   every now: Minute {
-    if span.has(now) { may_leave_out(card, now, span.is_due_only, floor, quickest) }
+    if span.has(now) { may_leave_out(card, now, span.pool, floor, quickest) }
   }
 }
 
@@ -40,6 +40,4 @@ proof fn low_ceiling_may_be_left_out(
   unfold ceilings.covers(ceiling, card, span)
 }
 
-proof fn blank_has_no_score(now: Minute, is_due_only: Bool) {
-  claim blank.score_in_pool(now, is_due_only) == 0
-}
+proof fn blank_has_no_score(now: Minute, pool: Pool) { claim blank.score_in_pool(now, pool) == 0 }
