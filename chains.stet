@@ -3,7 +3,7 @@
 
 must only panic explicitly
 
-// This is neither a position nor an entry's number, so there's room for as many as a Set has.
+// This marks a position or an entry's number that's missing.
 pub const absent: u32 = 0xffff_ffff
 
 // The filter has three bits set for each id that has been in the bucket. So a new id is nearly

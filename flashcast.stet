@@ -8,12 +8,11 @@ must only panic explicitly
 import ./card {
   is_in_range, replaced, to_card, to_memory, to_minute, to_unseen, to_waiting, without,
 }
-import ./chains { absent }
 import ./columns { Columns }
 import ./forecast
 import ./line { Line }
 import ./memory
-import ./pairs
+import ./pairs { max_cards }
 import ./planner
 import ./prompts { Prompts }
 import ./request as requests { Request, starred_reviews, with_showings }
@@ -47,7 +46,7 @@ pub type Deck { prompts: Prompts, memories: Columns, line: Line }
   }
 
   // Every unseen card has room to become a studied one.
-  claim @prompts.size() + @line.size() <= absent
+  claim @prompts.size() + @line.size() <= max_cards
 
 pub fn Deck.new() -> Deck {
   claim result.size() == 0 and every prompt: Prompt { result.get(prompt) is none }
@@ -123,7 +122,7 @@ pub fn Deck.add_unseen(edit self, given: UnseenCard) fails Problem {
 }
 
 inline fn check_room(studied: Size, unseen: Size) {
-  if studied + unseen >= absent { pairs.deck_is_full(studied + unseen) }
+  if studied + unseen >= max_cards { pairs.deck_is_full(studied + unseen) }
 }
 
 // Adds a studied card, or replaces the studied or unseen one that has the same id and direction.

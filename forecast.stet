@@ -4,10 +4,10 @@ must only panic explicitly
 
 import ./card { Problem, is_in_range, to_minute }
 import ./ceilings { Span }
-import ./chains { absent }
 import ./columns { Columns, Sheet }
 import ./line { Line }
 import ./memory { Minute, Strength, certain, day }
+import ./pairs { max_cards }
 import ./planner { Planner }
 import ./prompts { Prompts }
 import ./session { Budget, Review }
@@ -44,7 +44,7 @@ fn shortlist_days(deck_size: Size, budget: Budget) -> Size {
 // A copy of the whole deck, which a forecast only needs once it has introduced a card. Until then
 // it borrows all but the two columns that reviews change, and it goes on keeping those apart.
 type Grown { prompts: Prompts, memories: Columns, line: Line } where prompts.size() == memories.size
-  claim @prompts.size() + @line.size() <= absent
+  claim @prompts.size() + @line.size() <= max_cards
 
 fn Grown.learn(edit self, introduced: [Review], now: Minute) {
   claim @memories.size >= old @memories.size
@@ -64,7 +64,7 @@ pub fn play_out(
   limit: Int,
 ) -> List<Day> fails Problem {
   require given_prompts.size() == given_memories.size
-  proved require given_prompts.size() + given_line.size() <= absent
+  proved require given_prompts.size() + given_line.size() <= max_cards
 
   claim succeeds == (is_in_range(now) and is_in_range(now + 24h * max(days - 1, 0)))
   claim if succeeds {

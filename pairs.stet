@@ -5,6 +5,9 @@ must only panic explicitly
 import ./card { Direction }
 import ./chains { Chains, absent }
 
+// A deck's capacity. Positions and entries' numbers are below it, so none is taken for `absent`.
+pub const max_cards = (1 << 32) - 1
+
 // Where a card's two directions are in the deck. `next` is the next entry in its bucket's chain.
 pub type Pair { pub readonly id: Int, pub readonly positions: [u32; 2], next: u32 }
 
@@ -44,7 +47,7 @@ spec fn ids_differ(entries: [Pair]) -> Bool {
   }
 }
 
-pub type Pairs { pub readonly entries: List<Pair>, table: Table } where entries.size <= absent
+pub type Pairs { pub readonly entries: List<Pair>, table: Table } where entries.size <= max_cards
   claim ids_differ(@entries)
   claim @table.is_true_of(@entries)
   claim every number, pair in @entries { @table.leads_to(u32(number), pair) }
@@ -121,7 +124,7 @@ pub inline fn Pairs.add(edit self, id: Int) -> u32 {
   claim @entries[result].id == id and @entries[result].positions == [absent; 2]
   claim every number, pair in old @entries { @entries[number].is_like(pair) }
 
-  if @entries.size >= absent { deck_is_full(@entries.size) }
+  if @entries.size >= max_cards { deck_is_full(@entries.size) }
   number = u32(@entries.size)
   next = @table.link(@entries, id, number)
   @entries.push(Pair { id, positions: [absent; 2], next })
@@ -161,7 +164,7 @@ inline fn Table.link(edit self, entries: [Pair], id: Int, number: u32) -> u32 {
 
 inline fn Table.relink(edit self, edit entries: [Pair], number: u32) {
   require number < entries.size
-  proved require entries.size <= absent, ids_differ(entries)
+  proved require entries.size <= max_cards, ids_differ(entries)
   proved require @is_true_of(entries), not @leads_to(number, entries[number])
 
   claim every other, pair in old entries { entries[other].is_like(pair) }
@@ -187,7 +190,7 @@ fn is_long(entries: [Pair], first: u32) -> Bool {
 }
 
 fn Table.unlink(edit self, edit entries: [Pair], number: u32) {
-  proved require number < entries.size <= absent, ids_differ(entries)
+  proved require number < entries.size <= max_cards, ids_differ(entries)
   proved require @is_true_of(entries), @leads_to(number, entries[number])
 
   claim every other, pair in old entries { entries[other].is_like(pair) }

@@ -20,19 +20,19 @@ import ./vector
 pub fn fill(
   edit planned: Session,
   prompts: Prompts,
-  deck: Sheet,
+  sheet: Sheet,
   now: Minute,
   pool: Pool,
   request: ProofOnly<Request>,
 ) {
-  require prompts.size() == deck.size()
-  proved require is_request_for(request, prompts, deck, now)
+  require prompts.size() == sheet.size()
+  proved require is_request_for(request, prompts, sheet, now)
   proved require request.budget == planned.budget, request.pool == pool
   proved require request.held == planned.reviews
 
   claim planned.budget == old planned.budget
   claim every at in request.held.size..planned.reviews.size {
-    is_in_deck(planned.reviews[at], prompts, deck)
+    is_in_deck(planned.reviews[at], prompts, sheet)
   }
 
   claim request.is_met_by(planned.reviews)
@@ -43,14 +43,14 @@ pub fn fill(
   loop {
     decreases planner.room_to_grow()
 
-    planner.prepare(deck, prompts.pair_numbers, span, planned.time)
+    planner.prepare(sheet, prompts.pair_numbers, span, planned.time)
     if planner.choose(now, held) { break }
   }
 
   list = planner.shortlist
   spec menu = list.menu(now, planner.budget_ms, held)
   planner.add_chosen(edit planned, prompts, proof_only(menu))
-  proof shortlist_makes_a_menu(request, prompts, deck, now, list, planner.budget_ms, held)
+  proof shortlist_makes_a_menu(request, prompts, sheet, now, list, planner.budget_ms, held)
   proof sessions_agree(
     menu,
     planner.chosen,
@@ -85,11 +85,11 @@ fn add_all(edit planned: Session, reviews: [Review]) {
   }
 }
 
-pub spec fn is_in_deck(review: Review, prompts: Prompts, deck: Sheet) -> Bool {
+pub spec fn is_in_deck(review: Review, prompts: Prompts, sheet: Sheet) -> Bool {
   not review.is_first_showing
     and prompts.position(review.prompt) is some(at)
-    and at < deck.size()
-    and deck.get(at).answer_time() == review.answer_time
+    and at < sheet.size()
+    and sheet.get(at).answer_time() == review.answer_time
 }
 
 // A shortlist starts with cards for this many times its sessions' budgets. The extra ones cover
@@ -145,18 +145,18 @@ pub fn Planner.make_room(edit self, pair_count: Size) {
 // Makes a shortlist for a session at the start of the span, and one every 24 hours to its end.
 pub fn Planner.prepare(
   edit self,
-  deck: Sheet,
+  sheet: Sheet,
   pair_numbers: [u32],
   span: Span,
   held_time: Budget = 0s,
 ) {
-  require pair_numbers.size == deck.size()
+  require pair_numbers.size == sheet.size()
   proved require @has_bits_for(pair_numbers)
 
-  claim @shortlist.is_from(deck, pair_numbers) and shortlist.is_rising(@shortlist.positions)
+  claim @shortlist.is_from(sheet, pair_numbers) and shortlist.is_rising(@shortlist.positions)
   claim @shortlist.pool == span.pool
   claim every now: Minute {
-    if span.has(now) { @shortlist.bounds_the_rest(deck, now) }
+    if span.has(now) { @shortlist.bounds_the_rest(sheet, now) }
   }
 
   claim @can_grow_if_short()
@@ -166,7 +166,7 @@ pub fn Planner.prepare(
   // Held cards take up room on the shortlist like any others, though they can't be chosen again.
   days = max((span.last - span.first) / day + 1, 2)
   wanted_ms = @reach * (F64(days) * F64(@budget_ms + held_time.ms()) + 120_000.0)
-  @shortlist.refill(deck, pair_numbers, span, wanted_ms.to_int_clamped(0, 1 << 55))
+  @shortlist.refill(sheet, pair_numbers, span, wanted_ms.to_int_clamped(0, 1 << 55))
   @is_shortlist_used = false
 }
 

@@ -4,10 +4,10 @@ must only panic explicitly
 
 import ./card { Prompt }
 import ./chains { absent }
-import ./pairs { Pair, Pairs, deck_is_full }
+import ./pairs { Pair, Pairs, deck_is_full, max_cards }
 
 pub type Prompts { pairs: Pairs, pub readonly pair_numbers: List<u32> }
-  where pair_numbers.size <= absent
+  where pair_numbers.size <= max_cards
   claim agree(@pairs.entries, @pair_numbers)
   claim every pair in @pairs.entries { pair.positions[0] != pair.positions[1] }
 
@@ -60,12 +60,12 @@ pub fn Prompts.pair_number(self, id: Int) -> u32? {
 
 // Returns the prompt's position, after adding it at the end if it's new.
 pub inline fn Prompts.position_or_add(edit self, prompt: Prompt) -> Size {
-  claim result < absent and result <= old @size() and @size() == max(old @size(), result + 1)
+  claim result < max_cards and result <= old @size() and @size() == max(old @size(), result + 1)
   claim @prompt_at(result) == prompt
   claim every at in 0..old @size() { @prompt_at(at) == (old self).prompt_at(at) }
 
   end = @pair_numbers.size
-  if end >= absent { deck_is_full(end) }
+  if end >= max_cards { deck_is_full(end) }
   if @pairs.find(prompt.id) is some(number) {
     at = @pairs.entry(number).positions[Int(prompt.direction)]
     prove points_back(@pair_numbers, at, number)
@@ -104,7 +104,7 @@ pub fn Prompts.swap_remove(edit self, at: Size) {
 
 fn remove_pair(edit pairs: Pairs, edit numbers: [u32], number: u32) {
   require number < pairs.entries.size
-  proved require agree(pairs.entries, numbers), numbers.size <= absent
+  proved require agree(pairs.entries, numbers), numbers.size <= max_cards
   proved require pairs.entries[number].positions == [absent; 2]
 
   claim agree(pairs.entries, numbers)

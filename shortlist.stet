@@ -52,8 +52,8 @@ const run = 1024
 pub fn Shortlist.new() -> Shortlist { Shortlist {} }
 
 // Each card here is the one at its position in the deck.
-pub spec fn Shortlist.is_from(self, deck: Sheet, pair_numbers: [u32]) -> Bool {
-  are_copies(@cards, @pairs, @positions, deck, pair_numbers)
+pub spec fn Shortlist.is_from(self, sheet: Sheet, pair_numbers: [u32]) -> Bool {
+  are_copies(@cards, @pairs, @positions, sheet, pair_numbers)
 }
 
 // This much stays true as the cards are reviewed.
@@ -65,11 +65,11 @@ spec fn are_copies(
   cards: Columns,
   pairs: [u32],
   positions: [u32],
-  deck: Sheet,
+  sheet: Sheet,
   pair_numbers: [u32],
 ) -> Bool {
   positions.size <= cards.size and positions.size == pairs.size and every i, at in positions {
-    at < deck.size() and cards.get(i) == deck.get(at) and pair_numbers.get(at) == pairs[i]
+    at < sheet.size() and cards.get(i) == sheet.get(at) and pair_numbers.get(at) == pairs[i]
   }
 }
 
@@ -80,10 +80,10 @@ pub spec fn is_rising(positions: [u32]) -> Bool {
 }
 
 // `floor` and `quickest_left_out` are right for a session at this time.
-pub spec fn Shortlist.bounds_the_rest(self, deck: Sheet, now: Minute) -> Bool {
-  every at in 0..deck.size() {
+pub spec fn Shortlist.bounds_the_rest(self, sheet: Sheet, now: Minute) -> Bool {
+  every at in 0..sheet.size() {
     @positions.has(u32(at))
-      or may_leave_out(deck.get(at), now, @pool, @floor, @quickest_left_out else u32.max_value())
+      or may_leave_out(sheet.get(at), now, @pool, @floor, @quickest_left_out else u32.max_value())
   }
 }
 
@@ -102,35 +102,35 @@ pub spec fn offer_of(card: Memory, pair: u32, now: Minute, pool: Pool) -> Offer 
 }
 
 // Starts again with the cards whose ceilings are highest, and which take about `wanted_ms` in all.
-pub fn Shortlist.refill(edit self, deck: Sheet, pair_numbers: [u32], span: Span, wanted_ms: Size) {
-  require pair_numbers.size == deck.size(), wanted_ms <= 1 << 55
+pub fn Shortlist.refill(edit self, sheet: Sheet, pair_numbers: [u32], span: Span, wanted_ms: Size) {
+  require pair_numbers.size == sheet.size(), wanted_ms <= 1 << 55
 
-  claim @is_from(deck, pair_numbers) and is_rising(@positions)
+  claim @is_from(sheet, pair_numbers) and is_rising(@positions)
   claim @pool == span.pool
   claim every now: Minute {
-    if span.has(now) { @bounds_the_rest(deck, now) }
+    if span.has(now) { @bounds_the_rest(sheet, now) }
   }
 
   claim if wanted_ms == 1 << 55 { @quickest_left_out is none }
 
   @pool = span.pool
-  @floor = floor_for(deck, span, wanted_ms)
+  @floor = floor_for(sheet, span, wanted_ms)
   @cards.clear()
   @positions.clear()
   @pairs.clear()
 
   var scratch = [F32(0); run], quickest = u32.max_value()
-  for number in 0..deck.size().ceil_div(run) {
-    invariant @cards.size == @positions.size and @positions.size <= min(number * run, deck.size())
-    invariant are_copies(@cards, @pairs, @positions, deck, pair_numbers)
-    invariant is_sifted(@positions, quickest, deck, min(number * run, deck.size()), span, @floor)
+  for number in 0..sheet.size().ceil_div(run) {
+    invariant @cards.size == @positions.size and @positions.size <= min(number * run, sheet.size())
+    invariant are_copies(@cards, @pairs, @positions, sheet, pair_numbers)
+    invariant is_sifted(@positions, quickest, sheet, min(number * run, sheet.size()), span, @floor)
     invariant @floor > 1 or quickest == u32.max_value()
 
     start = number * run
-    end = min(start + run, deck.size())
+    end = min(start + run, sheet.size())
     before = @positions.size
-    sift(edit @positions, edit quickest, edit scratch[..end - start], deck, start, span, @floor)
-    @cards.push_from(deck, @positions[before..])
+    sift(edit @positions, edit quickest, edit scratch[..end - start], sheet, start, span, @floor)
+    @cards.push_from(sheet, @positions[before..])
     push_from(edit @pairs, pair_numbers, @positions[before..])
   }
 
@@ -147,27 +147,27 @@ inline fn sift(
   edit positions: List<u32>,
   edit quickest: u32,
   edit found: [F32],
-  deck: Sheet,
+  sheet: Sheet,
   start: Size,
   span: Span,
   floor: u32,
 ) {
-  require start + found.size <= deck.size()
-  proved require is_sifted(positions, quickest, deck, start, span, floor)
+  require start + found.size <= sheet.size()
+  proved require is_sifted(positions, quickest, sheet, start, span, floor)
 
-  claim is_sifted(positions, quickest, deck, start + found.size, span, floor)
+  claim is_sifted(positions, quickest, sheet, start + found.size, span, floor)
   claim old positions.size <= positions.size <= old positions.size + found.size
   claim every i, at in old positions { positions[i] == at }
   claim floor > 1 or quickest == old quickest
 
-  part = deck.part(start, start + found.size)
+  part = sheet.part(start, start + found.size)
   ceilings.fill(edit found, part, span)
   quickest = min(quickest, quickest_below(found, part.answer_ms, F32(floor)))
   hits.find_from(edit positions, found, start, F32(floor))
   prove every at in start..start + found.size {
-    positions.has(u32(at)) or may_stay_out(deck.get(at), span, floor, quickest)
+    positions.has(u32(at)) or may_stay_out(sheet.get(at), span, floor, quickest)
   } by {
-    low_ceiling_may_be_left_out(found[at - start], deck.get(at), span, floor, quickest)
+    low_ceiling_may_be_left_out(found[at - start], sheet.get(at), span, floor, quickest)
   }
 }
 
@@ -251,21 +251,21 @@ pub simd fn Shortlist.keep_within(edit self, limit_ms: u32) -> Bool {
 
 // The floor is chosen from a sample. A poor one only costs time, since the planner then asks for
 // more.
-fn floor_for(deck: Sheet, span: Span, wanted_ms: Size) -> u32 {
+fn floor_for(sheet: Sheet, span: Span, wanted_ms: Size) -> u32 {
   require wanted_ms <= 1 << 55
 
   claim result > 0
   claim if wanted_ms == 1 << 55 { result == 1 }
 
   width = 64
-  stride = (deck.size() / run).clamp(1, 8)
-  count = deck.size() / (width * stride)
+  stride = (sheet.size() / run).clamp(1, 8)
+  count = sheet.size() / (width * stride)
   var sample = List.filled(count * width, u32(0)), answer_ms = List<AnswerMs>()
   answer_ms.reserve_exact(sample.size)
   var found = [F32(0); 64]
   for number in 0..count {
     start = number * stride * width
-    part = deck.part(start, start + width)
+    part = sheet.part(start, start + width)
     ceilings.fill(edit found, part, span)
     edit row = sample[number * width..(number + 1) * width]
     for k in 0..width {

@@ -4,23 +4,23 @@
 must only panic explicitly
 
 import ./card { Prompt, Waiting }
-import ./chains { absent }
 import ./columns { Columns, Sheet }
 import ./line { Line, cards_in }
 import ./memory { Answer, Memory, Minute }
+import ./pairs { max_cards }
 import ./prompts { Prompts, pairs_are_no_more_than_prompts }
 import ./request { limit_ends_showings, with_showings }
 import ./session { Review, Session }
 
 // Whether the session has neither direction of a due card that's no longer than its whole budget.
 // This reads the whole deck, since such a card may be on no shortlist.
-fn is_behind(planned: Session, prompts: Prompts, deck: Sheet, now: Minute) -> Bool {
-  require prompts.size() == deck.size()
+fn is_behind(planned: Session, prompts: Prompts, sheet: Sheet, now: Minute) -> Bool {
+  require prompts.size() == sheet.size()
 
-  claim result == leaves_behind(planned.reviews, planned.budget, prompts, deck, now)
+  claim result == leaves_behind(planned.reviews, planned.budget, prompts, sheet, now)
 
-  for at in 0..deck.size() {
-    card = deck.get(at)
+  for at in 0..sheet.size() {
+    card = sheet.get(at)
     if card.is_due(now)
         and card.answer_time() <= planned.budget
         and not session.has_card(planned, prompts.prompt_at(at).id) {
@@ -35,12 +35,12 @@ pub spec fn leaves_behind(
   reviews: [Review],
   budget: Duration,
   prompts: Prompts,
-  deck: Sheet,
+  sheet: Sheet,
   now: Minute,
 ) -> Bool {
-  any at in 0..min(deck.size(), prompts.size()) {
-    deck.get(at).is_due(now)
-      and deck.get(at).answer_time() <= budget
+  any at in 0..min(sheet.size(), prompts.size()) {
+    sheet.get(at).is_due(now)
+      and sheet.get(at).answer_time() <= budget
       and not reviews.any(review => review.prompt.id == prompts.prompt_at(at).id)
   }
 }
@@ -51,10 +51,10 @@ pub fn introduce(
   line: Line,
   limit: Int,
   prompts: Prompts,
-  deck: Sheet,
+  sheet: Sheet,
   now: Minute,
 ) {
-  require prompts.size() == deck.size()
+  require prompts.size() == sheet.size()
 
   spec reviews = old planned.reviews
 
@@ -62,14 +62,14 @@ pub fn introduce(
   claim planned.budget == old planned.budget and planned.time >= old planned.time
   claim reviews.size <= planned.reviews.size <= reviews.size + max(limit, 0)
   claim planned.reviews
-    == if leaves_behind(reviews, planned.budget, prompts, deck, now) {
+    == if leaves_behind(reviews, planned.budget, prompts, sheet, now) {
       reviews
     } else {
       with_showings(reviews, cards_in(line.slots), planned.budget, limit)
     }
 
   start = planned.reviews.size
-  if min(limit, line.size()) <= 0 or is_behind(planned, prompts, deck, now) {
+  if min(limit, line.size()) <= 0 or is_behind(planned, prompts, sheet, now) {
     proof limit_ends_showings(reviews, cards_in(line.slots), 0, planned.budget, limit)
     return
   }
@@ -110,11 +110,11 @@ pub fn answer_first(
   now: Minute,
 ) -> Memory? {
   require prompts.size() == memories.size
-  proved require prompts.size() + line.size() <= absent
+  proved require prompts.size() + line.size() <= max_cards
 
   claim never panics
   claim prompts.size() == memories.size and memories.size >= old memories.size
-  claim prompts.size() + line.size() <= absent
+  claim prompts.size() + line.size() <= max_cards
   claim every other: Prompt {
     other == prompt or prompts.position(other) == (old prompts).position(other)
   }

@@ -2,13 +2,13 @@
 
 part of planner
 
-pub spec fn is_request_for(request: Request, prompts: Prompts, deck: Sheet, now: Minute) -> Bool {
-  request.cards.size == deck.size()
-    and prompts.size() == deck.size()
+pub spec fn is_request_for(request: Request, prompts: Prompts, sheet: Sheet, now: Minute) -> Bool {
+  request.cards.size == sheet.size()
+    and prompts.size() == sheet.size()
     and 0s <= request.now - (Moment.epoch() + 1m * now) < 1m
-    and every at in 0..deck.size() {
-      request.cards[at] == to_card(prompts.prompt_at(at), deck.get(at))
-        and request.scores[at] == deck.get(at).score(now)
+    and every at in 0..sheet.size() {
+      request.cards[at] == to_card(prompts.prompt_at(at), sheet.get(at))
+        and request.scores[at] == sheet.get(at).score(now)
     }
 }
 
@@ -49,28 +49,28 @@ spec fn are_reviews_of(
   }
 }
 
-proof fn pool_has_scores(request: Request, prompts: Prompts, deck: Sheet, now: Minute, at: Size) {
-  require is_request_for(request, prompts, deck, now), at < deck.size()
+proof fn pool_has_scores(request: Request, prompts: Prompts, sheet: Sheet, now: Minute, at: Size) {
+  require is_request_for(request, prompts, sheet, now), at < sheet.size()
 
-  spec score = deck.get(at).score_in_pool(now, request.pool)
+  spec score = sheet.get(at).score_in_pool(now, request.pool)
 
   claim (score > 0) == request.is_in_pool(at) and (score == 0 or score == request.scores[at])
 
-  if deck.get(at).is_due(now) { memory.due_card_has_a_score(deck.get(at), now) }
+  if sheet.get(at).is_due(now) { memory.due_card_has_a_score(sheet.get(at), now) }
 }
 
 proof fn shortlist_makes_a_menu(
   request: Request,
   prompts: Prompts,
-  deck: Sheet,
+  sheet: Sheet,
   now: Minute,
   list: Shortlist,
   budget_ms: Int,
   held: [u32],
 ) {
-  require is_request_for(request, prompts, deck, now), list.pool == request.pool
-  require list.is_from(deck, prompts.pair_numbers),
-    list.bounds_the_rest(deck, now),
+  require is_request_for(request, prompts, sheet, now), list.pool == request.pool
+  require list.is_from(sheet, prompts.pair_numbers),
+    list.bounds_the_rest(sheet, now),
     shortlist.is_rising(list.positions)
   require 0 <= request.micros_left() - 1000 * budget_ms < 1000
   require are_pairs_of(held, request.held, prompts)
@@ -79,11 +79,11 @@ proof fn shortlist_makes_a_menu(
 
   // The planner tells cards apart by their pairs, and the learner by their ids.
   pairs_go_by_id(prompts)
-  prove every at in 0..deck.size() {
-    score = deck.get(at).score_in_pool(now, list.pool)
+  prove every at in 0..sheet.size() {
+    score = sheet.get(at).score_in_pool(now, list.pool)
     (score > 0) == request.is_in_pool(at) and (score == 0 or score == request.scores[at])
   } by {
-    pool_has_scores(request, prompts, deck, now, at)
+    pool_has_scores(request, prompts, sheet, now, at)
   }
 }
 

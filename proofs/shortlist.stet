@@ -12,16 +12,16 @@ spec fn may_stay_out(card: Memory, span: Span, floor: u32, quickest: u32) -> Boo
 spec fn is_sifted(
   positions: [u32],
   quickest: u32,
-  deck: Sheet,
+  sheet: Sheet,
   end: Size,
   span: Span,
   floor: u32,
 ) -> Bool {
-  end <= deck.size()
+  end <= sheet.size()
     and is_rising(positions)
     and (every at in positions { at < end })
     and every at in 0..end {
-      positions.has(u32(at)) or may_stay_out(deck.get(at), span, floor, quickest)
+      positions.has(u32(at)) or may_stay_out(sheet.get(at), span, floor, quickest)
     }
 }
 
