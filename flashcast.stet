@@ -16,7 +16,7 @@ import ./pairs { max_cards }
 import ./planner
 import ./prompts { Prompts }
 import ./request as requests { Request, starred_reviews, with_showings }
-import ./session { Budget }
+import ./session { Budget, has_id, total_micros }
 import ./showings
 import ./vector
 
@@ -311,8 +311,7 @@ pub fn Deck.plan(
   claim terminates
   claim succeeds == (budget >= 0s and is_in_range(now))
   claim if succeeds {
-    result.budget == budget
-      and result.reviews.sum(review => review.answer_time.micros()) <= budget.micros()
+    result.budget == budget and total_micros(result.reviews) <= budget.micros()
   }
 
   claim if succeeds {
@@ -355,7 +354,7 @@ pub fn Deck.plan(
     introduced <= max(unseen_limit, 0) and every found in @cards() {
       if found.is_due(now)
           and found.answer_time <= (if introduced > 0 { budget } else { result.time_left() }) {
-        result.studied().any(review => review.prompt.id == found.id)
+        has_id(result.studied(), found.id)
       }
     }
   }
@@ -527,8 +526,7 @@ pub proof fn stars_come_first(
   claim if deck.plan(now, budget, pool, limit, stars) returns planned
       and deck.get(stars[place]) is some(found)
       and found.last_review <= now {
-    (found.answer_time > planned.time_left()
-        or planned.studied().any(review => review.prompt.id == found.id))
+    (found.answer_time > planned.time_left() or has_id(planned.studied(), found.id))
       and every at, review in planned.reviews {
         if review.prompt == stars[place] {
           every before in 0..at { stars[..place].has(planned.reviews[before].prompt) }

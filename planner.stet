@@ -12,7 +12,7 @@ import ./menu as menus { Menu }
 import ./prompts { Prompts, pairs_go_by_id }
 import ./ranking
 import ./request as requests { Request }
-import ./session { Budget, Review, Session }
+import ./session { Budget, Review, Session, has_id, total_micros }
 import ./shortlist { Shortlist }
 import ./vector
 
@@ -70,9 +70,7 @@ fn pairs_of(reviews: [Review], prompts: Prompts) -> List<u32> {
 
 fn add_all(edit planned: Session, reviews: [Review]) {
   proved require all_fit(reviews, planned.time_left())
-  proved require every review in reviews {
-    not planned.reviews.any(other => other.prompt.id == review.prompt.id)
-  }
+  proved require every review in reviews { not has_id(planned.reviews, review.prompt.id) }
 
   claim planned.reviews == old planned.reviews + reviews and planned.budget == old planned.budget
 

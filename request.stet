@@ -2,7 +2,7 @@
 
 import ./card { Card, Prompt, UnseenCard }
 import ./memory { Pool }
-import ./session { Review }
+import ./session { Review, has_id, total_micros }
 
 pub spec type Request {
   pub readonly cards: List<Card>,
@@ -46,18 +46,13 @@ pub spec fn starred_reviews(
   card = cards.first_where(other => other.prompt() == last) else return before
   is_shown = card.last_review <= now
     and card.answer_time > 0s
-    and before.sum(review => review.answer_time.micros()) + card.answer_time.micros()
-      <= budget.micros()
-    and not before.any(review => review.prompt.id == last.id)
+    and total_micros(before) + card.answer_time.micros() <= budget.micros()
+    and not has_id(before, last.id)
   if not is_shown { return before }
   before + [Review { prompt: last, answer_time: card.answer_time }]
 }
 
-pub spec fn Request.micros_left(self) -> Int {
-  @budget.micros() - @held.sum(review => review.answer_time.micros())
-}
-
-pub spec fn Request.holds(self, id: Int) -> Bool { @held.any(review => review.prompt.id == id) }
+pub spec fn Request.micros_left(self) -> Int { @budget.micros() - total_micros(@held) }
 
 pub spec fn Request.is_in_pool(self, at: Int) -> Bool {
   0 <= at < @cards.size
@@ -69,10 +64,9 @@ pub spec fn Request.is_in_pool(self, at: Int) -> Bool {
 // direction of it.
 pub spec fn Request.could_add(self, reviews: [Review], at: Int) -> Bool {
   @is_in_pool(at)
-    and reviews.sum(review => review.answer_time.micros()) + @cards[at].answer_time.micros()
-      <= @micros_left()
-    and not @holds(@cards[at].id)
-    and not reviews.any(review => review.prompt.id == @cards[at].id)
+    and total_micros(reviews) + @cards[at].answer_time.micros() <= @micros_left()
+    and not has_id(@held, @cards[at].id)
+    and not has_id(reviews, @cards[at].id)
 }
 
 pub spec fn Request.ranks_before(self, a: Int, b: Int) -> Bool {
@@ -130,9 +124,7 @@ pub spec fn Request.is_in_order(self, reviews: [Review]) -> Bool {
 // These reviews have neither direction of a due card that's no longer than the whole budget.
 pub spec fn Request.is_behind(self, reviews: [Review]) -> Bool {
   any card in @cards {
-    card.is_due(@now)
-      and card.answer_time <= @budget
-      and not reviews.any(review => review.prompt.id == card.id)
+    card.is_due(@now) and card.answer_time <= @budget and not has_id(reviews, card.id)
   }
 }
 
@@ -149,9 +141,8 @@ pub spec fn with_showings(
   before = with_showings(reviews, line[..line.size - 1], budget, limit)
   is_shown = before.size - reviews.size < limit
     and last.learning_time > 0s
-    and before.sum(review => review.answer_time.micros()) + last.learning_time.micros()
-      <= budget.micros()
-    and not before.any(review => review.prompt.id == last.id)
+    and total_micros(before) + last.learning_time.micros() <= budget.micros()
+    and not has_id(before, last.id)
   if not is_shown { return before }
   before
     + [Review { prompt: last.prompt(), answer_time: last.learning_time, is_first_showing: true }]
@@ -206,8 +197,7 @@ pub proof fn star_has_its_turn(
 
   spec all = starred_reviews(cards, stars, now, budget)
 
-  claim all.any(review => review.prompt.id == card.id)
-    or all.sum(review => review.answer_time.micros()) + card.answer_time.micros() > budget.micros()
+  claim has_id(all, card.id) or total_micros(all) + card.answer_time.micros() > budget.micros()
   claim every at, review in all {
     if review.prompt == stars[place] {
       every before in 0..at { stars[..place].has(all[before].prompt) }

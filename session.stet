@@ -10,6 +10,16 @@ pub type Budget = Duration where it >= 0s
 pub data Review { prompt: Prompt, answer_time: Duration, is_first_showing: Bool = false }
   where answer_time > 0s
 
+// How long the reviews take in all.
+pub spec fn total_micros(reviews: [Review]) -> Int {
+  reviews.sum(review => review.answer_time.micros())
+}
+
+// Whether one of the reviews is of this card, in either direction.
+pub spec fn has_id(reviews: [Review], id: Int) -> Bool {
+  reviews.any(review => review.prompt.id == id)
+}
+
 pub type Session {
   // Starred cards first, then the other reviews, and first showings last.
   pub readonly reviews: List<Review>,
@@ -17,16 +27,14 @@ pub type Session {
   pub readonly budget: Duration,
   ids: Set<Int>,
 }
-  claim @time.micros() == @reviews.sum(review => review.answer_time.micros())
+  claim @time.micros() == total_micros(@reviews)
   claim 0s <= @time <= @budget
 
   // Both directions of a card have one id, so this rules out repeats and reversals alike.
   claim every i in 0..@reviews.size {
     every j in 0..i { @reviews[i].prompt.id != @reviews[j].prompt.id }
   }
-  claim every id: Int {
-    @ids.has(id) == @reviews.any(review => review.prompt.id == id)
-  }
+  claim every id: Int { @ids.has(id) == has_id(@reviews, id) }
 
 pub fn empty(budget: Budget) -> Session { Session { reviews: [], time: 0s, budget, ids: Set() } }
 
@@ -50,7 +58,7 @@ pub fn has_card(session: Session, id: Int) -> Bool { session.ids.has(id) }
 // Adds the review, unless there's no time for it or the session already has its card.
 pub fn offer(edit session: Session, review: Review) {
   spec is_welcome = review.answer_time <= old session.time_left()
-    and not (old session.reviews).any(other => other.prompt.id == review.prompt.id)
+    and not has_id(old session.reviews, review.prompt.id)
 
   claim session.reviews
     == if is_welcome { old session.reviews + [review] } else { old session.reviews }
@@ -81,8 +89,7 @@ pub proof fn later_reviews_fit_earlier(session: Session, count: Int) {
 
   claim every at in count..session.reviews.size {
     later = session.reviews[at]
-    earlier.sum(review => review.answer_time.micros()) + later.answer_time.micros()
-        <= session.time.micros()
-      and not earlier.any(review => review.prompt.id == later.prompt.id)
+    total_micros(earlier) + later.answer_time.micros() <= session.time.micros()
+      and not has_id(earlier, later.prompt.id)
   }
 }

@@ -10,7 +10,7 @@ import ./memory { Answer, Memory, Minute }
 import ./pairs { max_cards }
 import ./prompts { Prompts, pairs_are_no_more_than_prompts }
 import ./request { limit_ends_showings, with_showings }
-import ./session { Review, Session }
+import ./session { Review, Session, has_id }
 
 // Whether the session has neither direction of a due card that's no longer than its whole budget.
 // This reads the whole deck, since such a card may be on no shortlist.
@@ -41,7 +41,7 @@ pub spec fn leaves_behind(
   any at in 0..min(sheet.size(), prompts.size()) {
     sheet.get(at).is_due(now)
       and sheet.get(at).answer_time() <= budget
-      and not reviews.any(review => review.prompt.id == prompts.prompt_at(at).id)
+      and not has_id(reviews, prompts.prompt_at(at).id)
   }
 }
 

@@ -22,7 +22,7 @@ spec fn is_menu_for(menu: Menu, request: Request, positions: [u32]) -> Bool {
         and 1000 * menu.offer(i).ms == request.cards[at].answer_time.micros()
         and (menu.offer(i).score > 0) == request.is_in_pool(at)
         and (menu.offer(i).score <= 0 or menu.offer(i).score == request.scores[at])
-        and menu.shows([], menu.offer(i).pair) == request.holds(request.cards[at].id)
+        and menu.shows([], menu.offer(i).pair) == has_id(request.held, request.cards[at].id)
     })
     and (every i, a in positions {
       every j, b in positions {
@@ -96,8 +96,7 @@ proof fn times_agree(
 ) {
   require is_menu_for(menu, request, positions), are_reviews_of(reviews, picks, request, positions)
 
-  claim reviews.sum(review => review.answer_time.micros())
-    == 1000 * (menu.budget_ms - menu.left_ms(picks))
+  claim total_micros(reviews) == 1000 * (menu.budget_ms - menu.left_ms(picks))
 }
 
 proof fn choices_agree(

@@ -66,16 +66,15 @@ proof fn nothing_is_shown(shown: [u64]) {
 
 spec fn are_pairs_of(pairs: [u32], reviews: [Review], prompts: Prompts) -> Bool {
   every at, pair in prompts.pair_numbers {
-    pairs.has(pair) == reviews.any(review => review.prompt.id == prompts.prompt_at(at).id)
+    pairs.has(pair) == has_id(reviews, prompts.prompt_at(at).id)
   }
 }
 
 // A session would turn none of these away.
 spec fn all_fit(reviews: [Review], budget: Budget) -> Bool {
   every count, review in reviews {
-    reviews[..count].sum(other => other.answer_time.micros()) + review.answer_time.micros()
-        <= budget.micros()
-      and not reviews[..count].any(other => other.prompt.id == review.prompt.id)
+    total_micros(reviews[..count]) + review.answer_time.micros() <= budget.micros()
+      and not has_id(reviews[..count], review.prompt.id)
   }
 }
 
@@ -97,6 +96,5 @@ proof fn picks_fit(menu: Menu, picks: [u32], reviews: [Review], budget: Budget) 
   }
 
   claim all_fit(reviews, budget)
-  claim reviews.sum(review => review.answer_time.micros())
-    == 1000 * (menu.budget_ms - menu.left_ms(picks))
+  claim total_micros(reviews) == 1000 * (menu.budget_ms - menu.left_ms(picks))
 }
