@@ -5,6 +5,8 @@ pub module
 
 must only panic explicitly
 
+part laws, planning
+
 import ./card {
   is_in_range, replaced, to_card, to_memory, to_minute, to_unseen, to_waiting, without,
 }
@@ -121,10 +123,6 @@ pub fn Deck.add_unseen(edit self, given: UnseenCard) fails Problem {
   @line.put(waiting)
 }
 
-inline fn check_room(studied: Size, unseen: Size) {
-  if studied + unseen >= max_cards { pairs.deck_is_full(studied + unseen) }
-}
-
 // Adds a studied card, or replaces the studied or unseen one that has the same id and direction.
 pub fn Deck.put(edit self, given: Card) fails Problem {
   claim if given.is_valid() { succeeds } else { fails and identical(self, old self) }
@@ -162,12 +160,6 @@ pub fn Deck.put(edit self, given: Card) fails Problem {
   prove every other: Prompt {
     other == given.prompt() or @prompts.position(other) == (old @prompts).position(other)
   }
-}
-
-// Takes a card out of the line, or else checks that there's room beside those in it.
-// `simd` keeps this out of the code of `put`, which is then faster.
-simd fn Deck.make_way(edit self, prompt: Prompt) {
-  if @line.remove(prompt) is none { check_room(@size(), @line.size()) }
 }
 
 // Removes one direction of a card, studied or unseen, and returns false if the deck didn't have it.
@@ -282,14 +274,6 @@ pub fn Deck.plain_estimates(self, now: Moment) -> Estimates fails Problem {
   vector.plain_estimates(@memories, to_minute(now))
 }
 
-pub proof fn estimated_recall_never_rises(deck: Deck, earlier: Moment, later: Moment) {
-  require earlier <= later
-
-  claim if deck.estimates(earlier) returns before and deck.estimates(later) returns after {
-    every at in 0..deck.size() { after.recall[at] <= before.recall[at] }
-  }
-}
-
 // Fills a session with the cards in `stars`, in that order, and then the reviews that help most per
 // minute. It passes over a card that's too slow for the time that's left, or that it already has in
 // either direction, and carries on with the next. Unless that leaves her behind, up to
@@ -382,172 +366,6 @@ pub spec fn Deck.has_card_for(self, review: Review) -> Bool {
   }
 }
 
-// A session in which the whole pool competes by score, and unseen cards get the time that's left.
-fn Deck.plan_by_score(
-  self,
-  now: Moment,
-  budget: Duration,
-  pool: Pool,
-  unseen_limit: Int,
-  stars: [Prompt],
-) -> Session fails Problem {
-  claim succeeds == (budget >= 0s and is_in_range(now))
-  claim if succeeds {
-    result.budget == budget and every review in result.reviews {
-      @has_card_for(review) and @accepts_answer(review.prompt, now)
-    }
-  }
-
-  // The starred cards come first, then the best of the other studied ones, and then the unseen.
-  claim if succeeds {
-    starred = starred_reviews(@cards(), stars, now, budget)
-    asked = Request.new(@cards(), @plain_estimates(now).score, now, budget, pool, starred)
-    reviews = result.studied()
-    asked.is_met_by(reviews)
-      and asked.is_in_order(reviews[starred.size..])
-      and result.reviews
-        == if asked.is_behind(reviews) {
-          reviews
-        } else {
-          with_showings(reviews, @unseen_cards(), budget, unseen_limit)
-        }
-  }
-
-  claim if succeeds {
-    start = result.studied().size
-    result.reviews.size - start <= max(unseen_limit, 0)
-      and every at, review in result.reviews { review.is_first_showing == (at >= start) }
-  }
-
-  minute = to_minute(now)
-  var planned = @open_session(stars, now, to_budget(budget))
-  @add_best_reviews(edit planned, now, pool)
-  proof requests.showings_only_follow(planned.reviews, @unseen_cards(), budget, unseen_limit)
-  showings.introduce(edit planned, @line, unseen_limit, @prompts, @memories.sheet(), minute)
-  planned
-}
-
-fn Deck.add_best_reviews(self, edit planned: Session, now: Moment, pool: Pool) fails Problem {
-  spec held = old planned.reviews
-  spec budget = old planned.budget
-
-  claim succeeds == is_in_range(now) and planned.budget == budget
-  claim if succeeds {
-    asked = Request.new(@cards(), @plain_estimates(now).score, now, budget, pool, held)
-    asked.is_met_by(planned.reviews) and asked.is_in_order(planned.reviews[held.size..])
-  }
-
-  claim if succeeds {
-    every review in planned.reviews[held.size..] {
-      not review.is_first_showing and @has_card_for(review) and @accepts_answer(review.prompt, now)
-    }
-  }
-
-  minute = to_minute(now)
-  spec scores = vector.plain_estimates(@memories, minute).score
-  spec request = Request.new(@cards(), scores, now, budget, pool, held)
-  planner.fill(edit planned, @prompts, @memories.sheet(), minute, pool, proof_only(request))
-  proof requests.best_first_is_in_order(request, planned.reviews[held.size..])
-}
-
-fn Deck.open_session(self, stars: [Prompt], now: Moment, budget: Budget) -> Session {
-  claim result.budget == budget and result.reviews == starred_reviews(@cards(), stars, now, budget)
-  claim every review in result.reviews { planner.is_in_deck(review, @prompts, @memories.sheet()) }
-
-  var planned = session.empty(budget)
-  for star in stars {
-    if @get(star) is some(found) and found.last_review <= now {
-      session.offer(edit planned, Review { prompt: star, answer_time: found.answer_time })
-    }
-  }
-
-  planned
-}
-
-// The reviews are the same whatever is waiting in line, and whatever the limit, unless it's a
-// practice session whose ordinary one has a first showing.
-pub proof fn unseen_cards_cost_no_review(
-  deck: Deck,
-  other: Deck,
-  now: Moment,
-  budget: Duration,
-  pool: Pool,
-  limit: Int,
-  stars: [Prompt],
-) {
-  require identical(deck.prompts, other.prompts), identical(deck.memories, other.memories)
-
-  claim if deck.plan(now, budget, pool, limit, stars) returns planned
-      and other.plan(now, budget, pool, 0, stars) returns plain
-      and deck.plan(now, budget, :due_cards, limit, stars) returns ordinary
-      and (pool is :due_cards or not ordinary.has_first_showing()) {
-    planned.studied() == plain.reviews
-  }
-
-  if deck.plan(now, budget, pool, limit, stars) returns planned
-      and other.plan(now, budget, pool, 0, stars) returns plain
-      and deck.plan(now, budget, :due_cards, limit, stars) returns ordinary
-      and (pool is :due_cards or not ordinary.has_first_showing()) {
-    starred = starred_reviews(deck.cards(), stars, now, budget)
-    asked = Request.new(deck.cards(), deck.plain_estimates(now).score, now, budget, pool, starred)
-    requests.one_session_meets(asked, planned.studied(), plain.studied())
-  }
-}
-
-// Asking for cards that aren't due leaves her with the first showings that she'd have had.
-pub proof fn practice_costs_no_first_showing(
-  deck: Deck,
-  now: Moment,
-  budget: Duration,
-  limit: Int,
-  stars: [Prompt],
-) {
-  claim if deck.plan(now, budget, :due_cards, limit, stars) returns ordinary
-      and deck.plan(now, budget, :all_cards, limit, stars) returns practice {
-    every review in ordinary.reviews {
-      if review.is_first_showing { practice.reviews.has(review) }
-    }
-  }
-}
-
-// A starred card that she can answer isn't left out with time to spare for it, and only cards that
-// she starred earlier come before it.
-pub proof fn stars_come_first(
-  deck: Deck,
-  now: Moment,
-  budget: Duration,
-  pool: Pool,
-  limit: Int,
-  stars: [Prompt],
-  place: Size,
-) {
-  require place < stars.size
-
-  claim if deck.plan(now, budget, pool, limit, stars) returns planned
-      and deck.get(stars[place]) is some(found)
-      and found.last_review <= now {
-    (found.answer_time > planned.time_left() or has_id(planned.studied(), found.id))
-      and every at, review in planned.reviews {
-        if review.prompt == stars[place] {
-          every before in 0..at { stars[..place].has(planned.reviews[before].prompt) }
-        }
-      }
-  }
-
-  if deck.plan(now, budget, pool, limit, stars) returns planned
-      and deck.get(stars[place]) is some(found)
-      and found.last_review <= now {
-    starred = starred_reviews(deck.cards(), stars, now, budget)
-    requests.star_has_its_turn(deck.cards(), stars, now, budget, place, found)
-
-    // If the card could come after the starred reviews, its star wouldn't have been passed over.
-    session.later_reviews_fit_earlier(planned, starred.size)
-    prove every at, review in planned.reviews {
-      if review.prompt == stars[place] { at < starred.size }
-    }
-  }
-}
-
 // Forecasts the coming days, if the learner does a session of due cards now and every 24 hours, and
 // forgets as many as the curve expects. Each session may introduce `unseen_limit` cards, which she
 // answers `:good`. A negative limit counts as 0. The deck itself isn't changed.
@@ -572,3 +390,13 @@ pub fn Deck.forecast(
 }
 
 fn to_budget(time: Duration) -> Budget { Budget.of(time) else fail Problem.negative_budget(time) }
+
+// Takes a card out of the line, or else checks that there's room beside those in it.
+// `simd` keeps this out of the code of `put`, which is then faster.
+simd fn Deck.make_way(edit self, prompt: Prompt) {
+  if @line.remove(prompt) is none { check_room(@size(), @line.size()) }
+}
+
+inline fn check_room(studied: Size, unseen: Size) {
+  if studied + unseen >= max_cards { pairs.deck_is_full(studied + unseen) }
+}
