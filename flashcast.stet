@@ -17,7 +17,7 @@ import ./memory
 import ./pairs { max_cards }
 import ./planner
 import ./prompts { Prompts }
-import ./request as requests { Request, starred_reviews, with_showings }
+import ./request as requests { Request, starred_reviews }
 import ./session { Budget, has_id, total_micros }
 import ./showings
 import ./vector
@@ -313,22 +313,12 @@ pub fn Deck.plan(
     result.reviews.first_items(starred.size) == starred
   }
 
-  // Practice adds the best extra reviews to an ordinary session that has a first showing.
-  claim if succeeds
-      and @plan_by_score(now, budget, :due_cards, unseen_limit, stars) returns ordinary
-      and @plan_by_score(now, budget, pool, unseen_limit, stars) returns by_score {
-    if pool is :all_cards and ordinary.has_first_showing() {
-      asked =
-        Request.new(@cards(), @plain_estimates(now).score, now, budget, pool, ordinary.reviews)
-      start = ordinary.studied().size
-      extra = result.reviews[start..start + result.reviews.size - ordinary.reviews.size]
-      result.reviews == ordinary.reviews[..start] + extra + ordinary.reviews[start..]
-        and asked.is_best_first(extra)
-        and asked.is_full(extra)
-        and asked.is_in_order(extra)
-    } else {
-      result.reviews == by_score.reviews
-    }
+  // This is the exact rule for an ordinary session. `practice_builds_on_the_ordinary_session`, in
+  // laws.stet, gives the one for practice.
+  claim if succeeds and pool is :due_cards {
+    starred = starred_reviews(@cards(), stars, now, budget)
+    asked = Request.new(@cards(), @plain_estimates(now).score, now, budget, pool, starred)
+    asked.is_session_from_pool(result, @unseen_cards(), unseen_limit)
   }
 
   // She's never sent away with time to spare for a card that's due, and never shown an unseen card
@@ -343,18 +333,10 @@ pub fn Deck.plan(
     }
   }
 
-  // Cards that aren't due would otherwise take all her time, and stop her course.
-  if pool is :all_cards and min(unseen_limit, @line.size()) > 0 {
-    var planned = @plan_by_score(now, budget, :due_cards, unseen_limit, stars)
-    if planned.reviews.find_where(review => review.is_first_showing) is some(start) {
-      end = planned.reviews.size
-      @add_best_reviews(edit planned, now, :all_cards)
-      session.move_to_end(edit planned, start, end)
-      return planned
-    }
+  match pool {
+    :due_cards => @plan_from_pool(now, budget, pool, unseen_limit, stars)
+    :all_cards => @plan_practice(now, budget, unseen_limit, stars)
   }
-
-  @plan_by_score(now, budget, pool, unseen_limit, stars)
 }
 
 // The review is of one of the deck's cards, at that card's answering or learning time.

@@ -124,11 +124,12 @@ pub fn play_out(
       var learning_time = 0s
       if min(limit, line.size()) > 0 {
         var planned = session.empty(budget)
-        planner.add_chosen(
-          edit planned,
+        reviews = planner.chosen_reviews(
           prompts,
+          proof_only(planned),
           proof_only(planner.shortlist.menu(minute, planner.budget_ms, [])),
         )
+        session.add_reviews(edit planned, reviews)
         review_time = planned.time
         showings.introduce(
           edit planned,

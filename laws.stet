@@ -10,6 +10,29 @@ pub proof fn estimated_recall_never_rises(deck: Deck, earlier: Moment, later: Mo
   }
 }
 
+// A practice session is its ordinary session with extra reviews, if that has a first showing.
+// Otherwise it follows the ordinary rule, with all her cards as its pool.
+pub proof fn practice_builds_on_the_ordinary_session(
+  deck: Deck,
+  now: Moment,
+  budget: Duration,
+  limit: Int,
+  stars: [Prompt],
+) {
+  claim if deck.plan(now, budget, :due_cards, limit, stars) returns ordinary
+      and deck.plan(now, budget, :all_cards, limit, stars) returns practice {
+    scores = deck.plain_estimates(now).score
+    if ordinary.has_first_showing() {
+      asked = Request.new(deck.cards(), scores, now, budget, :all_cards, ordinary.reviews)
+      asked.is_session_with_extras(practice)
+    } else {
+      starred = starred_reviews(deck.cards(), stars, now, budget)
+      asked = Request.new(deck.cards(), scores, now, budget, :all_cards, starred)
+      asked.is_session_from_pool(practice, deck.unseen_cards(), limit)
+    }
+  }
+}
+
 // The reviews are the same whatever is waiting in line, and whatever the limit, unless it's a
 // practice session whose ordinary one has a first showing.
 pub proof fn unseen_cards_cost_no_review(

@@ -12,30 +12,27 @@ import ./menu as menus { Menu }
 import ./prompts { Prompts, pairs_go_by_id }
 import ./ranking
 import ./request as requests { Request }
-import ./session { Budget, Review, Session, has_id, total_micros }
+import ./session { Budget, Review, Session, all_fit, has_id, total_micros }
 import ./shortlist { Shortlist }
 import ./vector
 
-// Adds the best reviews to a session, after whatever it already holds.
-pub fn fill(
-  edit planned: Session,
+// The best reviews to add to whatever a session already holds.
+pub fn best_reviews(
+  planned: Session,
   prompts: Prompts,
   sheet: Sheet,
   now: Minute,
   pool: Pool,
   request: ProofOnly<Request>,
-) {
+) -> List<Review> {
   require prompts.size() == sheet.size()
   proved require is_request_for(request, prompts, sheet, now)
   proved require request.budget == planned.budget, request.pool == pool
   proved require request.held == planned.reviews
 
-  claim planned.budget == old planned.budget
-  claim every at in request.held.size..planned.reviews.size {
-    is_in_deck(planned.reviews[at], prompts, sheet)
-  }
-
-  claim request.is_met_by(planned.reviews)
+  claim planned.has_room_for(result)
+  claim every review in result { is_in_deck(review, prompts, sheet) }
+  claim request.is_best_first(result) and request.is_full(result)
 
   held = pairs_of(planned.reviews, prompts)
   span = Span { first: now, last: now, pool }
@@ -49,15 +46,10 @@ pub fn fill(
 
   list = planner.shortlist
   spec menu = list.menu(now, planner.budget_ms, held)
-  planner.add_chosen(edit planned, prompts, proof_only(menu))
+  reviews = planner.chosen_reviews(prompts, proof_only(planned), proof_only(menu))
   proof shortlist_makes_a_menu(request, prompts, sheet, now, list, planner.budget_ms, held)
-  proof sessions_agree(
-    menu,
-    planner.chosen,
-    request,
-    planned.reviews[request.held.size..],
-    list.positions,
-  )
+  proof sessions_agree(menu, planner.chosen, request, reviews, list.positions)
+  reviews
 }
 
 // A first showing only has a pair if its other direction has been studied.
@@ -66,21 +58,6 @@ fn pairs_of(reviews: [Review], prompts: Prompts) -> List<u32> {
   claim every pair in result { pair < prompts.pair_count() }
 
   reviews.filter_map(review => prompts.pair_number(review.prompt.id))
-}
-
-fn add_all(edit planned: Session, reviews: [Review]) {
-  proved require all_fit(reviews, planned.time_left())
-  proved require every review in reviews { not has_id(planned.reviews, review.prompt.id) }
-
-  claim planned.reviews == old planned.reviews + reviews and planned.budget == old planned.budget
-
-  session.reserve(edit planned, reviews.size)
-  for count, review in reviews {
-    // They all fit, so none is turned away.
-    invariant planned.reviews == old planned.reviews + reviews[..count]
-
-    session.offer(edit planned, review)
-  }
 }
 
 pub spec fn is_in_deck(review: Review, prompts: Prompts, sheet: Sheet) -> Bool {
@@ -310,10 +287,13 @@ fn show_only(edit shown: [u64], pairs: [u32]) {
   }
 }
 
-// Adds the latest choice of cards to a session, with their prompts.
-pub fn Planner.add_chosen(self, edit planned: Session, prompts: Prompts, menu: ProofOnly<Menu>) {
-  spec start = old planned.reviews.size
-
+// The latest choice of cards, as reviews for the session that it was made for.
+pub fn Planner.chosen_reviews(
+  self,
+  prompts: Prompts,
+  planned: ProofOnly<Session>,
+  menu: ProofOnly<Menu>,
+) -> List<Review> {
   proved require describes(menu, @shortlist),
     menu.budget_ms == @budget_ms,
     1000 * @budget_ms <= planned.time_left().micros()
@@ -322,12 +302,10 @@ pub fn Planner.add_chosen(self, edit planned: Session, prompts: Prompts, menu: P
   proved require are_pairs_of(menu.held, planned.reviews, prompts)
 
   claim never panics
-  claim planned.budget == old planned.budget
-  claim planned.time == old planned.time + 1ms * (@budget_ms - @left_ms)
-  claim planned.reviews.size == start + @chosen.size
-    and planned.reviews[..start] == old planned.reviews
+  claim planned.has_room_for(result)
+  claim result.size == @chosen.size and total_micros(result) == 1000 * (@budget_ms - @left_ms)
   claim every k, index in @chosen {
-    review = planned.reviews[start + k]
+    review = result[k]
     index < @shortlist.positions.size
       and review.prompt == prompts.prompt_at(@shortlist.positions[index])
       and review.answer_time == @shortlist.cards.get(index).answer_time()
@@ -350,7 +328,7 @@ pub fn Planner.add_chosen(self, edit planned: Session, prompts: Prompts, menu: P
   // The picks have different pairs, so their reviews have different ids.
   proof pairs_go_by_id(prompts)
   proof picks_fit(menu, @chosen, reviews, planned.time_left())
-  add_all(edit planned, reviews)
+  reviews
 }
 
 // Answers the latest session's reviews in order, with `:forgot` or `:good`. It updates the

@@ -2,8 +2,29 @@
 
 part of flashcast
 
-// A session in which the whole pool competes by score, and unseen cards get the time that's left.
-fn Deck.plan_by_score(
+// Cards that aren't due could take all her time, and stop her course. So if her ordinary session
+// has a first showing, they only get the time that it leaves.
+fn Deck.plan_practice(
+  self,
+  now: Moment,
+  budget: Duration,
+  unseen_limit: Int,
+  stars: [Prompt],
+) -> Session fails Problem {
+  if min(unseen_limit, @line.size()) > 0 {
+    var planned = @plan_from_pool(now, budget, :due_cards, unseen_limit, stars)
+    if planned.reviews.any(review => review.is_first_showing) {
+      extras = @best_reviews(planned, now, :all_cards)
+      session.add_reviews(edit planned, extras)
+      return planned
+    }
+  }
+
+  @plan_from_pool(now, budget, :all_cards, unseen_limit, stars)
+}
+
+// Her starred cards, then the pool's best, and then unseen cards in the time that's left.
+fn Deck.plan_from_pool(
   self,
   now: Moment,
   budget: Duration,
@@ -18,19 +39,10 @@ fn Deck.plan_by_score(
     }
   }
 
-  // The starred cards come first, then the best of the other studied ones, and then the unseen.
   claim if succeeds {
     starred = starred_reviews(@cards(), stars, now, budget)
     asked = Request.new(@cards(), @plain_estimates(now).score, now, budget, pool, starred)
-    reviews = result.studied()
-    asked.is_met_by(reviews)
-      and asked.is_in_order(reviews[starred.size..])
-      and result.reviews
-        == if asked.is_behind(reviews) {
-          reviews
-        } else {
-          with_showings(reviews, @unseen_cards(), budget, unseen_limit)
-        }
+    asked.is_session_from_pool(result, @unseen_cards(), unseen_limit)
   }
 
   claim if succeeds {
@@ -41,33 +53,36 @@ fn Deck.plan_by_score(
 
   minute = to_minute(now)
   var planned = @open_session(stars, now, to_budget(budget))
-  @add_best_reviews(edit planned, now, pool)
+  best = @best_reviews(planned, now, pool)
+  session.add_reviews(edit planned, best)
   proof requests.showings_only_follow(planned.reviews, @unseen_cards(), budget, unseen_limit)
   showings.introduce(edit planned, @line, unseen_limit, @prompts, @memories.sheet(), minute)
   planned
 }
 
-fn Deck.add_best_reviews(self, edit planned: Session, now: Moment, pool: Pool) fails Problem {
-  spec held = old planned.reviews
-  spec budget = old planned.budget
-
-  claim succeeds == is_in_range(now) and planned.budget == budget
+// The pool's best reviews for the time that the session leaves.
+fn Deck.best_reviews(self, planned: Session, now: Moment, pool: Pool) -> List<Review>
+    fails Problem {
+  claim succeeds == is_in_range(now)
   claim if succeeds {
-    asked = Request.new(@cards(), @plain_estimates(now).score, now, budget, pool, held)
-    asked.is_met_by(planned.reviews) and asked.is_in_order(planned.reviews[held.size..])
+    scores = @plain_estimates(now).score
+    asked = Request.new(@cards(), scores, now, planned.budget, pool, planned.reviews)
+    asked.is_best_first(result) and asked.is_full(result) and asked.is_in_order(result)
   }
 
   claim if succeeds {
-    every review in planned.reviews[held.size..] {
+    planned.has_room_for(result) and every review in result {
       not review.is_first_showing and @has_card_for(review) and @accepts_answer(review.prompt, now)
     }
   }
 
   minute = to_minute(now)
   spec scores = vector.plain_estimates(@memories, minute).score
-  spec request = Request.new(@cards(), scores, now, budget, pool, held)
-  planner.fill(edit planned, @prompts, @memories.sheet(), minute, pool, proof_only(request))
-  proof requests.best_first_is_in_order(request, planned.reviews[held.size..])
+  spec request = Request.new(@cards(), scores, now, planned.budget, pool, planned.reviews)
+  best =
+    planner.best_reviews(planned, @prompts, @memories.sheet(), minute, pool, proof_only(request))
+  proof requests.best_first_is_in_order(request, best)
+  best
 }
 
 fn Deck.open_session(self, stars: [Prompt], now: Moment, budget: Budget) -> Session {

@@ -2,7 +2,7 @@
 
 import ./card { Card, Prompt, UnseenCard }
 import ./memory { Pool }
-import ./session { Review, has_id, total_micros }
+import ./session { Review, Session, has_id, showings_start, total_micros }
 
 pub spec type Request {
   pub readonly cards: List<Card>,
@@ -146,6 +146,33 @@ pub spec fn with_showings(
   if not is_shown { return before }
   before
     + [Review { prompt: last.prompt(), answer_time: last.learning_time, is_first_showing: true }]
+}
+
+// A session that draws on one pool. It has the held reviews, then the pool's best, and then cards
+// from the line unless she's behind.
+pub spec fn Request.is_session_from_pool(
+  self,
+  planned: Session,
+  line: [UnseenCard],
+  limit: Int,
+) -> Bool {
+  reviews = planned.studied()
+  @is_met_by(reviews)
+    and @is_in_order(reviews[@held.size..])
+    and planned.reviews
+      == if @is_behind(reviews) { reviews } else { with_showings(reviews, line, @budget, limit) }
+}
+
+// A practice session that holds a whole ordinary one. Its other reviews are the pool's best, and go
+// just before the first showings.
+pub spec fn Request.is_session_with_extras(self, planned: Session) -> Bool {
+  if planned.reviews.size < @held.size { return false }
+  (reviews, showings) = (@held[..showings_start(@held)], @held[showings_start(@held)..])
+  extras = planned.reviews[reviews.size..planned.reviews.size - showings.size]
+  planned.reviews == reviews + extras + showings
+    and @is_best_first(extras)
+    and @is_full(extras)
+    and @is_in_order(extras)
 }
 
 pub spec fn Request.has_no_repeats(self) -> Bool {

@@ -20,6 +20,19 @@ pub spec fn has_id(reviews: [Review], id: Int) -> Bool {
   reviews.any(review => review.prompt.id == id)
 }
 
+// Where the first showings begin, which is at the end if there are none.
+pub spec fn showings_start(reviews: [Review]) -> Int {
+  reviews.find_where(review => review.is_first_showing) else reviews.size
+}
+
+// An empty session would turn none of these away.
+pub spec fn all_fit(reviews: [Review], budget: Duration) -> Bool {
+  every count, review in reviews {
+    total_micros(reviews[..count]) + review.answer_time.micros() <= budget.micros()
+      and not has_id(reviews[..count], review.prompt.id)
+  }
+}
+
 pub type Session {
   // Starred cards first, then the other reviews, and first showings last.
   pub readonly reviews: List<Review>,
@@ -38,15 +51,16 @@ pub type Session {
 
 pub fn empty(budget: Budget) -> Session { Session { reviews: [], time: 0s, budget, ids: Set() } }
 
-pub fn reserve(edit session: Session, more: Size) {
-  session.reviews.reserve_exact(more)
-  session.ids.reserve(more)
-}
-
 pub fn Session.time_left(self) -> Duration { @budget - @time }
 
 pub spec fn Session.studied(self) -> [Review] {
   @reviews.filter(review => not review.is_first_showing)
+}
+
+// They all fit in the time that's left, and none repeats a card.
+internal spec fn Session.has_room_for(self, reviews: [Review]) -> Bool {
+  all_fit(reviews, @time_left())
+    and every review in reviews { not has_id(@reviews, review.prompt.id) }
 }
 
 pub spec fn Session.has_first_showing(self) -> Bool {
@@ -69,16 +83,31 @@ pub fn offer(edit session: Session, review: Review) {
   session.time += review.answer_time
 }
 
-// Moves the reviews in `start..end` behind those that follow them.
-pub fn move_to_end(edit session: Session, start: Size, end: Size) {
-  require start <= end <= session.reviews.size
+// Adds reviews of studied cards. They go after the others, and before any first showings.
+pub fn add_reviews(edit session: Session, take reviews: List<Review>) {
+  spec before = old session
+  spec place = showings_start(before.reviews)
 
-  spec before = old session.reviews
+  proved require session.has_room_for(reviews)
 
-  claim session.reviews == before[..start] + before[end..] + before[start..end]
-  claim session.budget == old session.budget and session.time == old session.time
+  claim session.reviews == before.reviews[..place] + old reviews + before.reviews[place..]
+  claim session.budget == before.budget
+  claim session.time.micros() == before.time.micros() + total_micros(old reviews)
 
-  session.reviews[start..].rotate_left(end - start)
+  session.ids.reserve(reviews.size)
+  for count, review in reviews {
+    invariant session.time.micros() == before.time.micros() + total_micros(reviews[..count])
+    invariant before.time <= session.time <= session.budget
+    invariant every id: Int {
+      session.ids.has(id) == (before.ids.has(id) or has_id(reviews[..count], id))
+    }
+
+    session.ids.add(review.prompt.id)
+    session.time += review.answer_time
+  }
+
+  at = session.reviews.find_where(review => review.is_first_showing) else session.reviews.size
+  session.reviews.replace_range(at, at, reviews)
 }
 
 // A later review would have been welcome at any earlier point.

@@ -70,14 +70,6 @@ spec fn are_pairs_of(pairs: [u32], reviews: [Review], prompts: Prompts) -> Bool 
   }
 }
 
-// A session would turn none of these away.
-spec fn all_fit(reviews: [Review], budget: Budget) -> Bool {
-  every count, review in reviews {
-    total_micros(reviews[..count]) + review.answer_time.micros() <= budget.micros()
-      and not has_id(reviews[..count], review.prompt.id)
-  }
-}
-
 spec fn take_as_long(menu: Menu, picks: [u32], reviews: [Review]) -> Bool {
   reviews.size == picks.size and every k, pick in picks {
     reviews[k].answer_time.micros() == 1000 * menu.offer(pick).ms
