@@ -7,7 +7,7 @@ import ./memory { AnswerMs, Difficulty, Memory, Minute, Strength }
 // A position fits in 32 bits.
 pub const max_size = 1 << 32
 
-// Borrowed columns of one length. A forecast puts its own copies of the first two in one of these.
+// Borrowed columns of one length.
 pub data Sheet {
   strength: [Strength],
   last_review: [Minute],
@@ -134,6 +134,11 @@ pub inline fn Columns.review(edit self, at: Size, strength: Strength, now: Minut
 
   @strength[at] = strength
   @last_review[at] = now
+}
+
+// Lends the two columns that reviews change.
+pub inline fn Columns.edit_reviews(edit self, change: fn(edit [Strength], edit [Minute])) {
+  change(edit @strength[..@size], edit @last_review[..@size])
 }
 
 pub fn Columns.clear(edit self) {

@@ -5,18 +5,18 @@ pub module
 
 must only panic explicitly
 
-part laws, planning
+part draft, laws, planning
 
 import ./card {
   is_in_range, replaced, to_card, to_memory, to_minute, to_unseen, to_waiting, without,
 }
-import ./columns { Columns }
-import ./forecast
+import ./columns { Columns, Sheet }
+import ./forecast { Schedule }
 import ./line { Line }
-import ./memory
+import ./memory { Memory, Minute, Strength }
 import ./pairs { max_cards }
 import ./planner
-import ./prompts { Prompts }
+import ./prompts { Prompts, pairs_are_no_more_than_prompts }
 import ./request as requests { Request, starred_reviews }
 import ./session { Budget, has_id, total_micros }
 import ./showings
@@ -241,8 +241,8 @@ pub fn Deck.record(edit self, prompt: Prompt, answer: Answer, time: Moment) -> C
 
   now = to_minute(time)
   at = @prompts.position(prompt) else {
-    first = showings.answer_first(edit @line, edit @prompts, edit @memories, prompt, answer, now)
-    return to_card(prompt, first else fail Problem.unknown_card(prompt))
+    first = @answer_first(prompt, answer, now) else fail Problem.unknown_card(prompt)
+    return to_card(prompt, first)
   }
 
   before = @memories.get(at)
@@ -368,10 +368,25 @@ pub fn Deck.forecast(
     }
   }
 
-  forecast.play_out(@prompts, @memories, @line, now, days, to_budget(daily_budget), unseen_limit)
+  schedule = Schedule { start: now, days, budget: to_budget(daily_budget), unseen_limit }
+  forecast.play_out(Draft.of(self), schedule)
 }
 
 fn to_budget(time: Duration) -> Budget { Budget.of(time) else fail Problem.negative_budget(time) }
+
+// Moves a card from the line to the end of the studied ones. It returns none if it isn't waiting.
+fn Deck.answer_first(edit self, prompt: Prompt, answer: Answer, now: Minute) -> Memory? {
+  claim never panics
+  claim @size() >= old @size()
+  claim every other: Prompt {
+    other == prompt or @prompts.position(other) == (old @prompts).position(other)
+  }
+
+  proof pairs_are_no_more_than_prompts(@prompts)
+  state = (try @line.remove(prompt)).answered(answer, now)
+  @memories.put(@prompts.position_or_add(prompt), state)
+  state
+}
 
 // Takes a card out of the line, or else checks that there's room beside those in it.
 // `simd` keeps this out of the code of `put`, which is then faster.

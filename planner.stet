@@ -287,6 +287,8 @@ fn show_only(edit shown: [u64], pairs: [u32]) {
   }
 }
 
+pub fn Planner.chosen_time(self) -> Duration { 1ms * (@budget_ms - @left_ms) }
+
 // The latest choice of cards, as reviews for the session that it was made for.
 pub fn Planner.chosen_reviews(
   self,

@@ -1,14 +1,12 @@
-// The first showings of unseen cards: which of them follow a session's reviews, and what an answer
-// to one does.
+// Chooses the first showings of unseen cards that follow a session's reviews.
 
 must only panic explicitly
 
-import ./card { Prompt, Waiting }
-import ./columns { Columns, Sheet }
+import ./card { Waiting }
+import ./columns { Sheet }
 import ./line { Line, cards_in }
-import ./memory { Answer, Memory, Minute }
-import ./pairs { max_cards }
-import ./prompts { Prompts, pairs_are_no_more_than_prompts }
+import ./memory { Minute }
+import ./prompts { Prompts }
 import ./request { limit_ends_showings, with_showings }
 import ./session { Review, Session, has_id }
 
@@ -98,29 +96,4 @@ pub fn introduce(
 
 fn first_showing(card: Waiting) -> Review {
   Review { prompt: card.prompt, answer_time: 1ms * card.learning_ms, is_first_showing: true }
-}
-
-// Moves a card from the line to the end of the studied ones. It returns none if it isn't waiting.
-pub fn answer_first(
-  edit line: Line,
-  edit prompts: Prompts,
-  edit memories: Columns,
-  prompt: Prompt,
-  answer: Answer,
-  now: Minute,
-) -> Memory? {
-  require prompts.size() == memories.size
-  proved require prompts.size() + line.size() <= max_cards
-
-  claim never panics
-  claim prompts.size() == memories.size and memories.size >= old memories.size
-  claim prompts.size() + line.size() <= max_cards
-  claim every other: Prompt {
-    other == prompt or prompts.position(other) == (old prompts).position(other)
-  }
-
-  proof pairs_are_no_more_than_prompts(prompts)
-  state = (try line.remove(prompt)).answered(answer, now)
-  memories.put(prompts.position_or_add(prompt), state)
-  state
 }

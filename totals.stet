@@ -13,7 +13,7 @@ pub data Totals { least_recall: Int = 0, most_recall: Int = 0, due: Int = 0, due
 spec fn Totals.allows(self, recall: Int) -> Bool { @least_recall <= recall <= @most_recall }
 
 // The claims that use this only show that no sum overflows.
-spec fn Totals.is_near(self, other: Totals, limit: Int) -> Bool {
+pub spec fn Totals.is_near(self, other: Totals, limit: Int) -> Bool {
   (@least_recall - other.least_recall).abs() <= limit
     and (@most_recall - other.most_recall).abs() <= limit
     and (@due - other.due).abs() <= limit
