@@ -1,39 +1,41 @@
 #!/bin/sh
-# In a project that has added the package, a program prints the same in each development build.
-# Between them, these programs make every call that the package has.
+# In the project that README.md's commands create, each of its programs prints what it shows.
+# A program also prints the same in each development build. Between them, the three that are
+# compared make every call that the package has.
 set -e
 package=$PWD
 scratch=$(mktemp -d)
 trap 'rm -rf "$scratch"' EXIT
 cd "$scratch"
-stet new app tool empty >/dev/null
-cd app
-stet add "$package" study/flashcast >/dev/null
 
-readme_program() {
-  awk -v number="$1" '/^```/ { fences++; next } fences == 2 * number - 1' "$package/README.md"
+# Prints the block that has this number among those of this language.
+readme_block() {
+  awk -v fence="\`\`\`$1" -v number="$2" \
+    '/^```/ { is_wanted = $0 == fence && ++seen == number; next } is_wanted' "$package/README.md"
 }
 
-# README.md's programs read the clock, so dates are left out.
-run() {
-  stet run "$@" >../printed
-  sed 's/^[0-9T:.-]*Z: /DAY: /' ../printed >../found
-}
+eval "$(readme_block sh 1 | sed 's|PATH/TO/flashcast|"$package"|')" >/dev/null
+
+count=$(grep -c '^```stet' "$package/README.md")
+for number in $(seq "$count"); do
+  readme_block stet "$number" >src/main.stet
+  stet run >../printed
+  readme_block text "$number" | diff - ../printed
+done
 
 compare_builds() {
-  run
-  mv ../found ../native
+  stet run >../native
   for build in --wasm --js; do
-    run "$build"
+    stet run "$build" >../found
     diff ../native ../found
   done
 }
 
-readme_program 1 >src/main.stet
+readme_block stet 1 >src/main.stet
 compare_builds
-printf 'card 1 is due again in 19 days\nDAY: 1 due, for 6s\n' | diff - ../native
 
-readme_program 2 >src/main.stet
+# README.md only has room for the last days of this forecast, but all are compared.
+readme_block stet 2 | sed 's/\.last_items(2)//' >src/main.stet
 compare_builds
 
 cat >src/main.stet <<'END'
