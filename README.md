@@ -236,7 +236,7 @@ reads back the same: true
 These constants were chosen by hand, and aren't fitted to real learners.
 
 ## What's proved
-Stet's prover has checked the following for every input. The claims in flashcast.stet, laws.stet and request.stet state it exactly.
+Stet's prover has checked the following for every input. For the exact statements, start with the claims in flashcast.stet and laws.stet, and the session's rules in request.stet.
 
 **Sessions**
 - `plan` gives exactly the session that "The rules of a session" describes, for ordinary and practice sessions alike. That's proved of the fast code that it really runs.
