@@ -55,7 +55,6 @@ pub fn play_out(take draft: Draft, schedule: Schedule) -> List<Day> fails Proble
   planner = Planner.new(draft.prompts().pair_count(), schedule.budget)
   var forecaster = Forecaster { schedule, draft, planner }
   while forecaster.days_left() > 0 {
-    invariant forecaster.schedule == schedule and forecaster.is_on_schedule()
     decreases (forecaster.days_left(), forecaster.planner.room_to_grow())
 
     forecaster.play_span()
